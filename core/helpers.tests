@@ -1,3 +1,4 @@
+import ./hashing { HashedRecord }
 import ./records { Pair, Record }
 
 // Makes a record with one field for each character of the text.
@@ -7,4 +8,8 @@ pub fn record(number: Size, letters: Str) -> Frozen<Record> {
 
 pub fn pair(first: Str, second: Str) -> Pair {
   Pair { first: record(1, first), second: record(2, second) }
+}
+
+pub fn hashed(number: Size, letters: Str) -> HashedRecord {
+  HashedRecord.new(record(number, letters).into_owned(), 0)
 }
