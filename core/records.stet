@@ -14,6 +14,11 @@ pub type Target = identity | field(Field)
 // rising order.
 pub data Candidate { fields: List<Field>, target: Target }
 
+// A key for sorting candidates, which puts smaller sets first, and a set's key before the rest.
+pub fn Candidate.rank(self) -> (Size, List<Field>, Int) {
+  (@fields.size, @fields, if @target is :field(field) { field } else { -1 })
+}
+
 // Two records, in the order that they went in. Many samples and rejections may share a record.
 pub data Pair { first: Frozen<Record>, second: Frozen<Record> }
 

@@ -1,0 +1,78 @@
+fn finder_after(lines: [Str], options: Options = Options {}) -> Finder {
+  var finder = Finder.new(["order", "postal_code", "city"], options)
+  for line in lines { finder.add(line.split(',').map(value => copy value)) }
+  finder
+}
+
+fn orders() -> Finder {
+  finder_after(["1,10115,Berlin", "2,10117,Berlin", "3,80331,Munich", "4,10115,Berlin"])
+}
+
+test "order number is unique, and postal code decides city" {
+  report = orders().report()
+  expect report.record_count == 4
+  expect report.keys == [
+    Finding {
+      rule: Rule.key(["order"]),
+      evidence: Evidence { status: :confirmed, checked: 4, repeats: 0 },
+    },
+  ]
+
+  expect report.dependencies == [
+    Finding {
+      rule: Rule.dependency(["postal_code"], "city"),
+      evidence: Evidence { status: :confirmed, checked: 4, repeats: 1 },
+    },
+  ]
+}
+
+test "each other idea comes with the records that disprove it" {
+  rejections = orders().report().rejections
+  expect rejections.map(each => (each.rule, each.first.number, each.second.number)) == [
+    (Rule.key(["postal_code"]), 1, 4),
+    (Rule.dependency(["postal_code"], "order"), 1, 4),
+    (Rule.key(["city"]), 1, 2),
+    (Rule.dependency(["city"], "order"), 1, 2),
+    (Rule.dependency(["city"], "postal_code"), 1, 2),
+    (Rule.key(["postal_code", "city"]), 1, 4),
+    (Rule.dependency(["postal_code", "city"], "order"), 1, 4),
+  ]
+
+  expect rejections[0].second.values == ["4", "10115", "Berlin"]
+}
+
+test "a report can be taken partway, and a later record can overturn it" {
+  var finder = orders()
+  expect finder.report().dependencies.size == 1
+  finder.add(["5", "10115", "Potsdam"])
+  expect finder.report().dependencies.is_empty()
+}
+
+test "with no records, each field is a key on no evidence" {
+  report = finder_after([]).report()
+  expect report.keys.map(key => key.evidence.checked) == [0, 0, 0]
+  expect report.dependencies.is_empty() and report.rejections.is_empty()
+}
+
+test "values are compared exactly, and an empty one is a value" {
+  report = finder_after(["1,,Berlin", "01,,berlin"]).report()
+  expect report.keys.map(key => key.rule) == [Rule.key(["order"]), Rule.key(["city"])]
+}
+
+test "a record of the wrong width is refused, and changes nothing" {
+  var finder = orders()
+  expect finder.add(["1", "10115"]) fails WrongWidth { expected: 3, found: 2 }
+  expect finder.add(["1", "10115", "Berlin", ""]) fails WrongWidth { expected: 3, found: 4 }
+  expect finder.report() == orders().report()
+}
+
+test "two fields can't share a name" {
+  expect Finder.new(["a", "b", "a"]) fails DuplicateField { name: "a" }
+}
+
+test "a feed with no fields has no rules" {
+  var finder = Finder.new([])
+  finder.add([])
+  report = finder.report()
+  expect report.record_count == 1 and report.keys.is_empty() and report.rejections.is_empty()
+}
