@@ -1,0 +1,132 @@
+// Judges reports by the spec's words, with a model that keeps every record and tries every pair.
+
+import determinants { Evidence, Finder, Options, Rejection, Report, Rule }
+import random
+
+const names: List<Text> = ["a", "b", "c", "d"]
+
+type Row = List<Text>
+
+fn values_in(row: Row, fields: [Text]) -> List<Text> {
+  fields.map(name => row[names.find(name) else panic("no field is called {name}")])
+}
+
+fn breaks(rule: Rule, a: Row, b: Row) -> Bool {
+  if values_in(a, rule.fields) != values_in(b, rule.fields) { return false }
+  target = rule.target else return true
+  values_in(a, [target]) != values_in(b, [target])
+}
+
+fn is_true(rule: Rule, rows: [Row]) -> Bool {
+  for at, row in rows {
+    if rows[..at].any(earlier => breaks(rule, earlier, row)) { return false }
+  }
+
+  true
+}
+
+fn all_rules(max_set_size: Int) -> List<Rule> {
+  var sets: List<List<Text>> = [[]], rules = List<Rule>()
+  for name in names { sets = sets + sets.map(fields => fields + [name]) }
+  for fields in sets.filter(fields => 1 <= fields.size <= max_set_size) {
+    rules.push(Rule.key(fields))
+    for name in names {
+      if not fields.has(name) { rules.push(Rule.dependency(fields, name)) }
+    }
+  }
+
+  rules
+}
+
+fn implies(strong: Rule, weak: Rule) -> Bool {
+  strong.fields.all(name => weak.fields.has(name))
+    and (strong.target is none or strong.target == weak.target)
+}
+
+fn check_rejection(rejection: Rejection, rows: [Row]) {
+  expect rejection.first.number < rejection.second.number
+  expect rejection.first.values == rows[rejection.first.number - 1]
+  expect rejection.second.values == rows[rejection.second.number - 1]
+  expect breaks(rejection.rule, rejection.first.values, rejection.second.values)
+}
+
+fn check_evidence(rule: Rule, evidence: Evidence, rows: [Row], options: Options) {
+  expect 0 <= evidence.checked - evidence.repeats <= options.sample_size
+  if rule.target is none { expect evidence.repeats == 0 }
+
+  var seen = copy rows, unsampled = 0
+  match evidence.status {
+    :confirmed => expect is_true(rule, rows) and evidence.checked == rows.size
+    :unconfirmed(missed) => {
+      if missed.unseen is some(span) { seen.remove_range(span.first - 1, span.last) }
+      unsampled = missed.unsampled
+      expect evidence.checked < rows.size
+    }
+  }
+
+  // Records are left out of a sample only when it's full.
+  expect evidence.checked + unsampled == seen.size
+  value_count = Set.of(seen.map(row => values_in(row, rule.fields))).size
+  expect evidence.checked - evidence.repeats == min(value_count, options.sample_size)
+  if unsampled == 0 { expect is_true(rule, seen) }
+}
+
+fn check_report(report: Report, rows: [Row], options: Options) {
+  findings = report.keys + report.dependencies
+  expect report.record_count == rows.size
+  expect report.keys.all(key => key.rule.target is none)
+  expect report.dependencies.all(dependency => dependency.rule.target is not none)
+  for rejection in report.rejections { check_rejection(rejection, rows) }
+
+  rules = all_rules(options.max_set_size)
+  for finding in findings {
+    check_evidence(finding.rule, finding.evidence, rows, options)
+    expect rules.has(finding.rule)
+    expect findings.count(other => implies(other.rule, finding.rule)) == 1
+    expect not report.rejections.any(it => breaks(finding.rule, it.first.values, it.second.values))
+    if rows.size <= options.sample_size { expect finding.evidence.status == :confirmed }
+  }
+
+  expect report.rejections.all(rejection => rules.has(rejection.rule))
+  for rule in rules {
+    survives = findings.any(finding => implies(finding.rule, rule))
+    expect report.rejections.count(rejection => rejection.rule == rule) == Int(not survives)
+    if is_true(rule, rows) { expect survives }
+  }
+}
+
+fn check_feed(rows: [Row], options: Options) {
+  var finder = Finder.new(names, options)
+  for row in rows { finder.add(row) }
+  check_report(finder.report(), rows, options)
+}
+
+type Value = u8 where it <= 3
+type SetSize = Int where 1 <= it <= 5
+type SampleSize = Int where 1 <= it <= 12
+
+test "any short feed" (
+  cells: List<[Value; 4]>,
+  max_set_size: SetSize,
+  sample_size: SampleSize,
+  seed: u64,
+) {
+  rows = cells.map(row => row.map(value => "{value}"))
+  check_feed(rows, Options { max_set_size, sample_size, seed })
+}
+
+// Random values break every rule at once. Here c follows from a, and d from a and b, until a rare
+// slip, so candidates fail late and their successors have something to miss.
+test "a long, quiet feed" (max_set_size: SetSize, sample_size: SampleSize, seed: u64) {
+  var rng = random.new(seed), rows = List<Row>()
+  spread = 2 + rng.below(8)
+  for _ in 0..60 {
+    a = rng.below(spread)
+    b = rng.below(spread)
+    var numbers = [a, b, a / 2, (a + b) % 3]
+    if rng.below(20) == 0 { numbers[rng.below(4)] = rng.below(spread) }
+    rows.push(numbers.map(number => "{number}"))
+  }
+
+  check_feed(rows, Options { max_set_size, sample_size, seed })
+}
