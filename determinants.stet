@@ -8,7 +8,7 @@
 
 pub module
 
-import ./core/records { Candidate, Pair }
+import ./core/records { Candidate, Field, Pair, Target }
 import ./core/tracker { Survivor, Tracker }
 import ./core/watch
 
@@ -45,6 +45,16 @@ pub data Report {
   keys: List<Finding>,
   dependencies: List<Finding>,
   rejections: List<Rejection>,
+}
+
+// The answer to a question about one rule. A finding may be for a smaller rule that implies it.
+// A rule is untested if nothing settles it and it can't be a candidate, as when it's too large.
+pub type Verdict = confirmed(Finding) | unconfirmed(Finding) | rejected(Rejection) | untested
+
+pub data UnknownField { name: Text }
+
+UnknownField is Shown {
+  fn text(self) -> Text { "no field is called \"{@name}\"" }
 }
 
 pub data DuplicateField { name: Text }
@@ -97,6 +107,23 @@ pub fn Finder.report(self) -> Report {
   }
 }
 
+// Says what the records so far show about one rule, whose fields may be in any order.
+pub fn Finder.verdict(self, rule: Rule) -> Verdict fails UnknownField {
+  candidate = numbered(@fields, rule)
+  if @tracker.search.counterexample(candidate) is some(pair) {
+    return :rejected(rejection(@fields, candidate, pair))
+  }
+
+  reasons = @tracker.survivors().filter(survivor => survivor.candidate.implies(candidate))
+  best = reasons.min_by(reason => (-reason.evidence.checked, reason.candidate.rank()))
+    else return :untested
+
+  match best.evidence.status {
+    :confirmed => :confirmed(finding(@fields, best))
+    :unconfirmed(_) => :unconfirmed(finding(@fields, best))
+  }
+}
+
 fn finding(names: [Text], survivor: Survivor) -> Finding {
   Finding { rule: named(names, survivor.candidate), evidence: survivor.evidence }
 }
@@ -111,4 +138,15 @@ fn named(names: [Text], candidate: Candidate) -> Rule {
     :identity => Rule.key(fields)
     :field(field) => Rule.dependency(fields, names[field])
   }
+}
+
+fn numbered(names: [Text], rule: Rule) -> Candidate fails UnknownField {
+  var fields = rule.fields.map(name => position(names, name)).sorted()
+  fields.dedup()
+  target: Target = if rule.target is some(name) { :field(position(names, name)) } else { :identity }
+  Candidate { fields, target }
+}
+
+fn position(names: [Text], name: Text) -> Field fails UnknownField {
+  names.find(name) else fail UnknownField { name }
 }

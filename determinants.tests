@@ -76,3 +76,35 @@ test "a feed with no fields has no rules" {
   report = finder.report()
   expect report.record_count == 1 and report.keys.is_empty() and report.rejections.is_empty()
 }
+
+test "a question about one rule gets the report's answer" {
+  finder = orders()
+  report = finder.report()
+  expect finder.verdict(Rule.key(["order"])) == :confirmed(report.keys[0])
+  expect finder.verdict(Rule.key(["city", "postal_code", "city"]))
+    == :rejected(report.rejections[5])
+}
+
+test "a rule that follows from a smaller one is answered with that one" {
+  finder = orders()
+  key = finder.report().keys[0]
+  expect finder.verdict(Rule.dependency(["order"], "city")) == :confirmed(key)
+  expect finder.verdict(Rule.key(["order", "postal_code", "city"])) == :confirmed(key)
+}
+
+test "a key that outgrew its sample isn't confirmed" {
+  finder = finder_after(["1,a,x", "2,a,x", "3,a,x"], Options { sample_size: 2 })
+  expect finder.verdict(Rule.key(["order"])) is :unconfirmed(finding)
+    and finding.evidence.checked == 2
+}
+
+test "a rule past the size limit is untested, unless a known pair disproves it" {
+  finder = finder_after(["1,a,x", "1,b,x", "2,a,x"], Options { max_set_size: 1 })
+  expect finder.verdict(Rule.key(["order", "postal_code"])) == :untested
+  expect finder.verdict(Rule.key(["order", "city"])) is :rejected(_)
+}
+
+test "a question can only name the feed's fields" {
+  expect orders().verdict(Rule.key(["zip"])) fails UnknownField { name: "zip" }
+  expect orders().verdict(Rule.dependency(["city"], "zip")) fails UnknownField { name: "zip" }
+}

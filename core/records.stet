@@ -14,6 +14,12 @@ pub type Target = identity | field(Field)
 // rising order.
 pub data Candidate { fields: List<Field>, target: Target }
 
+// Whether the other candidate has to hold if this one does.
+pub fn Candidate.implies(self, other: Candidate) -> Bool {
+  @fields.all(field => other.fields.has(field))
+    and (@target is :identity or @target == other.target)
+}
+
 // A key for sorting candidates, which puts smaller sets first, and a set's key before the rest.
 pub fn Candidate.rank(self) -> (Size, List<Field>, Int) {
   (@fields.size, @fields, if @target is :field(field) { field } else { -1 })

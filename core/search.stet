@@ -27,7 +27,9 @@ pub fn Search.possible_targets(self, fields: [Field]) -> List<Target> {
 }
 
 // Returns a pair that has already been found and that disproves the candidate.
-pub fn Search.known_counterexample(self, candidate: Candidate) -> Pair? {
+pub fn Search.counterexample(self, candidate: Candidate) -> Pair? {
+  if @rejected.get(candidate) is some(pair) { return pair }
+
   // A new candidate most often falls to the pair that has just brought down its subset.
   try @pairs.last_where(pair => pair.disproves(candidate))
 }
@@ -39,10 +41,10 @@ pub fn Search.refute(edit self, pair: Pair) {
   if failed.is_empty() { return }
   @pairs.push(pair)
 
-  while failed.pop() is some((candidate, counterexample)) {
-    @rejected[candidate] = counterexample
+  while failed.pop() is some((candidate, reason)) {
+    @rejected[candidate] = reason
     for larger in @successors(candidate) {
-      if @known_counterexample(larger) is some(known) {
+      if @counterexample(larger) is some(known) {
         failed.push((larger, known))
       } else {
         @standing.get_or_insert(larger.fields, []).push(larger.target)

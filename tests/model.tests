@@ -95,10 +95,27 @@ fn check_report(report: Report, rows: [Row], options: Options) {
   }
 }
 
+fn check_verdict(finder: Finder, report: Report, rule: Rule, rows: [Row]) {
+  reasons = (report.keys + report.dependencies).filter(finding => implies(finding.rule, rule))
+  is_confirmed = reasons.any(reason => reason.evidence.status == :confirmed)
+  is_disproved = report.rejections.any(it => breaks(rule, it.first.values, it.second.values))
+  match finder.verdict(rule) {
+    :confirmed(finding) => expect reasons.has(finding) and is_confirmed and is_true(rule, rows)
+    :unconfirmed(finding) => expect reasons.has(finding) and not is_confirmed
+    :rejected(rejection) => {
+      expect rejection.rule == rule and reasons.is_empty()
+      check_rejection(rejection, rows)
+    }
+    :untested => expect reasons.is_empty() and not is_disproved
+  }
+}
+
 fn check_feed(rows: [Row], options: Options) {
   var finder = Finder.new(names, options)
   for row in rows { finder.add(row) }
-  check_report(finder.report(), rows, options)
+  report = finder.report()
+  check_report(report, rows, options)
+  for rule in all_rules(names.size) { check_verdict(finder, report, rule, rows) }
 }
 
 type Value = u8 where it <= 3
