@@ -8,6 +8,8 @@
 
 pub module
 
+part wording
+
 import ./core/records { Candidate, Field, Pair, Target }
 import ./core/tracker { Survivor, Tracker }
 import ./core/watch
@@ -34,8 +36,13 @@ pub fn Rule.dependency(take fields: List<Text>, take target: Text) -> Rule {
 // A rule that nothing has disproved.
 pub data Finding { rule: Rule, evidence: Evidence }
 
-// A rule, and two records that disprove it.
-pub data Rejection { rule: Rule, first: Frozen<Record>, second: Frozen<Record> }
+// A rule, and two records that disprove it. The header names the records' values.
+pub data Rejection {
+  rule: Rule,
+  first: Frozen<Record>,
+  second: Frozen<Record>,
+  header: Frozen<List<Text>>,
+}
 
 // Each list has smaller sets first, and then follows the order of the fields. A rule that follows
 // from a finding isn't listed, so neither is what a key decides.
@@ -98,12 +105,13 @@ pub fn Finder.report(self) -> Report {
   key_fields = Set.of(keys.map(key => key.candidate.fields))
   dependencies = survivors.filter(survivor => not key_fields.has(survivor.candidate.fields))
   rejected = @tracker.search.rejected.entry_list().sorted_by(entry => entry.key.rank())
+  header = Frozen.of(@fields)
   Report {
     fields: @fields,
     record_count: @tracker.record_count,
     keys: keys.map(survivor => finding(@fields, survivor)),
     dependencies: dependencies.map(survivor => finding(@fields, survivor)),
-    rejections: rejected.map(entry => rejection(@fields, entry.key, entry.value)),
+    rejections: rejected.map(entry => rejection(header, entry.key, entry.value)),
   }
 }
 
@@ -111,7 +119,7 @@ pub fn Finder.report(self) -> Report {
 pub fn Finder.verdict(self, rule: Rule) -> Verdict fails UnknownField {
   candidate = numbered(@fields, rule)
   if @tracker.search.counterexample(candidate) is some(pair) {
-    return :rejected(rejection(@fields, candidate, pair))
+    return :rejected(rejection(Frozen.of(@fields), candidate, pair))
   }
 
   reasons = @tracker.survivors().filter(survivor => survivor.candidate.implies(candidate))
@@ -128,8 +136,8 @@ fn finding(names: [Text], survivor: Survivor) -> Finding {
   Finding { rule: named(names, survivor.candidate), evidence: survivor.evidence }
 }
 
-fn rejection(names: [Text], candidate: Candidate, pair: Pair) -> Rejection {
-  Rejection { rule: named(names, candidate), first: pair.first, second: pair.second }
+fn rejection(header: Frozen<List<Text>>, candidate: Candidate, pair: Pair) -> Rejection {
+  Rejection { rule: named(header.value, candidate), first: pair.first, second: pair.second, header }
 }
 
 fn named(names: [Text], candidate: Candidate) -> Rule {

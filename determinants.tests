@@ -108,3 +108,38 @@ test "a question can only name the feed's fields" {
   expect orders().verdict(Rule.key(["zip"])) fails UnknownField { name: "zip" }
   expect orders().verdict(Rule.dependency(["city"], "zip")) fails UnknownField { name: "zip" }
 }
+
+test "a report reads as sentences" {
+  expect "{orders().report()}" == """
+    4 records
+
+    Keys:
+      confirmed: order is a key (checked 4 records)
+
+    Dependencies:
+      confirmed: postal_code decides city (checked 4 records, with 1 repeat)
+
+    Rejections:
+      rejected: postal_code is a key (records 1 and 4 both have "10115")
+      rejected: postal_code decides order (records 1 and 4 both have "10115", but then "1" and "4")
+      rejected: city is a key (records 1 and 2 both have "Berlin")
+      rejected: city decides order (records 1 and 2 both have "Berlin", but then "1" and "2")
+      rejected: city decides postal_code (records 1 and 2 both have "Berlin", but then "10115" and "10117")
+      rejected: (postal_code, city) is a key (records 1 and 4 both have ("10115", "Berlin"))
+      rejected: (postal_code, city) decides order (records 1 and 4 both have ("10115", "Berlin"), but then "1" and "4")
+    """
+}
+
+test "an unconfirmed finding says both kinds of record that it missed" {
+  missed = Missed { unsampled: 1500, unseen: Span { first: 11, last: 70 } }
+  evidence = Evidence { status: :unconfirmed(missed), checked: 10, repeats: 0 }
+  expect "{Finding { rule: Rule.key(["a", "b"]), evidence }}"
+    == "unconfirmed: (a, b) is a key (checked 10 records; missed 1,500 outside its sample, "
+      + "and records 11 to 70, before it was a candidate)"
+}
+
+test "a value can't add lines to a report" {
+  verdict = finder_after(["1,a\n\u{9b},x", "2,a\n\u{9b},x"]).verdict(Rule.key(["postal_code"]))
+  expect "{verdict}"
+    == "rejected: postal_code is a key (records 1 and 2 both have \"a\\n\u{fffd}\")"
+}

@@ -1,0 +1,102 @@
+// Puts results into words for people to read.
+
+part of determinants
+
+import json
+import printf { replace_control_chars }
+
+pub Rule is Shown {
+  fn text(self) -> Text {
+    subject = together(@fields.map(name => replace_control_chars(name)))
+    if @target is some(name) {
+      "{subject} decides {replace_control_chars(name)}"
+    } else {
+      "{subject} is a key"
+    }
+  }
+}
+
+pub Finding is Shown {
+  fn text(self) -> Text {
+    var support = "checked {@evidence.checked.with_noun("record", "records")}"
+    if @rule.target is not none {
+      support.add(", with {@evidence.repeats.with_noun("repeat", "repeats")}")
+    }
+
+    match @evidence.status {
+      :confirmed => "confirmed: {@rule} ({support})"
+      :unconfirmed(missed) => "unconfirmed: {@rule} ({support}; missed {what_was_missed(missed)})"
+    }
+  }
+}
+
+pub Rejection is Shown {
+  fn text(self) -> Text {
+    both = "records {@first.number} and {@second.number}"
+    var reason = "{both} both have {@show(@first.value, @rule.fields)}"
+    if @rule.target is some(name) {
+      reason.add(", but then {@show(@first.value, [name])} and {@show(@second.value, [name])}")
+    }
+
+    "rejected: {@rule} ({reason})"
+  }
+}
+
+pub Verdict is Shown {
+  fn text(self) -> Text {
+    match self {
+      :confirmed(found) | :unconfirmed(found) => "{found}"
+      :rejected(rejected) => "{rejected}"
+      :untested => "untested"
+    }
+  }
+}
+
+pub Report is Shown {
+  fn text(self) -> Text {
+    var out = @record_count.with_noun("record", "records")
+    add_section(edit out, "Keys", @keys)
+    add_section(edit out, "Dependencies", @dependencies)
+    add_section(edit out, "Rejections", @rejections)
+    out
+  }
+}
+
+fn add_section<T: Shown>(edit out: Text, title: Str, items: [T]) {
+  out.add("\n\n{title}:")
+  if items.is_empty() { out.add(" none") }
+  for item in items { out.add("\n  {item}") }
+}
+
+fn what_was_missed(missed: Missed) -> Text {
+  var parts = List<Text>()
+  if missed.unsampled > 0 {
+    parts.push("{missed.unsampled.with_commas()} outside its sample")
+  }
+
+  if missed.unseen is some(span) {
+    numbers = if span.first == span.last {
+      "record {span.first}"
+    } else {
+      "records {span.first} to {span.last}"
+    }
+
+    parts.push("{numbers}, before it was a candidate")
+  }
+
+  parts.join(", and ")
+}
+
+// Values are quoted, so that an empty one or a stray space can be seen.
+fn Rejection.show(self, record: Record, names: [Text]) -> Text {
+  values = names.map(name => {
+    at = @header.value.find(name) else panic("a rejection's header has its rule's fields")
+    replace_control_chars(json.quote(record.values[at]))
+  })
+
+  together(values)
+}
+
+fn together(words: [Text]) -> Text {
+  if words is [only] { only } else { "({words.join(", ")})" }
+}
