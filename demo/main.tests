@@ -1,0 +1,30 @@
+import system { FakeLog, FakeStdin, FakeStdout }
+
+const orders: [u8] = embed "orders.csv"
+
+// Returns the exit code and what was printed.
+fn run(input: [u8]) -> (u8, Text) {
+  var stdout = FakeStdout.new()
+  code = with Console = edit stdout, Stdin = FakeStdin.new(input), Log = FakeLog.new() { main() }
+  (code, stdout.out.utf8_lossy())
+}
+
+test "the sample orders have a key of two fields" {
+  (code, printed) = run(orders)
+  expect code == 0
+  expect printed.lines().first_items(9) == [
+    "6 records",
+    "",
+    "Keys:",
+    "  confirmed: (order, line) is a key (checked 6 records)",
+    "",
+    "Dependencies:",
+    "  confirmed: order decides postal_code (checked 6 records, with 2 repeats)",
+    "  confirmed: order decides city (checked 6 records, with 2 repeats)",
+    "  confirmed: postal_code decides city (checked 6 records, with 3 repeats)",
+  ]
+}
+
+test "input that isn't a table gets no report" {
+  expect run(each("", "a,a\n1,2\n", "a,b\n1\n", "a,b\n1,\"2\n")) == (1, "")
+}
