@@ -23,7 +23,8 @@ pub fn Search.new(field_count: Size, max_set_size: Size) -> Search {
 
 // Returns what a set of fields might still decide, including what one of its subsets may.
 pub fn Search.possible_targets(self, fields: [Field]) -> List<Target> {
-  targets_of(fields, @field_count).filter(target => not @rejected.has(Candidate { fields, target }))
+  targets_of(fields, @field_count)
+    .filter(target => not @rejected.has(Candidate { fields: copy fields, target }))
 }
 
 // Returns a pair that has already been found and that disproves the candidate.
