@@ -79,9 +79,12 @@ WrongWidth is Shown {
 }
 
 pub type Finder { pub readonly fields: List<Text>, tracker: Tracker }
+  claim are_distinct(@fields)
 
 // Starts on a feed whose records have these fields.
 pub fn Finder.new(fields: [Text], options: Options = Options {}) -> Finder fails DuplicateField {
+  claim if succeeds { result.fields == fields and result.feed().is_empty() }
+
   for at, name in fields {
     if fields[..at].has(name) { fail DuplicateField { name } }
   }
@@ -91,6 +94,15 @@ pub fn Finder.new(fields: [Text], options: Options = Options {}) -> Finder fails
 
 // Takes the next record, as one value for each field. A record that's refused isn't counted.
 pub fn Finder.add(edit self, take values: List<Text>) fails WrongWidth {
+  claim fails == ((old values).size != @fields.size)
+  claim if fails { identical(self, old self) }
+  claim @fields == old @fields
+  claim if succeeds {
+    @feed().size == (old self).feed().size + 1
+      and (old self).feed().is_prefix_of(@feed())
+      and @feed()[@feed().size - 1].values == old values
+  }
+
   if values.size != @fields.size {
     fail WrongWidth { expected: @fields.size, found: values.size }
   }
@@ -100,6 +112,9 @@ pub fn Finder.add(edit self, take values: List<Text>) fails WrongWidth {
 
 // Reports on the records so far. More can be added afterward.
 pub fn Finder.report(self) -> Report {
+  claim every each in result.rejections { each.is_proved_by(@fields, @feed()) }
+  claim every each in result.rejections { not each.rule.holds_in(@fields, @feed()) }
+
   survivors = @tracker.survivors().sorted_by(survivor => survivor.candidate.rank())
   keys = survivors.filter(survivor => survivor.candidate.target is :identity)
   key_fields = Set.of(keys.map(key => key.candidate.fields))
@@ -117,6 +132,10 @@ pub fn Finder.report(self) -> Report {
 
 // Says what the records so far show about one rule, whose fields may be in any order.
 pub fn Finder.verdict(self, rule: Rule) -> Verdict fails UnknownField {
+  claim if succeeds and result is :rejected(each) {
+    each.is_proved_by(@fields, @feed()) and not rule.holds_in(@fields, @feed())
+  }
+
   candidate = numbered(@fields, rule)
   if @tracker.search.counterexample(candidate) is some(pair) {
     return :rejected(rejection(Frozen.of(@fields), candidate, pair))
@@ -133,14 +152,22 @@ pub fn Finder.verdict(self, rule: Rule) -> Verdict fails UnknownField {
 }
 
 fn finding(names: [Text], survivor: Survivor) -> Finding {
+  proved require are_distinct(names)
+
   Finding { rule: named(names, survivor.candidate), evidence: survivor.evidence }
 }
 
 fn rejection(header: Frozen<List<Text>>, candidate: Candidate, pair: Pair) -> Rejection {
+  proved require are_distinct(header.value)
+
   Rejection { rule: named(header.value, candidate), first: pair.first, second: pair.second, header }
 }
 
 fn named(names: [Text], candidate: Candidate) -> Rule {
+  proved require are_distinct(names)
+
+  claim result.means(names, candidate)
+
   fields = candidate.fields.map(field => names[field])
   match candidate.target {
     :identity => Rule.key(fields)
@@ -149,6 +176,10 @@ fn named(names: [Text], candidate: Candidate) -> Rule {
 }
 
 fn numbered(names: [Text], rule: Rule) -> Candidate fails UnknownField {
+  proved require are_distinct(names)
+
+  claim if succeeds { rule.means(names, result) }
+
   var fields = rule.fields.map(name => position(names, name)).sorted()
   fields.dedup()
   target: Target = if rule.target is some(name) { :field(position(names, name)) } else { :identity }
@@ -157,4 +188,49 @@ fn numbered(names: [Text], rule: Rule) -> Candidate fails UnknownField {
 
 fn position(names: [Text], name: Text) -> Field fails UnknownField {
   names.find(name) else fail UnknownField { name }
+}
+
+// The claims above are written in these terms, which are never compiled.
+
+// Every record that has been added, in order.
+pub spec fn Finder.feed(self) -> [Record] { @tracker.feed }
+
+// Whether two records, whose values have these names, go against the rule.
+pub spec fn Rule.is_broken_by(self, names: [Text], a: Record, b: Record) -> Bool {
+  share_fields = every at, name in names {
+    if @fields.has(name) { a.values.get(at) == b.values.get(at) }
+  }
+
+  if @target is some(target) {
+    share_fields
+      and any at, name in names { name == target and a.values.get(at) != b.values.get(at) }
+  } else {
+    share_fields and a.number != b.number
+  }
+}
+
+pub spec fn Rule.holds_in(self, names: [Text], feed: [Record]) -> Bool {
+  every a in feed {
+    every b in feed { not @is_broken_by(names, a, b) }
+  }
+}
+
+pub spec fn Rejection.is_proved_by(self, names: [Text], feed: [Record]) -> Bool {
+  @header.value == names
+    and @first.value.is_from(feed)
+    and @second.value.is_from(feed)
+    and @rule.is_broken_by(names, @first.value, @second.value)
+}
+
+// Whether the rule says by name what the candidate says by position.
+spec fn Rule.means(self, names: [Text], candidate: Candidate) -> Bool {
+  every a: Record {
+    every b: Record { @is_broken_by(names, a, b) == candidate.is_broken_by(a, b) }
+  }
+}
+
+spec fn are_distinct(names: [Text]) -> Bool {
+  every i in 0..names.size {
+    every j in 0..i { names[i] != names[j] }
+  }
 }

@@ -29,10 +29,14 @@ pub fn Candidate.rank(self) -> (Size, List<Field>, Int) {
 pub data Pair { first: Frozen<Record>, second: Frozen<Record> }
 
 pub fn agree_on(a: Record, b: Record, fields: [Field]) -> Bool {
+  claim result == same_in(a, b, fields)
+
   fields.all(field => a.values[field] == b.values[field])
 }
 
 pub fn differ_on(a: Record, b: Record, target: Target) -> Bool {
+  claim result == not same_target(a, b, target)
+
   match target {
     :identity => a.number != b.number
     :field(field) => a.values[field] != b.values[field]
@@ -40,6 +44,8 @@ pub fn differ_on(a: Record, b: Record, target: Target) -> Bool {
 }
 
 pub fn Pair.disproves(self, candidate: Candidate) -> Bool {
+  claim result == candidate.is_broken_by(@first.value, @second.value)
+
   agree_on(@first.value, @second.value, candidate.fields)
     and differ_on(@first.value, @second.value, candidate.target)
 }
@@ -52,4 +58,30 @@ pub fn targets_of(fields: [Field], field_count: Size) -> List<Target> {
   }
 
   targets
+}
+
+// The claims are written in these terms, which are kept apart from the code that they judge.
+
+pub spec fn same_in(a: Record, b: Record, fields: [Field]) -> Bool {
+  every field in fields { a.values.get(field) == b.values.get(field) }
+}
+
+pub spec fn same_target(a: Record, b: Record, target: Target) -> Bool {
+  match target {
+    :identity => a.number == b.number
+    :field(field) => a.values.get(field) == b.values.get(field)
+  }
+}
+
+pub spec fn Candidate.is_broken_by(self, a: Record, b: Record) -> Bool {
+  same_in(a, b, @fields) and not same_target(a, b, @target)
+}
+
+// Whether this is the record that the feed has under its number.
+pub spec fn Record.is_from(self, feed: [Record]) -> Bool {
+  1 <= @number <= feed.size and feed[@number - 1] == self
+}
+
+pub spec fn Pair.is_from(self, feed: [Record]) -> Bool {
+  @first.value.is_from(feed) and @second.value.is_from(feed)
 }

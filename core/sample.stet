@@ -23,6 +23,8 @@ pub type Sample {
 }
 
 pub fn Sample.new(take fields: List<Field>, capacity: Size) -> Sample {
+  claim every hash: u64 { result.first_with(hash) is none }
+
   Sample { fields, capacity }
 }
 
@@ -31,6 +33,13 @@ pub fn Sample.value_count(self) -> Size { @entries.size }
 // Takes in a record, given the hash of its values in this sample's fields. If the sample has an
 // earlier record with the same values, it returns the first of those.
 pub fn Sample.offer(edit self, record: Frozen<Record>, hash: u64) -> Frozen<Record>? {
+  claim if result is some(earlier) { (old self).first_with(hash) == earlier.value }
+  claim every other: u64 {
+    if @first_with(other) is some(first) {
+      first == record.value or (old self).first_with(other) == first
+    }
+  }
+
   if @cutoff is some(cutoff) and hash >= cutoff {
     @left_out += 1
     return none
@@ -64,3 +73,7 @@ fn Sample.drop_highest(edit self) {
 }
 
 fn is_higher(a: u64, b: u64) -> Bool { a > b }
+
+pub spec fn Sample.first_with(self, hash: u64) -> Record? {
+  if @entries.get(hash) is some(entry) { entry.first.value } else { none }
+}

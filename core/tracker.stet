@@ -27,9 +27,17 @@ pub type Tracker {
   watches: List<Watch>,
   // The first records. Most candidates fail early, so their successors can catch up on them all.
   opening: List<HashedRecord> = [],
+  // Every record so far, for the claims to speak of. It takes no memory.
+  pub readonly feed: ProofOnly<List<Record>> = proof_only([]),
 }
+  claim @feed.size == @record_count and every at, record in @feed { record.number == at + 1 }
+  claim @search.is_from(@feed)
+  claim every watch in @watches { watch.is_from(@feed) }
+  claim every kept in @opening { kept.record.value.is_from(@feed) }
 
 pub fn Tracker.new(field_count: Size, options: Options) -> Tracker {
+  claim result.feed.is_empty()
+
   search = Search.new(field_count, options.max_set_size)
   watches = search.standing.map((fields, _) => new_watch(search, fields, options))
   Tracker { options, search, watches }
@@ -41,8 +49,12 @@ fn new_watch(search: Search, fields: [Field], options: Options) -> Watch {
 
 // Takes the next record, which has one value for each field.
 pub fn Tracker.add(edit self, take values: List<Text>) {
+  claim @feed.size == old @feed.size + 1 and (old @feed).is_prefix_of(@feed)
+  claim @feed[@feed.size - 1].values == old values
+
   @record_count += 1
   newest = HashedRecord.new(Record { number: @record_count, values }, @options.seed)
+  @feed = proof_only(@feed + [newest.record.value])
   if @opening.size < @options.sample_size { @opening.push(newest) }
 
   rejected_before = @search.rejected.size
@@ -54,6 +66,10 @@ pub fn Tracker.add(edit self, take values: List<Text>) {
 }
 
 fn Tracker.update_watches(edit self, newest: HashedRecord) {
+  proved require newest.record.value.is_from(@feed)
+
+  claim @feed == old @feed
+
   // A new watch may reject more candidates as it catches up, and their successors need watches too.
   loop {
     @watches.retain(watch => @search.standing.has(watch.fields()))
@@ -62,7 +78,7 @@ fn Tracker.update_watches(edit self, newest: HashedRecord) {
     if unwatched.is_empty() { return }
     for fields in unwatched {
       var watch = new_watch(@search, fields, @options)
-      if catch_up(edit watch, edit @search, @opening, newest) { @watches.push(watch) }
+      if catch_up(edit watch, edit @search, @opening, newest, @feed) { @watches.push(watch) }
     }
   }
 }
@@ -74,7 +90,13 @@ fn catch_up(
   edit search: Search,
   opening: [HashedRecord],
   newest: HashedRecord,
+  feed: ProofOnly<List<Record>>,
 ) -> Bool {
+  proved require watch.is_from(feed) and search.is_from(feed) and newest.record.value.is_from(feed)
+  proved require every kept in opening { kept.record.value.is_from(feed) }
+
+  claim watch.is_from(feed) and search.is_from(feed)
+
   if not search.standing.has(watch.fields()) { return false }
   for kept in opening {
     if watch.check(kept) is some(pair) {

@@ -2,7 +2,7 @@
 // choose the same values, so they share one sample.
 
 import ./hashing { HashedRecord }
-import ./records { Field, Pair, Target, differ_on }
+import ./records { Field, Pair, Record, Target, differ_on }
 import ./sample { Sample }
 
 // The records with these numbers, including both ends.
@@ -34,9 +34,17 @@ pub type Watch {
   // The number of the last record that was checked or skipped.
   pub readonly latest: Size = 0,
   unseen: Span? = none,
+  pub readonly seen: ProofOnly<List<HashedRecord>> = proof_only([]),
 }
+  claim every hash: u64 {
+    if @sample.first_with(hash) is some(first) {
+      any each in @seen { each.record.value == first }
+    }
+  }
 
 pub fn Watch.new(take fields: List<Field>, take targets: List<Target>, capacity: Size) -> Watch {
+  claim result.seen.is_empty() and result.latest == 0
+
   Watch { sample: Sample.new(fields, capacity), targets }
 }
 
@@ -47,7 +55,13 @@ pub fn Watch.fields(self) -> [Field] { @sample.fields }
 pub fn Watch.check(edit self, next: HashedRecord) -> Pair? {
   require next.record.number == @latest + 1
 
+  claim @seen == old @seen + [next] and @latest == old @latest + 1
+  claim if result is some(pair) {
+    pair.second == next.record and any each in old @seen { each.record == pair.first }
+  }
+
   @latest += 1
+  @seen = proof_only(@seen + [next])
   earlier = try @sample.offer(next.record, next.hash(@sample.fields))
   if not @targets.any(target => differ_on(earlier.value, next.record.value, target)) { return none }
   @targets.retain(target => not differ_on(earlier.value, next.record.value, target))
@@ -72,4 +86,8 @@ pub fn Watch.evidence(self) -> Evidence {
   }
 
   Evidence { status, checked: @sample.covered, repeats: @sample.covered - @sample.value_count() }
+}
+
+pub spec fn Watch.is_from(self, feed: [Record]) -> Bool {
+  every each in @seen { each.record.value.is_from(feed) }
 }
