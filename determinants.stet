@@ -14,7 +14,7 @@ import ./core/records { Candidate, Field, Pair, Target }
 import ./core/tracker { Survivor, Tracker }
 import ./core/watch
 
-pub type Positive = tracker.Positive
+pub type Positive = records.Positive
 
 pub type Options = tracker.Options
 pub type Record = records.Record
@@ -112,6 +112,9 @@ pub fn Finder.add(edit self, take values: List<Text>) fails WrongWidth {
 
 // Reports on the records so far. More can be added afterward.
 pub fn Finder.report(self) -> Report {
+  claim result.fields == @fields and result.record_count == @feed().size
+  claim every each in result.keys { each.is_honest(@fields, @feed()) }
+  claim every each in result.dependencies { each.is_honest(@fields, @feed()) }
   claim every each in result.rejections { each.is_proved_by(@fields, @feed()) }
   claim every each in result.rejections { not each.rule.holds_in(@fields, @feed()) }
 
@@ -119,19 +122,41 @@ pub fn Finder.report(self) -> Report {
   keys = survivors.filter(survivor => survivor.candidate.target is :identity)
   key_fields = Set.of(keys.map(key => key.candidate.fields))
   dependencies = survivors.filter(survivor => not key_fields.has(survivor.candidate.fields))
-  rejected = @tracker.search.rejected.entry_list().sorted_by(entry => entry.key.rank())
-  header = Frozen.of(@fields)
   Report {
     fields: @fields,
     record_count: @tracker.record_count,
-    keys: keys.map(survivor => finding(@fields, survivor)),
-    dependencies: dependencies.map(survivor => finding(@fields, survivor)),
-    rejections: rejected.map(entry => rejection(header, entry.key, entry.value)),
+    keys: @findings(keys),
+    dependencies: @findings(dependencies),
+    rejections: @rejections(),
   }
+}
+
+fn Finder.findings(self, survivors: [Survivor]) -> List<Finding> {
+  proved require every survivor in survivors { survivor.is_honest(@feed()) }
+
+  claim every each in result { each.is_honest(@fields, @feed()) }
+
+  survivors.map(survivor => @finding(survivor))
+}
+
+fn Finder.rejections(self) -> List<Rejection> {
+  claim every each in result { each.is_proved_by(@fields, @feed()) }
+
+  header = Frozen.of(@fields)
+  rejected = @tracker.search.rejected.entry_list().sorted_by(entry => entry.key.rank())
+  rejected.map(entry => rejection(header, entry.key, entry.value))
 }
 
 // Says what the records so far show about one rule, whose fields may be in any order.
 pub fn Finder.verdict(self, rule: Rule) -> Verdict fails UnknownField {
+  claim if succeeds and result is :confirmed(each) {
+    each.evidence.checked == @feed().size and rule.holds_in(@fields, @feed())
+  }
+
+  claim if succeeds and result is :unconfirmed(each) {
+    each.evidence.status is :unconfirmed(_) and each.evidence.accounts_for(@feed().size)
+  }
+
   claim if succeeds and result is :rejected(each) {
     each.is_proved_by(@fields, @feed()) and not rule.holds_in(@fields, @feed())
   }
@@ -146,15 +171,16 @@ pub fn Finder.verdict(self, rule: Rule) -> Verdict fails UnknownField {
     else return :untested
 
   match best.evidence.status {
-    :confirmed => :confirmed(finding(@fields, best))
-    :unconfirmed(_) => :unconfirmed(finding(@fields, best))
+    :confirmed => :confirmed(@finding(best))
+    :unconfirmed(_) => :unconfirmed(@finding(best))
   }
 }
 
-fn finding(names: [Text], survivor: Survivor) -> Finding {
-  proved require are_distinct(names)
+fn Finder.finding(self, survivor: Survivor) -> Finding {
+  claim result.evidence == survivor.evidence
+  claim if survivor.is_honest(@feed()) { result.is_honest(@fields, @feed()) }
 
-  Finding { rule: named(names, survivor.candidate), evidence: survivor.evidence }
+  Finding { rule: named(@fields, survivor.candidate), evidence: survivor.evidence }
 }
 
 fn rejection(header: Frozen<List<Text>>, candidate: Candidate, pair: Pair) -> Rejection {
@@ -220,6 +246,11 @@ pub spec fn Rejection.is_proved_by(self, names: [Text], feed: [Record]) -> Bool 
     and @first.value.is_from(feed)
     and @second.value.is_from(feed)
     and @rule.is_broken_by(names, @first.value, @second.value)
+}
+
+pub spec fn Finding.is_honest(self, names: [Text], feed: [Record]) -> Bool {
+  @evidence.accounts_for(feed.size)
+    and if @evidence.status is :confirmed { @rule.holds_in(names, feed) }
 }
 
 // Whether the rule says by name what the candidate says by position.

@@ -1,5 +1,7 @@
 // Records, the rules that they might follow, and what it takes to disprove one.
 
+pub type Positive = Size where it >= 1
+
 // A field's position in a record.
 pub type Field = Size
 
@@ -75,6 +77,12 @@ pub spec fn same_target(a: Record, b: Record, target: Target) -> Bool {
 
 pub spec fn Candidate.is_broken_by(self, a: Record, b: Record) -> Bool {
   same_in(a, b, @fields) and not same_target(a, b, @target)
+}
+
+pub spec fn Candidate.holds_in(self, feed: [Record]) -> Bool {
+  every a in feed {
+    every b in feed { not @is_broken_by(a, b) }
+  }
 }
 
 // Whether this is the record that the feed has under its number.

@@ -4,10 +4,10 @@
 // the sample has been there since it first appeared, and no record that has it was overlooked. A
 // sample of records chosen by chance would seldom hold both halves of a duplicate.
 
-import ./records { Field, Record, agree_on }
+import ./records { Field, Positive, Record, agree_on }
 
 // The first record that had a value, and how many have had it.
-data Entry { first: Frozen<Record>, count: Size }
+data Entry { first: Frozen<Record>, count: Positive }
 
 pub type Sample {
   pub readonly fields: List<Field>,
@@ -23,6 +23,7 @@ pub type Sample {
 }
 
 pub fn Sample.new(take fields: List<Field>, capacity: Size) -> Sample {
+  claim result.covered == 0 and result.left_out == 0
   claim every hash: u64 { result.first_with(hash) is none }
 
   Sample { fields, capacity }
@@ -33,11 +34,21 @@ pub fn Sample.value_count(self) -> Size { @entries.size }
 // Takes in a record, given the hash of its values in this sample's fields. If the sample has an
 // earlier record with the same values, it returns the first of those.
 pub fn Sample.offer(edit self, record: Frozen<Record>, hash: u64) -> Frozen<Record>? {
+  claim @fields == old @fields
+  claim @covered + @left_out == old @covered + old @left_out + 1 and @left_out >= old @left_out
   claim if result is some(earlier) { (old self).first_with(hash) == earlier.value }
   claim every other: u64 {
     if @first_with(other) is some(first) {
       first == record.value or (old self).first_with(other) == first
     }
+  }
+
+  // Unless something was left out, the record now has an entry, and no other entry was lost.
+  claim if @left_out == old @left_out {
+    @first_with(hash) == (if result is some(earlier) { earlier.value } else { record.value })
+      and every other: u64 {
+        if (old self).first_with(other) is some(first) { @first_with(other) == first }
+      }
   }
 
   if @cutoff is some(cutoff) and hash >= cutoff {

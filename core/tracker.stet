@@ -2,11 +2,9 @@
 // watches so that there's one for each set of fields with a standing candidate.
 
 import ./hashing { HashedRecord }
-import ./records { Candidate, Field, Record }
+import ./records { Candidate, Field, Positive, Record }
 import ./search { Search }
-import ./watch { Evidence, Watch }
-
-pub type Positive = Size where it >= 1
+import ./watch { Evidence, Watch, what_is_confirmed_holds }
 
 pub data Options {
   // The most fields in a key, or on the deciding side of a dependency.
@@ -32,8 +30,10 @@ pub type Tracker {
 }
   claim @feed.size == @record_count and every at, record in @feed { record.number == at + 1 }
   claim @search.is_from(@feed)
-  claim every watch in @watches { watch.is_from(@feed) }
-  claim every kept in @opening { kept.record.value.is_from(@feed) }
+  claim every watch in @watches {
+    watch.is_from(@feed, @options.seed) and watch.latest == @record_count
+  }
+  claim every kept in @opening { kept.is_from(@feed, @options.seed) }
 
 pub fn Tracker.new(field_count: Size, options: Options) -> Tracker {
   claim result.feed.is_empty()
@@ -66,7 +66,7 @@ pub fn Tracker.add(edit self, take values: List<Text>) {
 }
 
 fn Tracker.update_watches(edit self, newest: HashedRecord) {
-  proved require newest.record.value.is_from(@feed)
+  proved require newest.is_from(@feed, @options.seed) and newest.record.number == @record_count
 
   claim @feed == old @feed
 
@@ -92,10 +92,12 @@ fn catch_up(
   newest: HashedRecord,
   feed: ProofOnly<List<Record>>,
 ) -> Bool {
-  proved require watch.is_from(feed) and search.is_from(feed) and newest.record.value.is_from(feed)
-  proved require every kept in opening { kept.record.value.is_from(feed) }
+  proved require watch.is_from(feed, newest.seed) and search.is_from(feed) and watch.latest == 0
+  proved require newest.record.value.is_from(feed) and newest.record.number == feed.size
+  proved require every kept in opening { kept.is_from(feed, newest.seed) }
 
-  claim watch.is_from(feed) and search.is_from(feed)
+  claim watch.is_from(feed, newest.seed) and search.is_from(feed)
+  claim if result { watch.latest == feed.size }
 
   if not search.standing.has(watch.fields()) { return false }
   for kept in opening {
@@ -115,15 +117,26 @@ fn catch_up(
 
 // Returns each standing candidate with its evidence, in no particular order.
 pub fn Tracker.survivors(self) -> List<Survivor> {
+  claim every survivor in result { survivor.is_honest(@feed) }
+
   var found = List<Survivor>()
   for watch in @watches {
     standing = @search.standing[watch.fields()]
     for target in watch.targets {
       if not standing.has(target) { continue }
       candidate = Candidate { fields: watch.fields(), target }
+      proof if watch.has_missed_nothing() {
+        what_is_confirmed_holds(watch, target, @feed, @options.seed)
+      }
+
       found.push(Survivor { candidate, evidence: watch.evidence() })
     }
   }
 
   found
+}
+
+pub spec fn Survivor.is_honest(self, feed: [Record]) -> Bool {
+  @evidence.accounts_for(feed.size)
+    and if @evidence.status is :confirmed { @candidate.holds_in(feed) }
 }

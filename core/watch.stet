@@ -1,8 +1,8 @@
 // Checks records against all that one set of fields might decide. Those candidates would each
 // choose the same values, so they share one sample.
 
-import ./hashing { HashedRecord }
-import ./records { Field, Pair, Record, Target, differ_on }
+import ./hashing { HashedRecord, same_values_have_one_hash }
+import ./records { Candidate, Field, Pair, Record, Target, differ_on, same_in, same_target }
 import ./sample { Sample }
 
 // The records with these numbers, including both ends.
@@ -41,6 +41,20 @@ pub type Watch {
       any each in @seen { each.record.value == first }
     }
   }
+  claim @sample.covered + @sample.left_out == @seen.size
+  claim if @unseen is some(span) {
+    1 <= span.first <= span.last <= @latest and @seen.size + span.last - span.first + 1 == @latest
+  } else {
+    @seen.size == @latest and every at, each in @seen { each.record.number == at + 1 }
+  }
+
+  // While nothing is left out, each record agrees with the first one that had its hash.
+  claim if @sample.left_out == 0 {
+    every each in @seen {
+      @sample.first_with(each.hash_of(@sample.fields)) is some(first)
+        and every target in @targets { same_target(first, each.record.value, target) }
+    }
+  }
 
 pub fn Watch.new(take fields: List<Field>, take targets: List<Target>, capacity: Size) -> Watch {
   claim result.seen.is_empty() and result.latest == 0
@@ -72,6 +86,8 @@ pub fn Watch.check(edit self, next: HashedRecord) -> Pair? {
 pub fn Watch.skip_to(edit self, number: Size) {
   require number > @latest, @unseen is none
 
+  claim @seen == old @seen and @latest == number - 1
+
   if number == @latest + 1 { return }
   @unseen = Span { first: @latest + 1, last: number - 1 }
   @latest = number - 1
@@ -79,6 +95,9 @@ pub fn Watch.skip_to(edit self, number: Size) {
 
 // Returns the evidence for each target that's left.
 pub fn Watch.evidence(self) -> Evidence {
+  claim result.accounts_for(@latest)
+  claim (result.status is :confirmed) == @has_missed_nothing()
+
   status: Status = if @sample.left_out == 0 and @unseen is none {
     :confirmed
   } else {
@@ -88,6 +107,34 @@ pub fn Watch.evidence(self) -> Evidence {
   Evidence { status, checked: @sample.covered, repeats: @sample.covered - @sample.value_count() }
 }
 
-pub spec fn Watch.is_from(self, feed: [Record]) -> Bool {
-  every each in @seen { each.record.value.is_from(feed) }
+pub spec fn Watch.is_from(self, feed: [Record], seed: u64) -> Bool {
+  every each in @seen { each.is_from(feed, seed) }
+}
+
+pub spec fn Watch.has_missed_nothing(self) -> Bool { @sample.left_out == 0 and @unseen is none }
+
+// Whether each of this many records is counted once, as either checked or missed, and the status
+// is confirmed exactly when none was missed.
+pub spec fn Evidence.accounts_for(self, record_count: Int) -> Bool {
+  :unconfirmed(missed) = @status else return @checked == record_count
+  unseen = if missed.unseen is some(span) { span.last - span.first + 1 } else { 0 }
+  @checked < record_count and @checked + missed.unsampled + unseen == record_count
+}
+
+pub proof fn what_is_confirmed_holds(watch: Watch, target: Target, feed: [Record], seed: u64) {
+  require watch.has_missed_nothing(), watch.targets.has(target)
+  require watch.is_from(feed, seed), watch.latest == feed.size
+
+  claim Candidate { fields: watch.fields(), target }.holds_in(feed)
+
+  prove every i in 0..feed.size {
+    every j in 0..feed.size {
+      if same_in(feed[i], feed[j], watch.fields()) { same_target(feed[i], feed[j], target) }
+    }
+  } by {
+    prove watch.seen[i].record.value == feed[i] and watch.seen[j].record.value == feed[j]
+    if same_in(feed[i], feed[j], watch.fields()) {
+      same_values_have_one_hash(watch.seen[i], watch.seen[j], watch.fields())
+    }
+  }
 }
