@@ -31,12 +31,7 @@ pub fn HashedRecord.hash(self, fields: [Field]) -> u64 {
   claim result == @hash_of(fields)
 
   var hash: u64 = 0
-  for at, field in fields {
-    invariant hash == @hash_of(fields[..at])
-
-    hash ^= @hashes[field]
-  }
-
+  for field in fields { hash ^= @hashes[field] }
   hash
 }
 

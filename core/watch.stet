@@ -132,7 +132,6 @@ pub proof fn what_is_confirmed_holds(watch: Watch, target: Target, feed: [Record
       if same_in(feed[i], feed[j], watch.fields()) { same_target(feed[i], feed[j], target) }
     }
   } by {
-    prove watch.seen[i].record.value == feed[i] and watch.seen[j].record.value == feed[j]
     if same_in(feed[i], feed[j], watch.fields()) {
       same_values_have_one_hash(watch.seen[i], watch.seen[j], watch.fields())
     }
