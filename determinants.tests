@@ -143,3 +143,21 @@ test "a value can't add lines to a report" {
   expect "{verdict}"
     == "rejected: postal_code is a key (records 1 and 2 both have \"a\\n\u{fffd}\")"
 }
+
+// The twins are 2,000 records apart, so a sample of 100 that was chosen by position or by chance
+// would seldom hold both. One that's chosen by value misses all 400 with a chance under 1e-9.
+test "a small sample finds duplicates that are far apart" {
+  var finder = Finder.new(["order"], Options { sample_size: 100, seed: each(0, 1, 2, 3, 4) })
+  for n in 0..2400 { finder.add(["{n % 2000}"]) }
+  expect finder.verdict(Rule.key(["order"])) is :rejected(found)
+    and found.second.number == found.first.number + 2000
+}
+
+test "a duplicate outside the sample leaves a key unconfirmed, and a larger sample finds it" {
+  lines = List.filled_by(500, n => "{n},a,x") + ["250,a,x"]
+  key = Rule.key(["order"])
+  expect finder_after(lines.map(line => line[..]), Options { sample_size: 5 }).verdict(key)
+    is :unconfirmed(_)
+  expect finder_after(lines.map(line => line[..]), Options { sample_size: 500 }).verdict(key)
+    is :rejected(_)
+}
