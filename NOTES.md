@@ -12,3 +12,11 @@
 5. No idea goes missing. Each rule within the size limit is either rejected or follows from a survivor, and no pair in the report disproves a survivor.
 6. Memory doesn't keep growing with the length of the feed.
 7. A record that's refused changes nothing.
+
+## Other rules
+- The smallest set is one field, so a field that never changes is reported as decided by each other field that isn't a key.
+- With no records, or only one, each field is a confirmed key. `checked` shows how little that rests on.
+- A rule with no fields, or with its target among its fields, is never a candidate. Its verdict is untested unless a finding or a known pair settles it.
+- If two values of a set of fields share a 64-bit hash, the later one is counted as outside the sample. That can cost a confirmation, and can't cause a wrong one.
+- A dropped value's records all count as missed, even those that were compared while it was in the sample.
+- In the text of a report, a feed's control characters are escaped or replaced. The records in a rejection keep them.

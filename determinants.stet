@@ -14,9 +14,8 @@ import ./core/records { Candidate, Field, Pair, Target }
 import ./core/tracker { Survivor, Tracker }
 import ./core/watch
 
-pub type Positive = records.Positive
-
 pub type Options = tracker.Options
+pub type Positive = records.Positive
 pub type Record = records.Record
 pub type Evidence = watch.Evidence
 pub type Status = watch.Status

@@ -34,6 +34,7 @@ pub type Watch {
   // The number of the last record that was checked or skipped.
   pub readonly latest: Size = 0,
   unseen: Span? = none,
+  // Every record that was checked, for the claims to speak of. It takes no memory.
   pub readonly seen: ProofOnly<List<HashedRecord>> = proof_only([]),
 }
   claim every hash: u64 {
