@@ -149,7 +149,9 @@ fn Finder.rejections(self) -> List<Rejection> {
 // Says what the records so far show about one rule, whose fields may be in any order.
 pub fn Finder.verdict(self, rule: Rule) -> Verdict fails UnknownField {
   claim if succeeds and result is :confirmed(each) {
-    each.evidence.checked == @feed().size and rule.holds_in(@fields, @feed())
+    each.evidence.status is :confirmed
+      and each.is_honest(@fields, @feed())
+      and rule.holds_in(@fields, @feed())
   }
 
   claim if succeeds and result is :unconfirmed(each) {
