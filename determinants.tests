@@ -138,10 +138,36 @@ test "an unconfirmed finding says both kinds of record that it missed" {
       + "and records 11 to 70, before it was a candidate)"
 }
 
+test "an unconfirmed finding only mentions the kind of record that it missed" {
+  expect what_was_missed(Missed { unsampled: 1, unseen: none }) == "1 outside its sample"
+  expect what_was_missed(Missed { unsampled: 0, unseen: Span { first: 7, last: 7 } })
+    == "record 7, before it was a candidate"
+}
+
 test "a value can't add lines to a report" {
   verdict = finder_after(["1,a\n\u{9b},x", "2,a\n\u{9b},x"]).verdict(Rule.key(["postal_code"]))
   expect "{verdict}"
     == "rejected: postal_code is a key (records 1 and 2 both have \"a\\n\u{fffd}\")"
+}
+
+test "a field's name can't add lines to a report, on either side of a rule" {
+  expect "{Rule.key(["a\n"])}" == "a\u{fffd} is a key"
+  expect "{Rule.dependency(["a\r", "b\u{9b}"], "c\u{1b}")}"
+    == "(a\u{fffd}, b\u{fffd}) decides c\u{fffd}"
+}
+
+// The report has a key, a dependency, and rejections of both kinds, so names and values come up in
+// each place where they can.
+test "nothing in a feed can put a control character in a report" {
+  odd = each("\n", "\r", "\t", "\u{0}", "\u{1b}", "\u{7f}", "\u{9b}", "\u{2028}", "\u{202e}")
+  var finder = Finder.new(["order{odd}", "postal_code{odd}", "city{odd}"])
+  for record in ["1ax", "2bx", "3cy", "4ax"] {
+    finder.add(record.char_list().map(letter => "{letter}{odd}"))
+  }
+
+  lines = "{finder.report()}".split('\n').list()
+  expect lines.size == "{orders().report()}".split('\n').count()
+  expect not lines.any(line => line.char_list().any(char => char.is_unsafe_to_print()))
 }
 
 // The twins are 2,000 records apart, so a sample of 100 that was chosen by position or by chance
