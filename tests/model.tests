@@ -3,7 +3,9 @@
 import determinants { Evidence, Finder, Options, Rejection, Report, Rule }
 import random
 
-const names: List<Text> = ["a", "b", "c", "d"]
+// A feed has as many of these fields as it needs. They aren't in alphabetical order, so that
+// mistaking a name's order for its position would show.
+const names: List<Text> = ["d", "a", "g", "c", "f", "b", "e"]
 
 type Row = List<Text>
 
@@ -25,13 +27,13 @@ fn is_true(rule: Rule, rows: [Row]) -> Bool {
   true
 }
 
-fn all_rules(max_set_size: Int) -> List<Rule> {
+fn all_rules(fields: [Text], max_set_size: Int) -> List<Rule> {
   var sets: List<List<Text>> = [[]], rules = List<Rule>()
-  for name in names { sets = sets + sets.map(fields => fields + [name]) }
-  for fields in sets.filter(fields => 1 <= fields.size <= max_set_size) {
-    rules.push(Rule.key(fields))
-    for name in names {
-      if not fields.has(name) { rules.push(Rule.dependency(fields, name)) }
+  for name in fields { sets = sets + sets.map(set => set + [name]) }
+  for set in sets.filter(set => 1 <= set.size <= max_set_size) {
+    rules.push(Rule.key(set))
+    for name in fields {
+      if not set.has(name) { rules.push(Rule.dependency(set, name)) }
     }
   }
 
@@ -41,6 +43,10 @@ fn all_rules(max_set_size: Int) -> List<Rule> {
 fn implies(strong: Rule, weak: Rule) -> Bool {
   strong.fields.all(name => weak.fields.has(name))
     and (strong.target is none or strong.target == weak.target)
+}
+
+fn is_disproved(rule: Rule, report: Report) -> Bool {
+  report.rejections.any(it => breaks(rule, it.first.values, it.second.values))
 }
 
 fn check_rejection(rejection: Rejection, rows: [Row]) {
@@ -78,12 +84,12 @@ fn check_report(report: Report, rows: [Row], options: Options) {
   expect report.dependencies.all(dependency => dependency.rule.target is not none)
   for rejection in report.rejections { check_rejection(rejection, rows) }
 
-  rules = all_rules(options.max_set_size)
+  rules = all_rules(report.fields, options.max_set_size)
   for finding in findings {
     check_evidence(finding.rule, finding.evidence, rows, options)
     expect rules.has(finding.rule)
     expect findings.count(other => implies(other.rule, finding.rule)) == 1
-    expect not report.rejections.any(it => breaks(finding.rule, it.first.values, it.second.values))
+    expect not is_disproved(finding.rule, report)
     if rows.size <= options.sample_size { expect finding.evidence.status == :confirmed }
   }
 
@@ -98,7 +104,6 @@ fn check_report(report: Report, rows: [Row], options: Options) {
 fn check_verdict(finder: Finder, report: Report, rule: Rule, rows: [Row]) {
   reasons = (report.keys + report.dependencies).filter(finding => implies(finding.rule, rule))
   is_confirmed = reasons.any(reason => reason.evidence.status == :confirmed)
-  is_disproved = report.rejections.any(it => breaks(rule, it.first.values, it.second.values))
   match finder.verdict(rule) {
     :confirmed(finding) => expect reasons.has(finding) and is_confirmed and is_true(rule, rows)
     :unconfirmed(finding) => expect reasons.has(finding) and not is_confirmed
@@ -106,16 +111,17 @@ fn check_verdict(finder: Finder, report: Report, rule: Rule, rows: [Row]) {
       expect rejection.rule == rule and reasons.is_empty()
       check_rejection(rejection, rows)
     }
-    :untested => expect reasons.is_empty() and not is_disproved
+    :untested => expect reasons.is_empty() and not is_disproved(rule, report)
   }
 }
 
-fn check_feed(rows: [Row], options: Options) {
-  var finder = Finder.new(names, options)
+fn check_feed(width: Size, rows: [Row], options: Options) {
+  var finder = Finder.new(names[..width], options)
   for row in rows { finder.add(row) }
   report = finder.report()
+  expect report.fields == names[..width]
   check_report(report, rows, options)
-  for rule in all_rules(names.size) { check_verdict(finder, report, rule, rows) }
+  for rule in all_rules(report.fields, width) { check_verdict(finder, report, rule, rows) }
 }
 
 type Value = u8 where it <= 3
@@ -129,7 +135,7 @@ test "any short feed" (
   seed: u64,
 ) {
   rows = cells.map(row => row.map(value => "{value}"))
-  check_feed(rows, Options { max_set_size, sample_size, seed })
+  check_feed(4, rows, Options { max_set_size, sample_size, seed })
 }
 
 // Random values break every rule at once. Here c follows from a, and d from a and b, until a rare
@@ -145,5 +151,25 @@ test "a long, quiet feed" (max_set_size: SetSize, sample_size: SampleSize, seed:
     rows.push(numbers.map(number => "{number}"))
   }
 
-  check_feed(rows, Options { max_set_size, sample_size, seed })
+  check_feed(4, rows, Options { max_set_size, sample_size, seed })
+}
+
+type Width = Int where 1 <= it <= 7
+type WideSetSize = Int where 1 <= it <= 8
+
+// Each record differs from the one before in a field or two, so it takes a large set to tell them
+// apart.
+test "a feed of any width, whose records differ little" (
+  width: Width,
+  max_set_size: WideSetSize,
+  sample_size: SampleSize,
+  seed: u64,
+) {
+  var rng = random.new(seed), rows = List<Row>(), row: Row = List.filled(width, "0")
+  for _ in 0..rng.below(12) {
+    for _ in 0..=rng.below(2) { row[rng.below(width)] = "{rng.below(3)}" }
+    rows.push(row)
+  }
+
+  check_feed(width, rows, Options { max_set_size, sample_size, seed })
 }
