@@ -98,6 +98,24 @@ test "a key that outgrew its sample isn't confirmed" {
     and finding.evidence.checked == 2
 }
 
+test "of several unconfirmed findings, a verdict has the one that was checked most" {
+  // Every order comes once and every postal code twice, so a sample of codes covers more records.
+  finder =
+    finder_after(["1,a,x", "2,a,x", "3,b,y", "4,b,y", "5,c,z", "6,c,z"], Options { sample_size: 2 })
+
+  expect finder.verdict(Rule.dependency(["order"], "city")) is :unconfirmed(key)
+    and key.evidence.checked == 2
+  expect finder.verdict(Rule.dependency(["order", "postal_code"], "city")) is :unconfirmed(best)
+    and best.rule == Rule.dependency(["postal_code"], "city")
+    and best.evidence.checked == 4
+}
+
+test "of findings that were checked alike, a verdict has the one with the earliest fields" {
+  finder = finder_after(["1,a,x", "2,b,y", "3,c,z"], Options { sample_size: 2 })
+  expect finder.verdict(Rule.key(["city", "postal_code"])) is :unconfirmed(best)
+    and best.rule == Rule.key(["postal_code"])
+}
+
 test "a rule past the size limit is untested, unless a known pair disproves it" {
   finder = finder_after(["1,a,x", "1,b,x", "2,a,x"], Options { max_set_size: 1 })
   expect finder.verdict(Rule.key(["order", "postal_code"])) == :untested

@@ -1,6 +1,6 @@
 // Judges reports by the spec's words, with a model that keeps every record and tries every pair.
 
-import determinants { Evidence, Finder, Options, Rejection, Report, Rule }
+import determinants { Evidence, Finder, Finding, Options, Rejection, Report, Rule, Span }
 import random
 
 // A feed has as many of these fields as it needs. They aren't in alphabetical order, so that
@@ -9,9 +9,9 @@ const names: List<Text> = ["d", "a", "g", "c", "f", "b", "e"]
 
 type Row = List<Text>
 
-fn values_in(row: Row, fields: [Text]) -> List<Text> {
-  fields.map(name => row[names.find(name) else panic("no field is called {name}")])
-}
+fn position(name: Text) -> Int { names.find(name) else panic("no field is called {name}") }
+
+fn values_in(row: Row, fields: [Text]) -> List<Text> { fields.map(name => row[position(name)]) }
 
 fn breaks(rule: Rule, a: Row, b: Row) -> Bool {
   if values_in(a, rule.fields) != values_in(b, rule.fields) { return false }
@@ -93,6 +93,9 @@ fn check_report(report: Report, rows: [Row], options: Options) {
     if rows.size <= options.sample_size { expect finding.evidence.status == :confirmed }
   }
 
+  expect report.keys.map(it => place(it.rule)).is_sorted()
+  expect report.dependencies.map(it => place(it.rule)).is_sorted()
+  expect report.rejections.map(it => place(it.rule)).is_sorted()
   expect report.rejections.all(rejection => rules.has(rejection.rule))
   for rule in rules {
     survives = findings.any(finding => implies(finding.rule, rule))
@@ -101,12 +104,23 @@ fn check_report(report: Report, rows: [Row], options: Options) {
   }
 }
 
+// The best finding was checked against the most records. A tie goes to the smaller set, and then
+// to the earlier fields.
+fn is_best(finding: Finding, reasons: [Finding]) -> Bool {
+  most = reasons.filter(reason => reason.evidence.checked >= finding.evidence.checked)
+  most.has(finding) and most.all(other => {
+    other.evidence.checked == finding.evidence.checked and place(finding.rule) <= place(other.rule)
+  })
+}
+
+fn place(rule: Rule) -> (Int, List<Int>) { (rule.fields.size, rule.fields.map(position)) }
+
 fn check_verdict(finder: Finder, report: Report, rule: Rule, rows: [Row]) {
   reasons = (report.keys + report.dependencies).filter(finding => implies(finding.rule, rule))
   is_confirmed = reasons.any(reason => reason.evidence.status == :confirmed)
   match finder.verdict(rule) {
-    :confirmed(finding) => expect reasons.has(finding) and is_confirmed and is_true(rule, rows)
-    :unconfirmed(finding) => expect reasons.has(finding) and not is_confirmed
+    :confirmed(finding) => expect is_best(finding, reasons) and is_confirmed and is_true(rule, rows)
+    :unconfirmed(finding) => expect is_best(finding, reasons) and not is_confirmed
     :rejected(rejection) => {
       expect rejection.rule == rule and reasons.is_empty()
       check_rejection(rejection, rows)
@@ -115,10 +129,38 @@ fn check_verdict(finder: Finder, report: Report, rule: Rule, rows: [Row]) {
   }
 }
 
+fn unseen(finding: Finding) -> Span? {
+  if finding.evidence.status is :unconfirmed(missed) { missed.unseen } else { none }
+}
+
+// Compares the findings before and after one record. A set of fields that the record brought up
+// has missed all that came between the opening records and that one. Any other has missed no more.
+fn check_unseen(before: Report, after: Report, options: Options) {
+  gap = Span { first: options.sample_size + 1, last: before.record_count }
+  missed_by_new: Span? = if gap.first <= gap.last { gap } else { none }
+  earlier = before.keys + before.dependencies
+  for finding in after.keys + after.dependencies {
+    if earlier.first_where(it => it.rule == finding.rule) is some(same) {
+      expect unseen(finding) == unseen(same)
+    } else {
+      // It may share the sample of another rule on the same fields.
+      expect unseen(finding) == missed_by_new
+        or earlier.any(
+          it => it.rule.fields == finding.rule.fields and unseen(it) == unseen(finding)
+        )
+    }
+  }
+}
+
 fn check_feed(width: Size, rows: [Row], options: Options) {
   var finder = Finder.new(names[..width], options)
-  for row in rows { finder.add(row) }
-  report = finder.report()
+  var report = finder.report()
+  for row in rows {
+    finder.add(row)
+    before = replace(edit report, finder.report())
+    check_unseen(before, report, options)
+  }
+
   expect report.fields == names[..width]
   check_report(report, rows, options)
   for rule in all_rules(report.fields, width) { check_verdict(finder, report, rule, rows) }
