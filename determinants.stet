@@ -155,7 +155,7 @@ pub fn Finder.verdict(self, rule: Rule) -> Verdict fails UnknownField {
   }
 
   claim if succeeds and result is :unconfirmed(each) {
-    each.evidence.status is :unconfirmed(_) and each.evidence.accounts_for(@feed().size)
+    each.evidence.status is :unconfirmed(_) and each.is_honest(@fields, @feed())
   }
 
   claim if succeeds and result is :rejected(each) {
@@ -249,8 +249,17 @@ pub spec fn Rejection.is_proved_by(self, names: [Text], feed: [Record]) -> Bool 
     and @rule.is_broken_by(names, @first.value, @second.value)
 }
 
+// Whether no record in the feed breaks the rule together with this one.
+pub spec fn Rule.holds_for(self, names: [Text], record: Record, feed: [Record]) -> Bool {
+  every other in feed { not @is_broken_by(names, record, other) }
+}
+
+// Whether the finding's evidence is true. With the records that it names as unseen taken out, at
+// least as many as it checked are in no pair that breaks its rule.
 pub spec fn Finding.is_honest(self, names: [Text], feed: [Record]) -> Bool {
+  watched = @evidence.watched(feed)
   @evidence.accounts_for(feed.size)
+    and @evidence.checked <= watched.count(record => @rule.holds_for(names, record, watched))
     and if @evidence.status is :confirmed { @rule.holds_in(names, feed) }
 }
 

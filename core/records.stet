@@ -85,6 +85,11 @@ pub spec fn Candidate.holds_in(self, feed: [Record]) -> Bool {
   }
 }
 
+// Whether no record in the feed breaks the candidate together with this one.
+pub spec fn Candidate.holds_for(self, record: Record, feed: [Record]) -> Bool {
+  every other in feed { not @is_broken_by(record, other) }
+}
+
 // Whether this is the record that the feed has under its number.
 pub spec fn Record.is_from(self, feed: [Record]) -> Bool {
   1 <= @number <= feed.size and feed[@number - 1] == self

@@ -4,14 +4,16 @@
 // the sample has been there since it first appeared, and no record that has it was overlooked. A
 // sample of records chosen by chance would seldom hold both halves of a duplicate.
 
-import ./records { Field, Positive, Record, agree_on }
+import ./records { Field, Positive, Record, agree_on, same_in }
 
 // The first record that had a value, and how many have had it.
 data Entry { first: Frozen<Record>, count: Positive }
 
+pub spec data Offer { record: Record, hash: u64 }
+
 pub type Sample {
   pub readonly fields: List<Field>,
-  capacity: Size,
+  pub readonly capacity: Size,
   entries: Map<u64, Entry> = Map(),
   // The keys of `entries`, with the highest on top.
   hashes: Heap<u64> = Heap(),
@@ -20,10 +22,27 @@ pub type Sample {
   // Each record that was offered is counted in one of these, by whether its value is here now.
   pub readonly covered: Size = 0,
   pub readonly left_out: Size = 0,
+  // Every record that was offered, for the claims to speak of. It takes no memory.
+  pub readonly offers: ProofOnly<List<Offer>> = proof_only([]),
 }
+  claim @hashes.size == @entries.size and is_heap(@hashes.items(), is_higher)
+  claim every hash: u64 { @hashes.items().count_of(hash) == Int(@entries.has(hash)) }
+
+  // The cutoff divides the hashes that are here from those that have been and gone.
+  claim every hash, _ in @entries { is_below(hash, @cutoff) }
+  claim every offer in @offers {
+    @entries.has(offer.hash) or not is_below(offer.hash, @cutoff)
+  }
+
+  claim every hash, entry in @entries {
+    entry.count == @offers.count(offer => offer.repeats(hash, entry.first.value, @fields))
+  }
+  claim @covered == @offers.count(offer => offer.is_in(@entries, @fields))
+  claim @covered + @left_out == @offers.size
 
 pub fn Sample.new(take fields: List<Field>, capacity: Size) -> Sample {
-  claim result.covered == 0 and result.left_out == 0
+  claim result.fields == old fields and result.capacity == capacity
+  claim result.offers.is_empty() and result.value_count() == 0
   claim every hash: u64 { result.first_with(hash) is none }
 
   Sample { fields, capacity }
@@ -34,8 +53,11 @@ pub fn Sample.value_count(self) -> Size { @entries.size }
 // Takes in a record, given the hash of its values in this sample's fields. If the sample has an
 // earlier record with the same values, it returns the first of those.
 pub fn Sample.offer(edit self, record: Frozen<Record>, hash: u64) -> Frozen<Record>? {
-  claim @fields == old @fields
-  claim @covered + @left_out == old @covered + old @left_out + 1 and @left_out >= old @left_out
+  spec newest = Offer { record: record.value, hash }
+
+  claim @fields == old @fields and @capacity == old @capacity
+  claim @offers == old @offers + [newest]
+  claim if (old self).value_count() <= @capacity { @value_count() <= @capacity }
   claim if result is some(earlier) { (old self).first_with(hash) == earlier.value }
   claim every other: u64 {
     if @first_with(other) is some(first) {
@@ -43,14 +65,17 @@ pub fn Sample.offer(edit self, record: Frozen<Record>, hash: u64) -> Frozen<Reco
     }
   }
 
-  // Unless something was left out, the record now has an entry, and no other entry was lost.
-  claim if @left_out == old @left_out {
+  // A record that's covered is either the first with its values, or is given that one to compare.
+  claim if @covers(newest) {
     @first_with(hash) == (if result is some(earlier) { earlier.value } else { record.value })
-      and every other: u64 {
-        if (old self).first_with(other) is some(first) { @first_with(other) == first }
-      }
   }
 
+  // An earlier record can only be covered if it has been all along.
+  claim every offer in old @offers {
+    if @first_with(offer.hash) is some(first) { (old self).first_with(offer.hash) == first }
+  }
+
+  @offers = proof_only(@offers + [newest])
   if @cutoff is some(cutoff) and hash >= cutoff {
     @left_out += 1
     return none
@@ -76,6 +101,12 @@ pub fn Sample.offer(edit self, record: Frozen<Record>, hash: u64) -> Frozen<Reco
 }
 
 fn Sample.drop_highest(edit self) {
+  claim @entries.size == old @entries.size - 1
+  claim @fields == old @fields and @capacity == old @capacity and @offers == old @offers
+  claim every hash: u64 {
+    if @first_with(hash) is some(first) { (old self).first_with(hash) == first }
+  }
+
   highest = @hashes.pop(is_higher) else panic("an overfull sample has a hash")
   entry = @entries.swap_remove(highest) else panic("each hash has an entry")
   @cutoff = highest
@@ -87,4 +118,19 @@ fn is_higher(a: u64, b: u64) -> Bool { a > b }
 
 pub spec fn Sample.first_with(self, hash: u64) -> Record? {
   if @entries.get(hash) is some(entry) { entry.first.value } else { none }
+}
+
+// Whether the sample has this record's values.
+pub spec fn Sample.covers(self, offer: Offer) -> Bool { offer.is_in(@entries, @fields) }
+
+spec fn Offer.is_in(self, entries: Map<u64, Entry>, fields: [Field]) -> Bool {
+  entries.get(@hash) is some(entry) and same_in(entry.first.value, @record, fields)
+}
+
+spec fn Offer.repeats(self, hash: u64, first: Record, fields: [Field]) -> Bool {
+  @hash == hash and same_in(first, @record, fields)
+}
+
+spec fn is_below(hash: u64, cutoff: u64?) -> Bool {
+  if cutoff is some(limit) { hash < limit } else { true }
 }

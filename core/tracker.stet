@@ -4,7 +4,7 @@
 import ./hashing { HashedRecord }
 import ./records { Candidate, Field, Positive, Record }
 import ./search { Search }
-import ./watch { Evidence, Watch, what_is_confirmed_holds }
+import ./watch { Evidence, Watch, evidence_is_true, supports }
 
 pub data Options {
   // The most fields in a key, or on the deciding side of a dependency.
@@ -122,14 +122,12 @@ pub fn Tracker.survivors(self) -> List<Survivor> {
   var found = List<Survivor>()
   for watch in @watches {
     standing = @search.standing[watch.fields()]
+    evidence = watch.evidence()
     for target in watch.targets {
       if not standing.has(target) { continue }
       candidate = Candidate { fields: watch.fields(), target }
-      proof if watch.has_missed_nothing() {
-        what_is_confirmed_holds(watch, target, @feed, @options.seed)
-      }
-
-      found.push(Survivor { candidate, evidence: watch.evidence() })
+      proof evidence_is_true(watch, evidence, target, @feed, @options.seed)
+      found.push(Survivor { candidate, evidence })
     }
   }
 
@@ -138,5 +136,6 @@ pub fn Tracker.survivors(self) -> List<Survivor> {
 
 pub spec fn Survivor.is_honest(self, feed: [Record]) -> Bool {
   @evidence.accounts_for(feed.size)
+    and supports(@evidence, @candidate, feed)
     and if @evidence.status is :confirmed { @candidate.holds_in(feed) }
 }

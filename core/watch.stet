@@ -3,7 +3,7 @@
 
 import ./hashing { HashedRecord, same_values_have_one_hash }
 import ./records { Candidate, Field, Pair, Record, Target, differ_on, same_in, same_target }
-import ./sample { Sample }
+import ./sample { Offer, Sample }
 
 // The records with these numbers, including both ends.
 pub data Span { first: Size, last: Size }
@@ -33,7 +33,7 @@ pub type Watch {
   pub readonly targets: List<Target>,
   // The number of the last record that was checked or skipped.
   pub readonly latest: Size = 0,
-  unseen: Span? = none,
+  pub readonly unseen: Span? = none,
   // Every record that was checked, for the claims to speak of. It takes no memory.
   pub readonly seen: ProofOnly<List<HashedRecord>> = proof_only([]),
 }
@@ -42,23 +42,26 @@ pub type Watch {
       any each in @seen { each.record.value == first }
     }
   }
-  claim @sample.covered + @sample.left_out == @seen.size
-  claim if @unseen is some(span) {
-    1 <= span.first <= span.last <= @latest and @seen.size + span.last - span.first + 1 == @latest
-  } else {
-    @seen.size == @latest and every at, each in @seen { each.record.number == at + 1 }
+  claim @sample.offers.size == @seen.size
+  claim every at, each in @seen {
+    @sample.offers[at] == Offer { record: each.record.value, hash: each.hash_of(@sample.fields) }
   }
 
-  // While nothing is left out, each record agrees with the first one that had its hash.
-  claim if @sample.left_out == 0 {
-    every each in @seen {
-      @sample.first_with(each.hash_of(@sample.fields)) is some(first)
-        and every target in @targets { same_target(first, each.record.value, target) }
+  // It has seen each record in turn, except for the unseen ones.
+  claim if @unseen is some(span) { 1 <= span.first <= span.last <= @latest }
+  claim @seen.size + size_of(@unseen) == @latest
+  claim every at, each in @seen { each.record.number == number_at(at, @unseen) }
+
+  // Each record that the sample covers agrees with the first one that had its values.
+  claim every offer in @sample.offers {
+    if @sample.covers(offer) {
+      @sample.first_with(offer.hash) is some(first)
+        and every target in @targets { same_target(first, offer.record, target) }
     }
   }
 
 pub fn Watch.new(take fields: List<Field>, take targets: List<Target>, capacity: Size) -> Watch {
-  claim result.seen.is_empty() and result.latest == 0
+  claim result.seen.is_empty() and result.latest == 0 and result.unseen is none
 
   Watch { sample: Sample.new(fields, capacity), targets }
 }
@@ -70,7 +73,7 @@ pub fn Watch.fields(self) -> [Field] { @sample.fields }
 pub fn Watch.check(edit self, next: HashedRecord) -> Pair? {
   require next.record.number == @latest + 1
 
-  claim @seen == old @seen + [next] and @latest == old @latest + 1
+  claim @seen == old @seen + [next] and @latest == old @latest + 1 and @unseen == old @unseen
   claim if result is some(pair) {
     pair.second == next.record and any each in old @seen { each.record == pair.first }
   }
@@ -96,8 +99,7 @@ pub fn Watch.skip_to(edit self, number: Size) {
 
 // Returns the evidence for each target that's left.
 pub fn Watch.evidence(self) -> Evidence {
-  claim result.accounts_for(@latest)
-  claim (result.status is :confirmed) == @has_missed_nothing()
+  claim @has_evidence(result)
 
   status: Status = if @sample.left_out == 0 and @unseen is none {
     :confirmed
@@ -112,29 +114,97 @@ pub spec fn Watch.is_from(self, feed: [Record], seed: u64) -> Bool {
   every each in @seen { each.is_from(feed, seed) }
 }
 
-pub spec fn Watch.has_missed_nothing(self) -> Bool { @sample.left_out == 0 and @unseen is none }
+pub spec fn Watch.has_evidence(self, evidence: Evidence) -> Bool {
+  evidence.accounts_for(@latest)
+    and evidence.checked == @sample.covered
+    and evidence.unseen() == @unseen
+}
+
+pub spec fn Evidence.unseen(self) -> Span? {
+  if @status is :unconfirmed(missed) { missed.unseen } else { none }
+}
 
 // Whether each of this many records is counted once, as either checked or missed, and the status
 // is confirmed exactly when none was missed.
 pub spec fn Evidence.accounts_for(self, record_count: Int) -> Bool {
   :unconfirmed(missed) = @status else return @checked == record_count
-  unseen = if missed.unseen is some(span) { span.last - span.first + 1 } else { 0 }
-  @checked < record_count and @checked + missed.unsampled + unseen == record_count
+  @checked < record_count
+    and @checked + missed.unsampled + size_of(missed.unseen) == record_count
+    and if missed.unseen is some(span) { 1 <= span.first <= span.last <= record_count }
 }
 
-pub proof fn what_is_confirmed_holds(watch: Watch, target: Target, feed: [Record], seed: u64) {
-  require watch.has_missed_nothing(), watch.targets.has(target)
+// The feed without the records that the evidence names as unseen.
+pub spec fn Evidence.watched(self, feed: [Record]) -> [Record] {
+  if @unseen() is some(span) and 1 <= span.first <= span.last <= feed.size {
+    feed[..span.first - 1] + feed[span.last..]
+  } else {
+    feed
+  }
+}
+
+// Whether, among the watched records, at least as many as were checked are in no pair that breaks
+// the candidate.
+pub spec fn supports(evidence: Evidence, candidate: Candidate, feed: [Record]) -> Bool {
+  watched = evidence.watched(feed)
+  evidence.checked <= watched.count(record => candidate.holds_for(record, watched))
+}
+
+spec fn size_of(span: Span?) -> Int {
+  if span is some(it) { it.last - it.first + 1 } else { 0 }
+}
+
+// The number of the record that's at this position once the unseen ones are taken out.
+spec fn number_at(at: Int, unseen: Span?) -> Int {
+  if unseen is some(span) and at + 1 >= span.first { at + 1 + size_of(unseen) } else { at + 1 }
+}
+
+pub proof fn evidence_is_true(
+  watch: Watch,
+  evidence: Evidence,
+  target: Target,
+  feed: [Record],
+  seed: u64,
+) {
+  require watch.has_evidence(evidence), watch.targets.has(target)
   require watch.is_from(feed, seed), watch.latest == feed.size
 
-  claim Candidate { fields: watch.fields(), target }.holds_in(feed)
+  spec candidate = Candidate { fields: watch.fields(), target }
 
-  prove every i in 0..feed.size {
-    every j in 0..feed.size {
-      if same_in(feed[i], feed[j], watch.fields()) { same_target(feed[i], feed[j], target) }
+  claim supports(evidence, candidate, feed)
+  claim if evidence.status is :confirmed { candidate.holds_in(feed) }
+
+  watched = evidence.watched(feed)
+  offers = watch.sample.offers
+  prove watched.size == offers.size
+  prove every i in 0..offers.size { watched[i] == offers[i].record }
+  prove every i in 0..offers.size {
+    every j in 0..offers.size {
+      if watch.sample.covers(offers[i]) { not candidate.is_broken_by(watched[i], watched[j]) }
     }
   } by {
-    if same_in(feed[i], feed[j], watch.fields()) {
+    if same_in(watched[i], watched[j], watch.fields()) {
       same_values_have_one_hash(watch.seen[i], watch.seen[j], watch.fields())
+      prove offers[i].hash == offers[j].hash
+      prove watch.sample.covers(offers[i]) == watch.sample.covers(offers[j])
     }
   }
+
+  count_at_most(
+    offers,
+    offer => watch.sample.covers(offer),
+    watched,
+    record => candidate.holds_for(record, watched),
+  )
+  count_range(watched, record => candidate.holds_for(record, watched))
+}
+
+proof fn count_at_most<A: Exact, B: Exact>(xs: [A], f: fn(A) -> Bool, ys: [B], g: fn(B) -> Bool) {
+  require xs.size == ys.size,
+    every i in 0..xs.size {
+      if f(xs[i]) { g(ys[i]) }
+    }
+
+  claim xs.count(f) <= ys.count(g)
+
+  if not xs.is_empty() { count_at_most(xs[..xs.size - 1], f, ys[..ys.size - 1], g) }
 }
