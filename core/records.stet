@@ -18,6 +18,8 @@ pub data Candidate { fields: List<Field>, target: Target }
 
 // Whether the other candidate has to hold if this one does.
 pub fn Candidate.implies(self, other: Candidate) -> Bool {
+  claim result == other.follows_from(self)
+
   @fields.all(field => other.fields.has(field))
     and (@target is :identity or @target == other.target)
 }
@@ -46,7 +48,7 @@ pub fn differ_on(a: Record, b: Record, target: Target) -> Bool {
 }
 
 pub fn Pair.disproves(self, candidate: Candidate) -> Bool {
-  claim result == candidate.is_broken_by(@first.value, @second.value)
+  claim result == @breaks(candidate)
 
   agree_on(@first.value, @second.value, candidate.fields)
     and differ_on(@first.value, @second.value, candidate.target)
@@ -54,8 +56,17 @@ pub fn Pair.disproves(self, candidate: Candidate) -> Bool {
 
 // Returns all that a set of fields might decide, apart from those fields themselves.
 pub fn targets_of(fields: [Field], field_count: Size) -> List<Target> {
+  claim every target: Target {
+    result.has(target) == is_target_of(target, fields, field_count)
+  }
+
+  claim result.all_distinct(target => target) and result.size <= field_count + 1
+
   var targets: List<Target> = [:identity]
   for field in 0..field_count {
+    invariant every target: Target { targets.has(target) == is_target_of(target, fields, field) }
+    invariant targets.all_distinct(target => target) and targets.size <= field + 1
+
     if not fields.has(field) { targets.push(:field(field)) }
   }
 
@@ -63,6 +74,32 @@ pub fn targets_of(fields: [Field], field_count: Size) -> List<Target> {
 }
 
 // The claims are written in these terms, which are kept apart from the code that they judge.
+
+pub spec fn is_rising(fields: [Field]) -> Bool {
+  every j in 0..fields.size {
+    every i in 0..j { fields[i] < fields[j] }
+  }
+}
+
+pub spec fn is_small_set(fields: [Field], field_count: Int, max_set_size: Int) -> Bool {
+  1 <= fields.size <= max_set_size
+    and is_rising(fields)
+    and every field in fields { field < field_count }
+}
+
+pub spec fn is_target_of(target: Target, fields: [Field], field_count: Int) -> Bool {
+  if target is :field(field) { field < field_count and not fields.has(field) } else { true }
+}
+
+// Whether it's one of the ideas that the search has to answer for.
+pub spec fn Candidate.is_within(self, field_count: Int, max_set_size: Int) -> Bool {
+  is_small_set(@fields, field_count, max_set_size) and is_target_of(@target, @fields, field_count)
+}
+
+pub spec fn Candidate.follows_from(self, other: Candidate) -> Bool {
+  (other.target is :identity or other.target == @target)
+    and every field in other.fields { @fields.has(field) }
+}
 
 pub spec fn same_in(a: Record, b: Record, fields: [Field]) -> Bool {
   every field in fields { a.values.get(field) == b.values.get(field) }
@@ -77,6 +114,10 @@ pub spec fn same_target(a: Record, b: Record, target: Target) -> Bool {
 
 pub spec fn Candidate.is_broken_by(self, a: Record, b: Record) -> Bool {
   same_in(a, b, @fields) and not same_target(a, b, @target)
+}
+
+pub spec fn Pair.breaks(self, candidate: Candidate) -> Bool {
+  candidate.is_broken_by(@first.value, @second.value)
 }
 
 pub spec fn Candidate.holds_in(self, feed: [Record]) -> Bool {

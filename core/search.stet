@@ -3,26 +3,54 @@
 // It starts with single fields. A larger set becomes a candidate for a target only when all its
 // subsets have failed for that target, since it says nothing new while one of them holds.
 
-import ./records { Candidate, Field, Pair, Record, Target, agree_on, differ_on, targets_of }
+part proofs/search
+
+import ./records {
+  Candidate, Field, Pair, Positive, Record, Target, agree_on, differ_on, is_rising, is_target_of,
+  targets_of,
+}
 
 pub type Search {
-  field_count: Size,
-  max_set_size: Size,
+  pub readonly field_count: Size,
+  pub readonly max_set_size: Positive,
   // The candidates that still stand, by their fields. No list of targets is empty.
   pub readonly standing: Map<List<Field>, List<Target>>,
   pub readonly rejected: Map<Candidate, Pair> = Map(),
   // Each pair that's in `rejected`, once.
   pub readonly pairs: List<Pair> = [],
 }
-  claim every candidate, pair in @rejected {
-    @pairs.has(pair) and candidate.is_broken_by(pair.first.value, pair.second.value)
+  claim every candidate, pair in @rejected { @pairs.has(pair) and pair.breaks(candidate) }
+  claim every candidate, _ in @rejected { @is_due(candidate) }
+  claim every _, targets in @standing {
+    not targets.is_empty() and targets.all_distinct(target => target)
+  }
+  claim every candidate: Candidate {
+    if @stands(candidate) { @is_due(candidate) and not @is_disproved(candidate) }
   }
 
-pub fn Search.new(field_count: Size, max_set_size: Size) -> Search {
-  claim result.pairs.is_empty()
+pub fn Search.new(field_count: Size, max_set_size: Positive) -> Search {
+  claim result.field_count == field_count and result.max_set_size == max_set_size
+  claim result.pairs.is_empty() and result.rejected.is_empty() and result.is_complete()
 
   var standing = Map<List<Field>, List<Target>>()
-  for field in 0..field_count { standing[[field]] = targets_of([field], field_count) }
+  for field in 0..field_count {
+    invariant every fields, targets in standing {
+      fields.size == 1
+        and fields[0] < field
+        and targets.has(:identity)
+        and targets.all_distinct(target => target)
+        and every target: Target {
+          targets.has(target) == is_target_of(target, fields, field_count)
+        }
+    }
+
+    invariant every fields: List<Field> {
+      if fields.size == 1 and fields[0] < field { standing.has(fields) }
+    }
+
+    standing[[field]] = targets_of([field], field_count)
+  }
+
   Search { field_count, max_set_size, standing }
 }
 
@@ -34,9 +62,9 @@ pub fn Search.possible_targets(self, fields: [Field]) -> List<Target> {
 
 // Returns a pair that has already been found and that disproves the candidate.
 pub fn Search.counterexample(self, candidate: Candidate) -> Pair? {
-  claim if result is some(pair) {
-    @pairs.has(pair) and candidate.is_broken_by(pair.first.value, pair.second.value)
-  }
+  claim if result is some(pair) { @pairs.has(pair) and pair.breaks(candidate) }
+
+  claim (result is not none) == @is_disproved(candidate)
 
   if @rejected.get(candidate) is some(pair) { return pair }
 
@@ -47,38 +75,129 @@ pub fn Search.counterexample(self, candidate: Candidate) -> Pair? {
 // Rejects every candidate that the pair disproves, and moves on to larger sets in their place. One
 // candidate's sample often turns up a pair that another's had no room for.
 pub fn Search.refute(edit self, pair: Pair) {
+  proved require @is_complete()
+
+  claim @is_complete() and @field_count == old @field_count and @max_set_size == old @max_set_size
   claim every kept in @pairs { kept == pair or (old @pairs).has(kept) }
+  claim every candidate: Candidate {
+    if @stands(candidate) { not pair.breaks(candidate) }
+  }
+
+  claim every candidate, _ in old @rejected { @rejected.has(candidate) }
+  claim @rejected.size > old @rejected.size
+    or (@pairs == old @pairs
+      and every candidate: Candidate { @stands(candidate) == (old self).stands(candidate) })
+  claim @pairs.size <= old @pairs.size + 1
 
   var failed = @withdraw(pair)
   if failed.is_empty() { return }
   @pairs.push(pair)
 
   while failed.pop() is some((candidate, reason)) {
-    invariant every (waiting, cause) in failed {
-      @pairs.has(cause) and waiting.is_broken_by(cause.first.value, cause.second.value)
+    invariant @is_complete_but_for(failed)
+    invariant every earlier, _ in old @rejected { @rejected.has(earlier) }
+    invariant @rejected.size >= old @rejected.size + Int(failed.is_empty())
+
+    @reject(candidate, reason, edit failed)
+  }
+}
+
+// Records a candidate's failure. Each of its successors then stands, or has failed in its turn.
+fn Search.reject(
+  edit self,
+  candidate: Candidate,
+  reason: Pair,
+  edit failed: List<(Candidate, Pair)>,
+) {
+  proved require @is_complete_but_for(failed + [(candidate, reason)])
+
+  claim @is_complete_but_for(failed)
+  claim @pairs == old @pairs
+    and @field_count == old @field_count
+    and @max_set_size == old @max_set_size
+  claim @rejected.size == old @rejected.size + 1
+  claim every earlier, _ in old @rejected { @rejected.has(earlier) }
+
+  prove every (waiting, _) in failed { waiting != candidate }
+  @rejected[candidate] = reason
+  successors = @successors(candidate)
+  prove every larger in successors { not (old self).is_due(larger) }
+  prove every other: Candidate {
+    if @is_due(other) and not (old self).is_due(other) { successors.has(other) }
+  }
+
+  for at, larger in successors {
+    invariant @can_reject(failed)
+    invariant every other: Candidate {
+      @stands(other)
+        == ((old self).stands(other) or (successors[..at].has(other) and not @is_disproved(other)))
     }
 
-    @rejected[candidate] = reason
-    for larger in @successors(candidate) {
-      if @counterexample(larger) is some(known) {
-        failed.push((larger, known))
-      } else {
-        @standing.get_or_insert(larger.fields, []).push(larger.target)
-      }
+    invariant every _, targets in @standing {
+      not targets.is_empty() and targets.all_distinct(target => target)
+    }
+
+    invariant every other: Candidate {
+      is_waiting(other, failed)
+        == (is_waiting(other, old failed) or (successors[..at].has(other) and @is_disproved(other)))
+    }
+
+    prove not successors[..at].has(larger)
+      and not @stands(larger)
+      and not is_waiting(larger, failed)
+    if @counterexample(larger) is some(known) {
+      failed.push((larger, known))
+    } else {
+      @standing.get_or_insert(larger.fields, []).push(larger.target)
     }
   }
 }
 
 // Removes the standing candidates that the pair disproves, and returns each of them with the pair.
 fn Search.withdraw(edit self, pair: Pair) -> List<(Candidate, Pair)> {
-  claim every (candidate, reason) in result {
-    reason == pair and candidate.is_broken_by(pair.first.value, pair.second.value)
+  claim every (candidate, reason) in result { reason == pair and pair.breaks(candidate) }
+
+  claim result.all_distinct(it => it.0)
+  claim every candidate: Candidate {
+    is_waiting(candidate, result) == ((old self).stands(candidate) and pair.breaks(candidate))
   }
+
+  claim every candidate: Candidate {
+    @stands(candidate) == ((old self).stands(candidate) and not pair.breaks(candidate))
+  }
+
+  claim identical(self, Search { ..old self, standing: @standing })
 
   var failed = List<(Candidate, Pair)>()
   for fields, edit targets in @standing {
+    invariant failed.all_distinct(it => it.0)
+    invariant every (_, reason) in failed { reason == pair }
+    invariant every candidate: Candidate {
+      is_waiting(candidate, failed)
+        == (not _rest.has(candidate.fields)
+          and (old self).stands(candidate)
+          and pair.breaks(candidate))
+    }
+
+    invariant every _, kept in @standing { kept.all_distinct(target => target) }
+    invariant every candidate: Candidate {
+      @stands(candidate) == ((old self).stands(candidate) and not is_waiting(candidate, failed))
+    }
+
     if not agree_on(pair.first.value, pair.second.value, fields) { continue }
-    for target in targets {
+    spec before = failed
+    for at, target in targets {
+      invariant failed.all_distinct(it => it.0)
+      invariant every (_, reason) in failed { reason == pair }
+      invariant every candidate: Candidate {
+        is_waiting(candidate, failed)
+          == (is_waiting(candidate, before)
+            or (candidate.fields == fields
+              and targets[..at].has(candidate.target)
+              and pair.breaks(candidate)))
+      }
+
+      prove not is_waiting(Candidate { fields, target }, failed)
       if differ_on(pair.first.value, pair.second.value, target) {
         failed.push((Candidate { fields, target }, pair))
       }
@@ -93,22 +212,98 @@ fn Search.withdraw(edit self, pair: Pair) -> List<(Candidate, Pair)> {
 
 // Returns the candidates with one more field that were waiting only for this one to be rejected.
 fn Search.successors(self, candidate: Candidate) -> List<Candidate> {
+  proved require candidate.is_within(@field_count, @max_set_size)
+
+  claim every larger: Candidate {
+    result.has(larger) == (@is_due(larger) and is_one_larger(larger, candidate))
+  }
+
+  claim result.all_distinct(larger => larger)
+
   var found = List<Candidate>()
   if candidate.fields.size >= @max_set_size { return found }
   for added in 0..@field_count {
+    invariant found.all_distinct(larger => larger)
+    invariant every larger: Candidate {
+      found.has(larger)
+        == (@is_due(larger) and any field in 0..added { is_with(larger, candidate, field) })
+    }
+
     if candidate.fields.has(added) or candidate.target == :field(added) { continue }
-    var larger = copy candidate
-    larger.fields.insert(larger.fields.partition_point(field => field < added), added)
+    larger = with_field(candidate, added)
+    prove larger.is_within(@field_count, @max_set_size)
+    prove every other: Candidate {
+      if is_rising(other.fields) and is_with(other, candidate, added) { other == larger }
+    } by {
+      one_way_to_add(other, larger, candidate, added)
+    }
+
+    prove not found.has(larger)
     if larger.fields.all(field => @rejected.has(without(larger, field))) { found.push(larger) }
+  }
+
+  prove every larger: Candidate {
+    every at, field in larger.fields {
+      if smaller(larger, at) == candidate { is_with(larger, candidate, field) }
+    }
   }
 
   found
 }
 
+fn with_field(candidate: Candidate, added: Field) -> Candidate {
+  proved require is_rising(candidate.fields) and not candidate.fields.has(added)
+
+  claim is_rising(result.fields) and is_with(result, candidate, added)
+
+  var larger = copy candidate
+  at = larger.fields.partition_point(field => field < added)
+  larger.fields.insert(at, added)
+  prove larger.fields[at] == added and larger.fields.without(at) == candidate.fields
+  prove smaller(larger, at) == candidate
+  larger
+}
+
 fn without(candidate: Candidate, removed: Field) -> Candidate {
+  claim if is_rising(candidate.fields) {
+    every at, field in candidate.fields {
+      if field == removed { result == smaller(candidate, at) }
+    }
+  } by {
+    prove every at, field in candidate.fields {
+      if is_rising(candidate.fields) and field == removed {
+        candidate.fields.filter(it => it != removed) == candidate.fields.without(at)
+      }
+    } by {
+      filter_is_without(candidate.fields, at)
+    }
+  }
+
   Candidate { fields: candidate.fields.filter(field => field != removed), target: candidate.target }
 }
 
 pub spec fn Search.is_from(self, feed: [Record]) -> Bool {
   every pair in @pairs { pair.is_from(feed) }
+}
+
+pub spec fn Search.stands(self, candidate: Candidate) -> Bool {
+  @standing.get(candidate.fields) is some(targets) and targets.has(candidate.target)
+}
+
+pub spec fn Search.is_disproved(self, candidate: Candidate) -> Bool {
+  any pair in @pairs { pair.breaks(candidate) }
+}
+
+// Whether it's time for the candidate, as each set with one field fewer has been rejected.
+pub spec fn Search.is_due(self, candidate: Candidate) -> Bool {
+  candidate.is_within(@field_count, @max_set_size)
+    and (candidate.fields.size == 1
+      or every at in 0..candidate.fields.size { @rejected.has(smaller(candidate, at)) })
+}
+
+// Whether no candidate that's due has been overlooked.
+pub spec fn Search.is_complete(self) -> Bool {
+  every candidate: Candidate {
+    if @is_due(candidate) { @rejected.has(candidate) or @stands(candidate) }
+  }
 }

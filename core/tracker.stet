@@ -29,7 +29,7 @@ pub type Tracker {
   pub readonly feed: ProofOnly<List<Record>> = proof_only([]),
 }
   claim @feed.size == @record_count and every at, record in @feed { record.number == at + 1 }
-  claim @search.is_from(@feed)
+  claim @search.is_from(@feed) and @search.is_complete()
   claim every watch in @watches {
     watch.is_from(@feed, @options.seed) and watch.latest == @record_count
   }
@@ -94,9 +94,10 @@ fn catch_up(
 ) -> Bool {
   proved require watch.is_from(feed, newest.seed) and search.is_from(feed) and watch.latest == 0
   proved require newest.record.value.is_from(feed) and newest.record.number == feed.size
+  proved require search.is_complete()
   proved require every kept in opening { kept.is_from(feed, newest.seed) }
 
-  claim watch.is_from(feed, newest.seed) and search.is_from(feed)
+  claim watch.is_from(feed, newest.seed) and search.is_from(feed) and search.is_complete()
   claim if result { watch.latest == feed.size }
 
   if not search.standing.has(watch.fields()) { return false }

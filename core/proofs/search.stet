@@ -1,0 +1,98 @@
+// Why the search loses no candidate.
+
+part of search
+
+spec fn smaller(candidate: Candidate, at: Int) -> Candidate {
+  if 0 <= at < candidate.fields.size {
+    Candidate { fields: candidate.fields.without(at), target: candidate.target }
+  } else {
+    candidate
+  }
+}
+
+spec fn is_one_larger(larger: Candidate, candidate: Candidate) -> Bool {
+  any at in 0..larger.fields.size { smaller(larger, at) == candidate }
+}
+
+spec fn is_waiting(candidate: Candidate, failed: [(Candidate, Pair)]) -> Bool {
+  any entry in failed { entry.0 == candidate }
+}
+
+// Whether each of these is listed once, with a pair that disproves it, and is yet to be rejected.
+spec fn Search.can_reject(self, failed: [(Candidate, Pair)]) -> Bool {
+  failed.all_distinct(it => it.0) and every (candidate, reason) in failed {
+    @is_due(candidate)
+      and not @rejected.has(candidate)
+      and @pairs.has(reason)
+      and reason.breaks(candidate)
+  }
+}
+
+spec fn Search.is_complete_but_for(self, failed: [(Candidate, Pair)]) -> Bool {
+  @can_reject(failed) and every candidate: Candidate {
+    if @is_due(candidate) {
+      @rejected.has(candidate) or @stands(candidate) or is_waiting(candidate, failed)
+    }
+  }
+}
+
+// Whether the larger candidate is the other one with this field added.
+spec fn is_with(larger: Candidate, candidate: Candidate, added: Int) -> Bool {
+  claim if result {
+    every field: Field {
+      larger.fields.has(field) == (field == added or candidate.fields.has(field))
+    }
+  }
+
+  claim if result {
+    larger.target == candidate.target and larger.fields.size == candidate.fields.size + 1
+  }
+
+  claim if result and is_rising(larger.fields) {
+    every field in candidate.fields { field != added }
+  }
+
+  any at, field in larger.fields { field == added and smaller(larger, at) == candidate }
+}
+
+proof fn one_way_to_add(a: Candidate, b: Candidate, candidate: Candidate, added: Field) {
+  require is_rising(a.fields), is_with(a, candidate, added)
+  require is_rising(b.fields), is_with(b, candidate, added)
+
+  claim a == b
+
+  same_members_sorted(a.fields, b.fields, (x, y) => x < y)
+}
+
+proof fn filter_is_without(fields: [Field], at: Int) {
+  require is_rising(fields), 0 <= at < fields.size
+
+  claim fields.filter(field => field != fields[at]) == fields.without(at)
+
+  same_members_sorted(
+    fields.filter(field => field != fields[at]),
+    fields.without(at),
+    (x, y) => x < y,
+  )
+}
+
+// A candidate that isn't due has a subset that hasn't been rejected, and so on down to one that is
+// due, and stands.
+pub proof fn none_is_lost(search: Search, candidate: Candidate) {
+  require search.is_complete(), candidate.is_within(search.field_count, search.max_set_size)
+  decreases candidate.fields.size
+
+  claim search.rejected.has(candidate) or any other: Candidate {
+    search.stands(other) and other.target == candidate.target and candidate.follows_from(other)
+  }
+
+  prove every at in 0..candidate.fields.size {
+    if candidate.fields.size > 1 and not search.rejected.has(smaller(candidate, at)) {
+      any other: Candidate {
+        search.stands(other) and other.target == candidate.target and candidate.follows_from(other)
+      }
+    }
+  } by {
+    none_is_lost(search, smaller(candidate, at))
+  }
+}
