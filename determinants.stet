@@ -79,6 +79,7 @@ WrongWidth is Shown {
 
 pub type Finder { pub readonly fields: List<Text>, tracker: Tracker }
   claim are_distinct(@fields)
+  claim @tracker.is_settled() and @tracker.search.field_count == @fields.size
 
 // Starts on a feed whose records have these fields.
 pub fn Finder.new(fields: [Text], options: Options = Options {}) -> Finder fails DuplicateField {

@@ -58,7 +58,10 @@ pub fn Sample.offer(edit self, record: Frozen<Record>, hash: u64) -> Frozen<Reco
   claim @fields == old @fields and @capacity == old @capacity
   claim @offers == old @offers + [newest]
   claim if (old self).value_count() <= @capacity { @value_count() <= @capacity }
-  claim if result is some(earlier) { (old self).first_with(hash) == earlier.value }
+  claim if result is some(earlier) {
+    (old self).first_with(hash) == earlier.value and same_in(earlier.value, record.value, @fields)
+  }
+
   claim every other: u64 {
     if @first_with(other) is some(first) {
       first == record.value or (old self).first_with(other) == first

@@ -56,6 +56,12 @@ pub fn Search.new(field_count: Size, max_set_size: Positive) -> Search {
 
 // Returns what a set of fields might still decide, including what one of its subsets may.
 pub fn Search.possible_targets(self, fields: [Field]) -> List<Target> {
+  claim every candidate: Candidate {
+    if candidate.fields == fields and @answers_for(candidate) {
+      result.has(candidate.target) or @rejected.has(candidate)
+    }
+  }
+
   targets_of(fields, @field_count)
     .filter(target => not @rejected.has(Candidate { fields: copy fields, target }))
 }
@@ -77,17 +83,11 @@ pub fn Search.counterexample(self, candidate: Candidate) -> Pair? {
 pub fn Search.refute(edit self, pair: Pair) {
   proved require @is_complete()
 
-  claim @is_complete() and @field_count == old @field_count and @max_set_size == old @max_set_size
+  claim @is_complete() and @has_come_from(old self)
   claim every kept in @pairs { kept == pair or (old @pairs).has(kept) }
   claim every candidate: Candidate {
     if @stands(candidate) { not pair.breaks(candidate) }
   }
-
-  claim every candidate, _ in old @rejected { @rejected.has(candidate) }
-  claim @rejected.size > old @rejected.size
-    or (@pairs == old @pairs
-      and every candidate: Candidate { @stands(candidate) == (old self).stands(candidate) })
-  claim @pairs.size <= old @pairs.size + 1
 
   var failed = @withdraw(pair)
   if failed.is_empty() { return }
@@ -167,6 +167,9 @@ fn Search.withdraw(edit self, pair: Pair) -> List<(Candidate, Pair)> {
   }
 
   claim identical(self, Search { ..old self, standing: @standing })
+  claim if result.is_empty() {
+    every fields: List<Field> { @standing.has(fields) == (old @standing).has(fields) }
+  }
 
   var failed = List<(Candidate, Pair)>()
   for fields, edit targets in @standing {
@@ -212,7 +215,7 @@ fn Search.withdraw(edit self, pair: Pair) -> List<(Candidate, Pair)> {
 
 // Returns the candidates with one more field that were waiting only for this one to be rejected.
 fn Search.successors(self, candidate: Candidate) -> List<Candidate> {
-  proved require candidate.is_within(@field_count, @max_set_size)
+  proved require @answers_for(candidate)
 
   claim every larger: Candidate {
     result.has(larger) == (@is_due(larger) and is_one_larger(larger, candidate))
@@ -296,7 +299,7 @@ pub spec fn Search.is_disproved(self, candidate: Candidate) -> Bool {
 
 // Whether it's time for the candidate, as each set with one field fewer has been rejected.
 pub spec fn Search.is_due(self, candidate: Candidate) -> Bool {
-  candidate.is_within(@field_count, @max_set_size)
+  @answers_for(candidate)
     and (candidate.fields.size == 1
       or every at in 0..candidate.fields.size { @rejected.has(smaller(candidate, at)) })
 }
@@ -306,4 +309,19 @@ pub spec fn Search.is_complete(self) -> Bool {
   every candidate: Candidate {
     if @is_due(candidate) { @rejected.has(candidate) or @stands(candidate) }
   }
+}
+
+pub spec fn Search.answers_for(self, candidate: Candidate) -> Bool {
+  candidate.is_within(@field_count, @max_set_size)
+}
+
+// Whether this is the same search later on. Nothing changes without a new rejection.
+pub spec fn Search.has_come_from(self, earlier: Search) -> Bool {
+  @field_count == earlier.field_count
+    and @max_set_size == earlier.max_set_size
+    and (every candidate, _ in earlier.rejected { @rejected.has(candidate) })
+    and @rejected.size >= earlier.rejected.size
+    and if @rejected.size == earlier.rejected.size {
+      every fields: List<Field> { @standing.has(fields) == earlier.standing.has(fields) }
+    }
 }

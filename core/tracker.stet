@@ -3,7 +3,7 @@
 
 import ./hashing { HashedRecord }
 import ./records { Candidate, Field, Positive, Record }
-import ./search { Search }
+import ./search { Search, what_is_broken_is_rejected }
 import ./watch { Evidence, Watch, evidence_is_true, supports }
 
 pub data Options {
@@ -19,7 +19,7 @@ pub data Options {
 pub data Survivor { candidate: Candidate, evidence: Evidence }
 
 pub type Tracker {
-  options: Options,
+  pub readonly options: Options,
   pub readonly record_count: Size = 0,
   pub readonly search: Search,
   watches: List<Watch>,
@@ -33,10 +33,14 @@ pub type Tracker {
   claim every watch in @watches {
     watch.is_from(@feed, @options.seed) and watch.latest == @record_count
   }
+  claim @search.max_set_size == @options.max_set_size
+  claim @watches.all_distinct(watch => watch.fields())
+  claim every watch in @watches { keeps_up(watch, @search) }
   claim every kept in @opening { kept.is_from(@feed, @options.seed) }
 
 pub fn Tracker.new(field_count: Size, options: Options) -> Tracker {
-  claim result.feed.is_empty()
+  claim result.feed.is_empty() and result.is_settled()
+  claim result.options == options and result.search.field_count == field_count
 
   search = Search.new(field_count, options.max_set_size)
   watches = search.standing.map((fields, _) => new_watch(search, fields, options))
@@ -44,11 +48,19 @@ pub fn Tracker.new(field_count: Size, options: Options) -> Tracker {
 }
 
 fn new_watch(search: Search, fields: [Field], options: Options) -> Watch {
+  claim result.fields() == fields and keeps_up(result, search)
+  claim result.seen.is_empty() and result.latest == 0 and result.unseen is none
+
   Watch.new(fields, search.possible_targets(fields), options.sample_size)
 }
 
 // Takes the next record, which has one value for each field.
 pub fn Tracker.add(edit self, take values: List<Text>) {
+  proved require @is_settled()
+
+  claim @is_settled()
+    and @options == old @options
+    and @search.field_count == old @search.field_count
   claim @feed.size == old @feed.size + 1 and (old @feed).is_prefix_of(@feed)
   claim @feed[@feed.size - 1].values == old values
 
@@ -58,25 +70,81 @@ pub fn Tracker.add(edit self, take values: List<Text>) {
   if @opening.size < @options.sample_size { @opening.push(newest) }
 
   rejected_before = @search.rejected.size
-  for edit watch in @watches {
-    if watch.check(newest) is some(pair) { @search.refute(pair) }
+  for at, edit watch in @watches {
+    invariant @search.is_from(@feed)
+      and @search.is_complete()
+      and @search.has_come_from(old @search)
+    invariant every i, each in @watches {
+      each.fields() == (old @watches)[i].fields()
+        and keeps_up(each, @search)
+        and each.is_from(@feed, @options.seed)
+        and each.latest == @record_count - Int(i >= at)
+    }
+
+    show(edit watch, edit @search, newest, @feed)
   }
 
   if @search.rejected.size > rejected_before { @update_watches(newest) }
 }
 
+// Shows a record to a watch, and passes what it finds to the search. It returns whether there was
+// anything to pass.
+fn show(
+  edit watch: Watch,
+  edit search: Search,
+  record: HashedRecord,
+  feed: ProofOnly<List<Record>>,
+) -> ignorable Bool {
+  proved require record.record.value.is_from(feed)
+  proved require is_sound(watch, search, feed, record.seed)
+
+  claim is_sound(watch, search, feed, record.seed) and search.has_come_from(old search)
+  claim watch.fields() == (old watch).fields() and watch.latest == (old watch).latest + 1
+  claim watch.unseen == (old watch).unseen
+
+  pair = watch.check(record) else return false
+  search.refute(pair)
+  proof what_is_broken_is_rejected(search, pair)
+  true
+}
+
 fn Tracker.update_watches(edit self, newest: HashedRecord) {
   proved require newest.is_from(@feed, @options.seed) and newest.record.number == @record_count
 
-  claim @feed == old @feed
+  claim @is_settled() and @feed == old @feed and @options == old @options
+  claim @search.field_count == old @search.field_count
 
   // A new watch may reject more candidates as it catches up, and their successors need watches too.
   loop {
+    invariant @search.is_from(@feed)
+      and @search.is_complete()
+      and @search.has_come_from(old @search)
+    invariant @watches.all_distinct(watch => watch.fields())
+    invariant every watch in @watches {
+      keeps_up(watch, @search)
+        and watch.is_from(@feed, @options.seed)
+        and watch.latest == @record_count
+    }
+
     @watches.retain(watch => @search.standing.has(watch.fields()))
     watched = Set.of(@watches.map(watch => copy watch.fields()))
     unwatched = @search.standing.keys().filter(fields => not watched.has(fields))
     if unwatched.is_empty() { return }
-    for fields in unwatched {
+    for at, fields in unwatched {
+      invariant @search.is_from(@feed)
+        and @search.is_complete()
+        and @search.has_come_from(old @search)
+      invariant @watches.all_distinct(watch => watch.fields())
+      invariant every watch in @watches {
+        keeps_up(watch, @search)
+          and watch.is_from(@feed, @options.seed)
+          and watch.latest == @record_count
+      }
+
+      invariant every watch in @watches {
+        every i in at..unwatched.size { unwatched[i] != watch.fields() }
+      }
+
       var watch = new_watch(@search, fields, @options)
       if catch_up(edit watch, edit @search, @opening, newest, @feed) { @watches.push(watch) }
     }
@@ -92,25 +160,27 @@ fn catch_up(
   newest: HashedRecord,
   feed: ProofOnly<List<Record>>,
 ) -> Bool {
-  proved require watch.is_from(feed, newest.seed) and search.is_from(feed) and watch.latest == 0
+  proved require is_sound(watch, search, feed, newest.seed) and watch.latest == 0
   proved require newest.record.value.is_from(feed) and newest.record.number == feed.size
-  proved require search.is_complete()
   proved require every kept in opening { kept.is_from(feed, newest.seed) }
 
-  claim watch.is_from(feed, newest.seed) and search.is_from(feed) and search.is_complete()
+  claim is_sound(watch, search, feed, newest.seed) and search.has_come_from(old search)
+  claim watch.fields() == (old watch).fields()
   claim if result { watch.latest == feed.size }
 
   if not search.standing.has(watch.fields()) { return false }
   for kept in opening {
-    if watch.check(kept) is some(pair) {
-      search.refute(pair)
-      if not search.standing.has(watch.fields()) { return false }
+    invariant is_sound(watch, search, feed, newest.seed) and search.has_come_from(old search)
+    invariant watch.fields() == (old watch).fields()
+
+    if show(edit watch, edit search, kept, feed) and not search.standing.has(watch.fields()) {
+      return false
     }
   }
 
   if watch.latest < newest.record.number {
     watch.skip_to(newest.record.number)
-    if watch.check(newest) is some(pair) { search.refute(pair) }
+    show(edit watch, edit search, newest, feed)
   }
 
   true
@@ -118,13 +188,40 @@ fn catch_up(
 
 // Returns each standing candidate with its evidence, in no particular order.
 pub fn Tracker.survivors(self) -> List<Survivor> {
-  claim every survivor in result { survivor.is_honest(@feed) }
+  proved require @is_settled()
+
+  claim every survivor in result {
+    survivor.is_honest(@feed) and @search.stands(survivor.candidate)
+  }
+
+  claim every candidate: Candidate {
+    if @search.stands(candidate) {
+      any survivor in result { survivor.candidate == candidate }
+    }
+  }
 
   var found = List<Survivor>()
-  for watch in @watches {
+  for done, watch in @watches {
+    invariant every candidate: Candidate {
+      if @search.stands(candidate)
+          and any i in 0..done { @watches[i].fields() == candidate.fields } {
+        any survivor in found { survivor.candidate == candidate }
+      }
+    }
+
     standing = @search.standing[watch.fields()]
     evidence = watch.evidence()
-    for target in watch.targets {
+    spec before = found
+    for at, target in watch.targets {
+      invariant before.is_prefix_of(found)
+      invariant every done_target in watch.targets[..at] {
+        if standing.has(done_target) {
+          any survivor in found {
+            survivor.candidate.fields == watch.fields() and survivor.candidate.target == done_target
+          }
+        }
+      }
+
       if not standing.has(target) { continue }
       candidate = Candidate { fields: watch.fields(), target }
       proof evidence_is_true(watch, evidence, target, @feed, @options.seed)
@@ -139,4 +236,28 @@ pub spec fn Survivor.is_honest(self, feed: [Record]) -> Bool {
   @evidence.accounts_for(feed.size)
     and supports(@evidence, @candidate, feed)
     and if @evidence.status is :confirmed { @candidate.holds_in(feed) }
+}
+
+// Whether the sets of fields that have a watch are just those with a standing candidate.
+pub spec fn Tracker.is_settled(self) -> Bool {
+  (every watch in @watches { @search.standing.has(watch.fields()) })
+    and every fields, _ in @search.standing {
+      any watch in @watches { watch.fields() == fields }
+    }
+}
+
+// Whether the watch has only given up on targets that the search has rejected.
+spec fn keeps_up(watch: Watch, search: Search) -> Bool {
+  every candidate: Candidate {
+    if candidate.fields == watch.fields() and search.answers_for(candidate) {
+      watch.targets.has(candidate.target) or search.rejected.has(candidate)
+    }
+  }
+}
+
+spec fn is_sound(watch: Watch, search: Search, feed: [Record], seed: u64) -> Bool {
+  watch.is_from(feed, seed)
+    and search.is_from(feed)
+    and search.is_complete()
+    and keeps_up(watch, search)
 }

@@ -62,6 +62,7 @@ pub type Watch {
 
 pub fn Watch.new(take fields: List<Field>, take targets: List<Target>, capacity: Size) -> Watch {
   claim result.seen.is_empty() and result.latest == 0 and result.unseen is none
+  claim result.fields() == old fields and result.targets == old targets
 
   Watch { sample: Sample.new(fields, capacity), targets }
 }
@@ -78,6 +79,12 @@ pub fn Watch.check(edit self, next: HashedRecord) -> Pair? {
     pair.second == next.record and any each in old @seen { each.record == pair.first }
   }
 
+  claim @fields() == (old self).fields()
+  claim every target in old @targets {
+    @targets.has(target)
+      or (result is some(pair) and pair.breaks(Candidate { fields: @fields(), target }))
+  }
+
   @latest += 1
   @seen = proof_only(@seen + [next])
   earlier = try @sample.offer(next.record, next.hash(@sample.fields))
@@ -91,6 +98,7 @@ pub fn Watch.skip_to(edit self, number: Size) {
   require number > @latest, @unseen is none
 
   claim @seen == old @seen and @latest == number - 1
+  claim @fields() == (old self).fields() and @targets == old @targets
 
   if number == @latest + 1 { return }
   @unseen = Span { first: @latest + 1, last: number - 1 }

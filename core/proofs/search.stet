@@ -79,7 +79,7 @@ proof fn filter_is_without(fields: [Field], at: Int) {
 // A candidate that isn't due has a subset that hasn't been rejected, and so on down to one that is
 // due, and stands.
 pub proof fn none_is_lost(search: Search, candidate: Candidate) {
-  require search.is_complete(), candidate.is_within(search.field_count, search.max_set_size)
+  require search.is_complete(), search.answers_for(candidate)
   decreases candidate.fields.size
 
   claim search.rejected.has(candidate) or any other: Candidate {
@@ -94,5 +94,20 @@ pub proof fn none_is_lost(search: Search, candidate: Candidate) {
     }
   } by {
     none_is_lost(search, smaller(candidate, at))
+  }
+}
+
+// A pair that breaks a candidate also breaks its subsets, so none of those can be standing in for
+// it.
+pub proof fn what_is_broken_is_rejected(search: Search, pair: Pair) {
+  require search.is_complete()
+  require every candidate: Candidate {
+    if search.stands(candidate) { not pair.breaks(candidate) }
+  }
+
+  claim every candidate: Candidate {
+    if search.answers_for(candidate) and pair.breaks(candidate) { search.rejected.has(candidate) }
+  } by {
+    none_is_lost(search, candidate)
   }
 }
