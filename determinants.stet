@@ -8,9 +8,10 @@
 
 pub module
 
-part wording
+part wording, terms, proofs/naming
 
-import ./core/records { Candidate, Field, Pair, Target }
+import ./core/records { Candidate, Field, Pair, Target, is_rising }
+import ./core/search { none_is_lost }
 import ./core/tracker { Survivor, Tracker }
 import ./core/watch
 
@@ -84,6 +85,7 @@ pub type Finder { pub readonly fields: List<Text>, tracker: Tracker }
 // Starts on a feed whose records have these fields.
 pub fn Finder.new(fields: [Text], options: Options = Options {}) -> Finder fails DuplicateField {
   claim if succeeds { result.fields == fields and result.feed().is_empty() }
+  claim if succeeds { result.options() == options }
 
   for at, name in fields {
     if fields[..at].has(name) { fail DuplicateField { name } }
@@ -96,7 +98,7 @@ pub fn Finder.new(fields: [Text], options: Options = Options {}) -> Finder fails
 pub fn Finder.add(edit self, take values: List<Text>) fails WrongWidth {
   claim fails == ((old values).size != @fields.size)
   claim if fails { identical(self, old self) }
-  claim @fields == old @fields
+  claim @fields == old @fields and @options() == (old self).options()
   claim if succeeds {
     @feed().size == (old self).feed().size + 1
       and (old self).feed().is_prefix_of(@feed())
@@ -117,30 +119,73 @@ pub fn Finder.report(self) -> Report {
   claim every each in result.dependencies { each.is_honest(@fields, @feed()) }
   claim every each in result.rejections { each.is_proved_by(@fields, @feed()) }
   claim every each in result.rejections { not each.rule.holds_in(@fields, @feed()) }
+  claim every each in result.keys { each.rule.target is none }
+  claim every each in result.dependencies { each.rule.target is not none }
+
+  // No idea goes missing, and the report doesn't contradict itself.
+  claim every rule: Rule {
+    if @answers_for(rule) { result.rejects(rule) or result.implies(rule) }
+  }
+
+  claim every each in result.keys + result.dependencies { not result.disproves(each.rule) }
 
   survivors = @tracker.survivors().sorted_by(survivor => survivor.candidate.rank())
   keys = survivors.filter(survivor => survivor.candidate.target is :identity)
   key_fields = Set.of(keys.map(key => key.candidate.fields))
   dependencies = survivors.filter(survivor => not key_fields.has(survivor.candidate.fields))
-  Report {
+  report = Report {
     fields: @fields,
     record_count: @tracker.record_count,
     keys: @findings(keys),
     dependencies: @findings(dependencies),
     rejections: @rejections(),
   }
+
+  prove every survivor in survivors {
+    keys.has(survivor)
+      or dependencies.has(survivor)
+      or any key in keys { key.candidate.fields == survivor.candidate.fields }
+  }
+
+  prove every key in keys { report.lists(key.candidate) }
+  prove every dependency in dependencies { report.lists(dependency.candidate) }
+  prove every survivor in survivors {
+    report.lists(survivor.candidate)
+      or report.lists(Candidate { ..survivor.candidate, target: :identity })
+  }
+
+  prove every at, each in report.keys { not report.disproves(each.rule) } by {
+    nothing_disproves(self, report, each.rule, keys[at].candidate)
+  }
+
+  prove every at, each in report.dependencies { not report.disproves(each.rule) } by {
+    nothing_disproves(self, report, each.rule, dependencies[at].candidate)
+  }
+
+  proof nothing_is_missing(self, report)
+  report
 }
 
 fn Finder.findings(self, survivors: [Survivor]) -> List<Finding> {
   proved require every survivor in survivors { survivor.is_honest(@feed()) }
 
   claim every each in result { each.is_honest(@fields, @feed()) }
+  claim result.size == survivors.size and every at, each in result {
+    each.rule.means(@fields, survivors[at].candidate) and each.evidence == survivors[at].evidence
+  }
 
   survivors.map(survivor => @finding(survivor))
 }
 
 fn Finder.rejections(self) -> List<Rejection> {
   claim every each in result { each.is_proved_by(@fields, @feed()) }
+  claim every each in result {
+    @tracker.search.pairs.has(Pair { first: each.first, second: each.second })
+  }
+
+  claim every candidate, _ in @tracker.search.rejected {
+    any each in result { each.rule.means(@fields, candidate) }
+  }
 
   header = Frozen.of(@fields)
   rejected = @tracker.search.rejected.entry_list().sorted_by(entry => entry.key.rank())
@@ -179,7 +224,7 @@ pub fn Finder.verdict(self, rule: Rule) -> Verdict fails UnknownField {
 }
 
 fn Finder.finding(self, survivor: Survivor) -> Finding {
-  claim result.evidence == survivor.evidence
+  claim result.evidence == survivor.evidence and result.rule.means(@fields, survivor.candidate)
   claim if survivor.is_honest(@feed()) { result.is_honest(@fields, @feed()) }
 
   Finding { rule: named(@fields, survivor.candidate), evidence: survivor.evidence }
@@ -194,7 +239,9 @@ fn rejection(header: Frozen<List<Text>>, candidate: Candidate, pair: Pair) -> Re
 fn named(names: [Text], candidate: Candidate) -> Rule {
   proved require are_distinct(names)
 
-  claim result.means(names, candidate)
+  claim result.means(names, candidate) and result.acts_as(names, candidate) by {
+    meaning_decides_breaking(result, names, candidate)
+  }
 
   fields = candidate.fields.map(field => names[field])
   match candidate.target {
@@ -206,7 +253,10 @@ fn named(names: [Text], candidate: Candidate) -> Rule {
 fn numbered(names: [Text], rule: Rule) -> Candidate fails UnknownField {
   proved require are_distinct(names)
 
-  claim if succeeds { rule.means(names, result) }
+  claim if succeeds { rule.means(names, result) and is_rising(result.fields) }
+  claim if succeeds { rule.acts_as(names, result) } by {
+    meaning_decides_breaking(rule, names, result)
+  }
 
   var fields = rule.fields.map(name => position(names, name)).sorted()
   fields.dedup()
@@ -216,63 +266,4 @@ fn numbered(names: [Text], rule: Rule) -> Candidate fails UnknownField {
 
 fn position(names: [Text], name: Text) -> Field fails UnknownField {
   names.find(name) else fail UnknownField { name }
-}
-
-// The claims above are written in these terms, which are never compiled.
-
-// Every record that has been added, in order.
-pub spec fn Finder.feed(self) -> [Record] { @tracker.feed }
-
-// Whether two records, whose values have these names, go against the rule.
-pub spec fn Rule.is_broken_by(self, names: [Text], a: Record, b: Record) -> Bool {
-  share_fields = every at, name in names {
-    if @fields.has(name) { a.values.get(at) == b.values.get(at) }
-  }
-
-  if @target is some(target) {
-    share_fields
-      and any at, name in names { name == target and a.values.get(at) != b.values.get(at) }
-  } else {
-    share_fields and a.number != b.number
-  }
-}
-
-pub spec fn Rule.holds_in(self, names: [Text], feed: [Record]) -> Bool {
-  every a in feed {
-    every b in feed { not @is_broken_by(names, a, b) }
-  }
-}
-
-pub spec fn Rejection.is_proved_by(self, names: [Text], feed: [Record]) -> Bool {
-  @header.value == names
-    and @first.value.is_from(feed)
-    and @second.value.is_from(feed)
-    and @rule.is_broken_by(names, @first.value, @second.value)
-}
-
-// Whether no record in the feed breaks the rule together with this one.
-pub spec fn Rule.holds_for(self, names: [Text], record: Record, feed: [Record]) -> Bool {
-  every other in feed { not @is_broken_by(names, record, other) }
-}
-
-// Whether the finding's evidence is true. With the records that it names as unseen taken out, at
-// least as many as it checked are in no pair that breaks its rule.
-pub spec fn Finding.is_honest(self, names: [Text], feed: [Record]) -> Bool {
-  watched = @evidence.watched(feed)
-  @evidence.accounts_for(feed.size)
-    and @evidence.checked <= watched.count(record => @rule.holds_for(names, record, watched))
-    and if @evidence.status is :confirmed { @rule.holds_in(names, feed) }
-}
-
-// Whether the rule says by name what the candidate says by position.
-spec fn Rule.means(self, names: [Text], candidate: Candidate) -> Bool {
-  every a: Record {
-    every b: Record { @is_broken_by(names, a, b) == candidate.is_broken_by(a, b) }
-  }
-}
-
-spec fn are_distinct(names: [Text]) -> Bool {
-  every i in 0..names.size {
-    every j in 0..i { names[i] != names[j] }
-  }
 }
