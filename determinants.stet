@@ -84,6 +84,7 @@ pub type Finder { pub readonly fields: List<Text>, tracker: Tracker }
 
 // Starts on a feed whose records have these fields.
 pub fn Finder.new(fields: [Text], options: Options = Options {}) -> Finder fails DuplicateField {
+  claim succeeds == are_distinct(fields)
   claim if succeeds { result.fields == fields and result.feed().is_empty() }
   claim if succeeds { result.options() == options }
 
@@ -127,7 +128,11 @@ pub fn Finder.report(self) -> Report {
     if @answers_for(rule) { result.rejects(rule) or result.implies(rule) }
   }
 
-  claim every each in result.keys + result.dependencies { not result.disproves(each.rule) }
+  claim every each in result.findings() { not result.disproves(each.rule) }
+
+  // A verdict draws on the same pairs and survivors.
+  claim @has_pairs_of(result)
+  claim every each in result.findings() { each.is_one_of(@fields, @tracker.survivors()) }
 
   survivors = @tracker.survivors().sorted_by(survivor => survivor.candidate.rank())
   keys = survivors.filter(survivor => survivor.candidate.target is :identity)
@@ -194,6 +199,7 @@ fn Finder.rejections(self) -> List<Rejection> {
 
 // Says what the records so far show about one rule, whose fields may be in any order.
 pub fn Finder.verdict(self, rule: Rule) -> Verdict fails UnknownField {
+  claim succeeds == rule.only_names(@fields)
   claim if succeeds and result is :confirmed(each) {
     each.evidence.status is :confirmed
       and each.is_honest(@fields, @feed())
@@ -205,18 +211,53 @@ pub fn Finder.verdict(self, rule: Rule) -> Verdict fails UnknownField {
   }
 
   claim if succeeds and result is :rejected(each) {
-    each.is_proved_by(@fields, @feed()) and not rule.holds_in(@fields, @feed())
+    each.rule.is_same_as(rule)
+      and each.is_proved_by(@fields, @feed())
+      and not rule.holds_in(@fields, @feed())
   }
 
+  claim if succeeds and result is :confirmed(each) | :unconfirmed(each) {
+    rule.follows_from(each.rule)
+  }
+
+  claim if succeeds and @answers_for(rule) { result is not :untested }
+  claim if succeeds and @report() returns report { result.agrees_with(report, rule) }
+
   candidate = numbered(@fields, rule)
+  proof following_carries_over(@fields, rule, candidate)
+  proof if @answers_for(rule) {
+    search_answers_for_it(self, rule, candidate)
+    none_is_lost(@tracker.search, candidate)
+  }
+
   if @tracker.search.counterexample(candidate) is some(pair) {
+    prove every other: Candidate {
+      if @tracker.search.stands(other) { not candidate.follows_from(other) }
+    }
+
     return :rejected(rejection(Frozen.of(@fields), candidate, pair))
   }
 
-  reasons = @tracker.survivors().filter(survivor => survivor.candidate.implies(candidate))
+  proof if @report() returns report { nothing_disproves(self, report, rule, candidate) }
+  survivors = @tracker.survivors()
+  reasons = survivors.filter(survivor => survivor.candidate.implies(candidate))
+  prove every survivor in survivors {
+    if candidate.follows_from(survivor.candidate) { reasons.has(survivor) }
+  }
+
+  prove if @answers_for(rule) { not reasons.is_empty() }
+  prove if @report() returns report {
+    every each in report.findings() {
+      if rule.follows_from(each.rule) {
+        any reason in reasons { reason.evidence == each.evidence }
+      }
+    }
+  }
+
   best = reasons.min_by(reason => (-reason.evidence.checked, reason.candidate.rank()))
     else return :untested
 
+  prove every reason in reasons { reason.evidence.checked <= best.evidence.checked }
   match best.evidence.status {
     :confirmed => :confirmed(@finding(best))
     :unconfirmed(_) => :unconfirmed(@finding(best))
@@ -253,6 +294,7 @@ fn named(names: [Text], candidate: Candidate) -> Rule {
 fn numbered(names: [Text], rule: Rule) -> Candidate fails UnknownField {
   proved require are_distinct(names)
 
+  claim succeeds == rule.only_names(names)
   claim if succeeds { rule.means(names, result) and is_rising(result.fields) }
   claim if succeeds { rule.acts_as(names, result) } by {
     meaning_decides_breaking(rule, names, result)

@@ -69,19 +69,33 @@ pub spec fn Finding.is_honest(self, names: [Text], feed: [Record]) -> Bool {
     and if @evidence.status is :confirmed { @rule.holds_in(names, feed) }
 }
 
+pub spec fn Report.findings(self) -> [Finding] { @keys + @dependencies }
+
 pub spec fn Report.rejects(self, rule: Rule) -> Bool {
   any each in @rejections { each.rule.is_same_as(rule) }
 }
 
 pub spec fn Report.implies(self, rule: Rule) -> Bool {
-  (any each in @keys { rule.follows_from(each.rule) })
-    or any each in @dependencies { rule.follows_from(each.rule) }
+  any each in @findings() { rule.follows_from(each.rule) }
 }
 
 // Whether any pair of records in the report breaks the rule.
 pub spec fn Report.disproves(self, rule: Rule) -> Bool {
   any each in @rejections {
     rule.is_broken_by(@fields, each.first.value, each.second.value)
+  }
+}
+
+// Whether the verdict settles the rule in the same way as the report. Of the report's findings that
+// imply the rule, none may have been checked against more records than the verdict's.
+pub spec fn Verdict.agrees_with(self, report: Report, rule: Rule) -> Bool {
+  match self {
+    :confirmed(best) | :unconfirmed(best) => not report.disproves(rule)
+      and every each in report.findings() {
+        if rule.follows_from(each.rule) { each.evidence.checked <= best.evidence.checked }
+      }
+    :rejected(_) => not report.implies(rule)
+    :untested => not report.disproves(rule) and not report.implies(rule)
   }
 }
 

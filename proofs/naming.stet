@@ -27,6 +27,20 @@ proof fn meaning_decides_breaking(rule: Rule, names: [Text], candidate: Candidat
   claim rule.acts_as(names, candidate)
 }
 
+proof fn following_carries_over(names: [Text], rule: Rule, candidate: Candidate) {
+  require are_distinct(names), rule.means(names, candidate)
+
+  claim every other: Rule {
+    if other.means(names, candidate) { other.is_same_as(rule) }
+  }
+
+  claim every other: Rule {
+    every listed: Candidate {
+      if other.means(names, listed) { rule.follows_from(other) == candidate.follows_from(listed) }
+    }
+  }
+}
+
 proof fn search_answers_for_it(finder: Finder, rule: Rule, candidate: Candidate) {
   require finder.answers_for(rule),
     rule.means(finder.fields, candidate),
@@ -65,8 +79,19 @@ spec fn candidate_for(names: [Text], rule: Rule) -> Candidate {
 }
 
 spec fn Report.lists(self, candidate: Candidate) -> Bool {
-  (any each in @keys { each.rule.means(@fields, candidate) })
-    or any each in @dependencies { each.rule.means(@fields, candidate) }
+  any each in @findings() { each.rule.means(@fields, candidate) }
+}
+
+spec fn Finder.has_pairs_of(self, report: Report) -> Bool {
+  every each in report.rejections {
+    @tracker.search.pairs.has(Pair { first: each.first, second: each.second })
+  }
+}
+
+spec fn Finding.is_one_of(self, names: [Text], survivors: [Survivor]) -> Bool {
+  any survivor in survivors {
+    @rule.means(names, survivor.candidate) and @evidence == survivor.evidence
+  }
 }
 
 proof fn nothing_is_missing(finder: Finder, report: Report) {
@@ -104,9 +129,7 @@ proof fn nothing_is_missing(finder: Finder, report: Report) {
 proof fn nothing_disproves(finder: Finder, report: Report, rule: Rule, candidate: Candidate) {
   require report.fields == finder.fields, rule.means(finder.fields, candidate)
   require not finder.tracker.search.is_disproved(candidate)
-  require every each in report.rejections {
-    finder.tracker.search.pairs.has(Pair { first: each.first, second: each.second })
-  }
+  require finder.has_pairs_of(report)
 
   claim not report.disproves(rule)
 
