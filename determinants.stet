@@ -11,8 +11,8 @@ pub module
 part wording, terms, proofs/naming
 
 import ./core/records { Candidate, Field, Pair, Target, is_rising }
-import ./core/search { none_is_lost }
-import ./core/tracker { Survivor, Tracker }
+import ./core/search { none_is_lost, set_count }
+import ./core/tracker { Survivor, Tracker, tracker_is_bounded }
 import ./core/watch
 
 pub type Options = tracker.Options
@@ -81,6 +81,17 @@ WrongWidth is Shown {
 pub type Finder { pub readonly fields: List<Text>, tracker: Tracker }
   claim are_distinct(@fields)
   claim @tracker.is_settled() and @tracker.search.field_count == @fields.size
+
+// What a finder keeps has a limit that doesn't depend on how many records it has been given.
+pub proof fn memory_is_bounded(finder: Finder) {
+  spec sets = set_count(finder.fields.size, finder.options().max_set_size)
+  spec rules = sets * finder.fields.size
+
+  claim finder.tracker.watch_count() <= sets and finder.tracker.search.rejected.size <= rules
+  claim finder.tracker.records_held() <= (sets + 1) * finder.options().sample_size + 2 * rules
+
+  tracker_is_bounded(finder.tracker)
+}
 
 // Starts on a feed whose records have these fields.
 pub fn Finder.new(fields: [Text], options: Options = Options {}) -> Finder fails DuplicateField {

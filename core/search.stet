@@ -3,11 +3,11 @@
 // It starts with single fields. A larger set becomes a candidate for a target only when all its
 // subsets have failed for that target, since it says nothing new while one of them holds.
 
-part proofs/search
+part proofs/search, proofs/counting
 
 import ./records {
-  Candidate, Field, Pair, Positive, Record, Target, agree_on, differ_on, is_rising, is_target_of,
-  targets_of,
+  Candidate, Field, Pair, Positive, Record, Target, agree_on, differ_on, is_rising, is_small_set,
+  is_target_of, targets_of,
 }
 
 pub type Search {
@@ -56,6 +56,7 @@ pub fn Search.new(field_count: Size, max_set_size: Positive) -> Search {
 
 // Returns what a set of fields might still decide, including what one of its subsets may.
 pub fn Search.possible_targets(self, fields: [Field]) -> List<Target> {
+  claim result.size <= @field_count + 1
   claim every candidate: Candidate {
     if candidate.fields == fields and @answers_for(candidate) {
       result.has(candidate.target) or @rejected.has(candidate)
@@ -320,7 +321,7 @@ pub spec fn Search.has_come_from(self, earlier: Search) -> Bool {
   @field_count == earlier.field_count
     and @max_set_size == earlier.max_set_size
     and (every candidate, _ in earlier.rejected { @rejected.has(candidate) })
-    and @rejected.size >= earlier.rejected.size
+    and 0 <= @pairs.size - earlier.pairs.size <= @rejected.size - earlier.rejected.size
     and if @rejected.size == earlier.rejected.size {
       every fields: List<Field> { @standing.has(fields) == earlier.standing.has(fields) }
     }

@@ -3,7 +3,7 @@
 
 import ./hashing { HashedRecord }
 import ./records { Candidate, Field, Positive, Record }
-import ./search { Search, what_is_broken_is_rejected }
+import ./search { Search, search_is_bounded, set_count, what_is_broken_is_rejected }
 import ./watch { Evidence, Watch, evidence_is_true, supports }
 
 pub data Options {
@@ -29,13 +29,10 @@ pub type Tracker {
   pub readonly feed: ProofOnly<List<Record>> = proof_only([]),
 }
   claim @feed.size == @record_count and every at, record in @feed { record.number == at + 1 }
-  claim @search.is_from(@feed) and @search.is_complete()
-  claim every watch in @watches {
-    watch.is_from(@feed, @options.seed) and watch.latest == @record_count
-  }
+  claim are_in_step(@watches, @search, @feed, @options)
   claim @search.max_set_size == @options.max_set_size
-  claim @watches.all_distinct(watch => watch.fields())
-  claim every watch in @watches { keeps_up(watch, @search) }
+    and @search.pairs.size <= @search.rejected.size
+  claim @opening.size == min(@record_count, @options.sample_size)
   claim every kept in @opening { kept.is_from(@feed, @options.seed) }
 
 pub fn Tracker.new(field_count: Size, options: Options) -> Tracker {
@@ -48,7 +45,9 @@ pub fn Tracker.new(field_count: Size, options: Options) -> Tracker {
 }
 
 fn new_watch(search: Search, fields: [Field], options: Options) -> Watch {
-  claim result.fields() == fields and keeps_up(result, search)
+  claim result.fields() == fields
+    and keeps_up(result, search)
+    and is_within_limits(result, search, options)
   claim result.seen.is_empty() and result.latest == 0 and result.unseen is none
 
   Watch.new(fields, search.possible_targets(fields), options.sample_size)
@@ -75,7 +74,8 @@ pub fn Tracker.add(edit self, take values: List<Text>) {
       and @search.is_complete()
       and @search.has_come_from(old @search)
     invariant every i, each in @watches {
-      each.fields() == (old @watches)[i].fields()
+      each.has_come_from((old @watches)[i])
+        and each.unseen == (old @watches)[i].unseen
         and keeps_up(each, @search)
         and each.is_from(@feed, @options.seed)
         and each.latest == @record_count - Int(i >= at)
@@ -99,7 +99,7 @@ fn show(
   proved require is_sound(watch, search, feed, record.seed)
 
   claim is_sound(watch, search, feed, record.seed) and search.has_come_from(old search)
-  claim watch.fields() == (old watch).fields() and watch.latest == (old watch).latest + 1
+  claim watch.has_come_from(old watch) and watch.latest == (old watch).latest + 1
   claim watch.unseen == (old watch).unseen
 
   pair = watch.check(record) else return false
@@ -116,31 +116,15 @@ fn Tracker.update_watches(edit self, newest: HashedRecord) {
 
   // A new watch may reject more candidates as it catches up, and their successors need watches too.
   loop {
-    invariant @search.is_from(@feed)
-      and @search.is_complete()
-      and @search.has_come_from(old @search)
-    invariant @watches.all_distinct(watch => watch.fields())
-    invariant every watch in @watches {
-      keeps_up(watch, @search)
-        and watch.is_from(@feed, @options.seed)
-        and watch.latest == @record_count
-    }
+    invariant are_in_step(@watches, @search, @feed, @options) and @search.has_come_from(old @search)
 
     @watches.retain(watch => @search.standing.has(watch.fields()))
     watched = Set.of(@watches.map(watch => copy watch.fields()))
     unwatched = @search.standing.keys().filter(fields => not watched.has(fields))
     if unwatched.is_empty() { return }
     for at, fields in unwatched {
-      invariant @search.is_from(@feed)
-        and @search.is_complete()
+      invariant are_in_step(@watches, @search, @feed, @options)
         and @search.has_come_from(old @search)
-      invariant @watches.all_distinct(watch => watch.fields())
-      invariant every watch in @watches {
-        keeps_up(watch, @search)
-          and watch.is_from(@feed, @options.seed)
-          and watch.latest == @record_count
-      }
-
       invariant every watch in @watches {
         every i in at..unwatched.size { unwatched[i] != watch.fields() }
       }
@@ -160,18 +144,24 @@ fn catch_up(
   newest: HashedRecord,
   feed: ProofOnly<List<Record>>,
 ) -> Bool {
-  proved require is_sound(watch, search, feed, newest.seed) and watch.latest == 0
+  proved require is_sound(watch, search, feed, newest.seed)
+    and watch.latest == 0
+    and watch.unseen is none
   proved require newest.record.value.is_from(feed) and newest.record.number == feed.size
   proved require every kept in opening { kept.is_from(feed, newest.seed) }
 
   claim is_sound(watch, search, feed, newest.seed) and search.has_come_from(old search)
-  claim watch.fields() == (old watch).fields()
+  claim watch.has_come_from(old watch)
   claim if result { watch.latest == feed.size }
+  claim if watch.unseen is some(span) {
+    span.first == opening.size + 1 and span.last == feed.size - 1
+  }
 
   if not search.standing.has(watch.fields()) { return false }
-  for kept in opening {
+  for at, kept in opening {
+    invariant watch.latest == at and watch.unseen is none
     invariant is_sound(watch, search, feed, newest.seed) and search.has_come_from(old search)
-    invariant watch.fields() == (old watch).fields()
+    invariant watch.has_come_from(old watch)
 
     if show(edit watch, edit search, kept, feed) and not search.standing.has(watch.fields()) {
       return false
@@ -260,4 +250,46 @@ spec fn is_sound(watch: Watch, search: Search, feed: [Record], seed: u64) -> Boo
     and search.is_from(feed)
     and search.is_complete()
     and keeps_up(watch, search)
+}
+
+// Whether each watch has a set of fields to itself, and has taken in the whole feed.
+spec fn are_in_step(watches: [Watch], search: Search, feed: [Record], options: Options) -> Bool {
+  search.is_from(feed)
+    and search.is_complete()
+    and watches.all_distinct(watch => watch.fields())
+    and every watch in watches {
+      watch.is_from(feed, options.seed)
+        and watch.latest == feed.size
+        and keeps_up(watch, search)
+        and is_within_limits(watch, search, options)
+    }
+}
+
+spec fn is_within_limits(watch: Watch, search: Search, options: Options) -> Bool {
+  watch.capacity() == options.sample_size and watch.targets.size <= search.field_count + 1
+}
+
+// How many records are kept, counting one again for each sample or pair that shares it.
+pub spec fn Tracker.records_held(self) -> Int {
+  @opening.size + @watches.sum(watch => watch.records_held()) + 2 * @search.pairs.size
+}
+
+pub spec fn Tracker.watch_count(self) -> Int { @watches.size }
+
+pub proof fn tracker_is_bounded(tracker: Tracker) {
+  require tracker.is_settled()
+
+  spec search = tracker.search
+  spec sets = set_count(search.field_count, search.max_set_size)
+
+  claim tracker.watch_count() <= sets and search.rejected.size <= sets * search.field_count
+  claim tracker.records_held()
+    <= (sets + 1) * tracker.options.sample_size + 2 * sets * search.field_count
+
+  search_is_bounded(search)
+  pigeonhole(tracker.watches, watch => watch.fields(), search.standing.keys())
+  prove every watch in tracker.watches { watch.records_held() <= tracker.options.sample_size }
+  prove tracker.watches.sum(watch => watch.records_held())
+    <= tracker.watches.size * tracker.options.sample_size
+  prove tracker.watches.size * tracker.options.sample_size <= sets * tracker.options.sample_size
 }

@@ -42,6 +42,7 @@ pub type Watch {
       any each in @seen { each.record.value == first }
     }
   }
+  claim @sample.value_count() <= @sample.capacity
   claim @sample.offers.size == @seen.size
   claim every at, each in @seen {
     @sample.offers[at] == Offer { record: each.record.value, hash: each.hash_of(@sample.fields) }
@@ -63,6 +64,7 @@ pub type Watch {
 pub fn Watch.new(take fields: List<Field>, take targets: List<Target>, capacity: Size) -> Watch {
   claim result.seen.is_empty() and result.latest == 0 and result.unseen is none
   claim result.fields() == old fields and result.targets == old targets
+  claim result.capacity() == capacity
 
   Watch { sample: Sample.new(fields, capacity), targets }
 }
@@ -79,7 +81,7 @@ pub fn Watch.check(edit self, next: HashedRecord) -> Pair? {
     pair.second == next.record and any each in old @seen { each.record == pair.first }
   }
 
-  claim @fields() == (old self).fields()
+  claim @has_come_from(old self)
   claim every target in old @targets {
     @targets.has(target)
       or (result is some(pair) and pair.breaks(Candidate { fields: @fields(), target }))
@@ -98,7 +100,14 @@ pub fn Watch.skip_to(edit self, number: Size) {
   require number > @latest, @unseen is none
 
   claim @seen == old @seen and @latest == number - 1
-  claim @fields() == (old self).fields() and @targets == old @targets
+  claim @unseen
+    == if number == old @latest + 1 {
+      none
+    } else {
+      Span { first: old @latest + 1, last: number - 1 }
+    }
+
+  claim @has_come_from(old self) and @targets == old @targets
 
   if number == @latest + 1 { return }
   @unseen = Span { first: @latest + 1, last: number - 1 }
@@ -120,6 +129,17 @@ pub fn Watch.evidence(self) -> Evidence {
 
 pub spec fn Watch.is_from(self, feed: [Record], seed: u64) -> Bool {
   every each in @seen { each.is_from(feed, seed) }
+}
+
+pub spec fn Watch.capacity(self) -> Int { @sample.capacity }
+
+pub spec fn Watch.records_held(self) -> Int { @sample.value_count() }
+
+// Whether this is the same watch later on.
+pub spec fn Watch.has_come_from(self, earlier: Watch) -> Bool {
+  @fields() == earlier.fields()
+    and @capacity() == earlier.capacity()
+    and @targets.size <= earlier.targets.size
 }
 
 pub spec fn Watch.has_evidence(self, evidence: Evidence) -> Bool {
