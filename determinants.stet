@@ -131,6 +131,10 @@ pub fn Finder.report(self) -> Report {
   claim every each in result.dependencies { each.is_honest(@fields, @feed()) }
   claim every each in result.rejections { each.is_proved_by(@fields, @feed()) }
   claim every each in result.rejections { not each.rule.holds_in(@fields, @feed()) }
+  claim every each in result.findings() {
+    each.evidence.saw_ends(@options().sample_size, @feed().size)
+  }
+
   claim every each in result.keys { each.rule.target is none }
   claim every each in result.dependencies { each.rule.target is not none }
 
@@ -228,7 +232,7 @@ pub fn Finder.verdict(self, rule: Rule) -> Verdict fails UnknownField {
   }
 
   claim if succeeds and result is :confirmed(each) | :unconfirmed(each) {
-    rule.follows_from(each.rule)
+    rule.follows_from(each.rule) and each.evidence.saw_ends(@options().sample_size, @feed().size)
   }
 
   claim if succeeds and @answers_for(rule) { result is not :untested }

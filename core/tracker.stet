@@ -181,7 +181,9 @@ pub fn Tracker.survivors(self) -> List<Survivor> {
   proved require @is_settled()
 
   claim every survivor in result {
-    survivor.is_honest(@feed) and @search.stands(survivor.candidate)
+    survivor.is_honest(@feed)
+      and @search.stands(survivor.candidate)
+      and survivor.evidence.saw_ends(@options.sample_size, @feed.size)
   }
 
   claim every candidate: Candidate {
@@ -266,7 +268,11 @@ spec fn are_in_step(watches: [Watch], search: Search, feed: [Record], options: O
 }
 
 spec fn is_within_limits(watch: Watch, search: Search, options: Options) -> Bool {
-  watch.capacity() == options.sample_size and watch.targets.size <= search.field_count + 1
+  watch.capacity() == options.sample_size
+    and watch.targets.size <= search.field_count + 1
+    and if watch.unseen is some(span) {
+      span.first == options.sample_size + 1 and span.last < watch.latest
+    }
 }
 
 // How many records are kept, counting one again for each sample or pair that shares it.

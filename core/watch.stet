@@ -161,6 +161,11 @@ pub spec fn Evidence.accounts_for(self, record_count: Int) -> Bool {
     and if missed.unseen is some(span) { 1 <= span.first <= span.last <= record_count }
 }
 
+// Whether any unseen records start just after this many, and stop before the last of the feed.
+pub spec fn Evidence.saw_ends(self, opening_size: Int, record_count: Int) -> Bool {
+  if @unseen() is some(span) { span.first == opening_size + 1 and span.last < record_count }
+}
+
 // The feed without the records that the evidence names as unseen.
 pub spec fn Evidence.watched(self, feed: [Record]) -> [Record] {
   if @unseen() is some(span) and 1 <= span.first <= span.last <= feed.size {
