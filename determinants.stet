@@ -95,6 +95,7 @@ pub proof fn memory_is_bounded(finder: Finder) {
 
 // Starts on a feed whose records have these fields.
 pub fn Finder.new(fields: [Text], options: Options = Options {}) -> Finder fails DuplicateField {
+  claim terminates
   claim succeeds == are_distinct(fields)
   claim if succeeds { result.fields == fields and result.feed().is_empty() }
   claim if succeeds { result.options() == options }
@@ -108,6 +109,7 @@ pub fn Finder.new(fields: [Text], options: Options = Options {}) -> Finder fails
 
 // Takes the next record, as one value for each field. A record that's refused isn't counted.
 pub fn Finder.add(edit self, take values: List<Text>) fails WrongWidth {
+  claim terminates
   claim fails == ((old values).size != @fields.size)
   claim if fails { identical(self, old self) }
   claim @fields == old @fields and @options() == (old self).options()
@@ -126,6 +128,7 @@ pub fn Finder.add(edit self, take values: List<Text>) fails WrongWidth {
 
 // Reports on the records so far. More can be added afterward.
 pub fn Finder.report(self) -> Report {
+  claim terminates
   claim result.fields == @fields and result.record_count == @feed().size
   claim every each in result.keys { each.is_honest(@fields, @feed()) }
   claim every each in result.dependencies { each.is_honest(@fields, @feed()) }
@@ -214,6 +217,7 @@ fn Finder.rejections(self) -> List<Rejection> {
 
 // Says what the records so far show about one rule, whose fields may be in any order.
 pub fn Finder.verdict(self, rule: Rule) -> Verdict fails UnknownField {
+  claim terminates
   claim succeeds == rule.only_names(@fields)
   claim if succeeds and result is :confirmed(each) {
     each.evidence.status is :confirmed

@@ -95,11 +95,13 @@ pub fn Search.refute(edit self, pair: Pair) {
   @pairs.push(pair)
 
   while failed.pop() is some((candidate, reason)) {
+    decreases @room_left()
     invariant @is_complete_but_for(failed)
     invariant every earlier, _ in old @rejected { @rejected.has(earlier) }
     invariant @rejected.size >= old @rejected.size + Int(failed.is_empty())
 
     @reject(candidate, reason, edit failed)
+    proof search_is_bounded(self)
   }
 }
 
@@ -325,4 +327,9 @@ pub spec fn Search.has_come_from(self, earlier: Search) -> Bool {
     and if @rejected.size == earlier.rejected.size {
       every fields: List<Field> { @standing.has(fields) == earlier.standing.has(fields) }
     }
+}
+
+// At most this many more candidates can be rejected.
+pub spec fn Search.room_left(self) -> Int {
+  set_count(@field_count, @max_set_size) * @field_count - @rejected.size
 }

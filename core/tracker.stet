@@ -111,28 +111,60 @@ fn show(
 fn Tracker.update_watches(edit self, newest: HashedRecord) {
   proved require newest.is_from(@feed, @options.seed) and newest.record.number == @record_count
 
-  claim @is_settled() and @feed == old @feed and @options == old @options
-  claim @search.field_count == old @search.field_count
+  claim @is_settled() and @has_come_from(old self)
 
   // A new watch may reject more candidates as it catches up, and their successors need watches too.
   loop {
-    invariant are_in_step(@watches, @search, @feed, @options) and @search.has_come_from(old @search)
+    decreases (@search.room_left(), Int(not are_all_watched(@watches, @search)))
+    invariant @has_come_from(old self)
 
+    spec before = @search
     @watches.retain(watch => @search.standing.has(watch.fields()))
     watched = Set.of(@watches.map(watch => copy watch.fields()))
     unwatched = @search.standing.keys().filter(fields => not watched.has(fields))
     if unwatched.is_empty() { return }
-    for at, fields in unwatched {
-      invariant are_in_step(@watches, @search, @feed, @options)
-        and @search.has_come_from(old @search)
-      invariant every watch in @watches {
-        every i in at..unwatched.size { unwatched[i] != watch.fields() }
-      }
-
-      var watch = new_watch(@search, fields, @options)
-      if catch_up(edit watch, edit @search, @opening, newest, @feed) { @watches.push(watch) }
-    }
+    prove before.standing.has(unwatched[0]) and not watched.has(unwatched[0])
+    @start_watches(unwatched, newest)
+    proof search_is_bounded(@search)
   }
+}
+
+fn Tracker.start_watches(edit self, unwatched: [List<Field>], newest: HashedRecord) {
+  proved require newest.is_from(@feed, @options.seed) and newest.record.number == @record_count
+  proved require unwatched.all_distinct(fields => fields)
+  proved require every fields, _ in @search.standing {
+    unwatched.has(fields) or is_watched(fields, @watches)
+  }
+
+  proved require every fields in unwatched { not is_watched(fields, @watches) }
+
+  claim @has_come_from(old self)
+  claim @search.rejected.size > old @search.rejected.size or are_all_watched(@watches, @search)
+
+  for at, fields in unwatched {
+    invariant @has_come_from(old self)
+    invariant every i in at..unwatched.size { not is_watched(unwatched[i], @watches) }
+    invariant if @search.rejected.size == old @search.rejected.size {
+      every set, _ in @search.standing { unwatched[at..].has(set) or is_watched(set, @watches) }
+    }
+
+    @start_watch(fields, newest)
+  }
+}
+
+fn Tracker.start_watch(edit self, fields: [Field], newest: HashedRecord) {
+  proved require newest.is_from(@feed, @options.seed) and newest.record.number == @record_count
+  proved require not is_watched(fields, @watches)
+
+  claim @has_come_from(old self)
+  claim every set: List<Field> {
+    if set != fields { is_watched(set, @watches) == is_watched(set, old @watches) }
+  }
+
+  claim is_watched(fields, @watches) or not @search.standing.has(fields)
+
+  var watch = new_watch(@search, fields, @options)
+  if catch_up(edit watch, edit @search, @opening, newest, @feed) { @watches.push(watch) }
 }
 
 // Shows a new watch the records that are still at hand. It stops early and returns false if the
@@ -152,7 +184,7 @@ fn catch_up(
 
   claim is_sound(watch, search, feed, newest.seed) and search.has_come_from(old search)
   claim watch.has_come_from(old watch)
-  claim if result { watch.latest == feed.size }
+  claim if result { watch.latest == feed.size } else { not search.standing.has(watch.fields()) }
   claim if watch.unseen is some(span) {
     span.first == opening.size + 1 and span.last == feed.size - 1
   }
@@ -233,9 +265,20 @@ pub spec fn Survivor.is_honest(self, feed: [Record]) -> Bool {
 // Whether the sets of fields that have a watch are just those with a standing candidate.
 pub spec fn Tracker.is_settled(self) -> Bool {
   (every watch in @watches { @search.standing.has(watch.fields()) })
-    and every fields, _ in @search.standing {
-      any watch in @watches { watch.fields() == fields }
-    }
+    and are_all_watched(@watches, @search)
+}
+
+spec fn are_all_watched(watches: [Watch], search: Search) -> Bool {
+  every fields, _ in search.standing { is_watched(fields, watches) }
+}
+
+spec fn is_watched(fields: [Field], watches: [Watch]) -> Bool {
+  any watch in watches { watch.fields() == fields }
+}
+
+// Whether this is the same tracker later on, with no record added.
+spec fn Tracker.has_come_from(self, earlier: Tracker) -> Bool {
+  @feed == earlier.feed and @options == earlier.options and @search.has_come_from(earlier.search)
 }
 
 // Whether the watch has only given up on targets that the search has rejected.
