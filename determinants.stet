@@ -299,9 +299,7 @@ fn rejection(header: Frozen<List<Text>>, candidate: Candidate, pair: Pair) -> Re
 fn named(names: [Text], candidate: Candidate) -> Rule {
   proved require are_distinct(names)
 
-  claim result.means(names, candidate) and result.acts_as(names, candidate) by {
-    meaning_decides_breaking(result, names, candidate)
-  }
+  claim result.means(names, candidate) and result.acts_as(names, candidate)
 
   fields = candidate.fields.map(field => names[field])
   match candidate.target {

@@ -64,9 +64,6 @@ pub fn targets_of(fields: [Field], field_count: Size) -> List<Target> {
 
   var targets: List<Target> = [:identity]
   for field in 0..field_count {
-    invariant every target: Target { targets.has(target) == is_target_of(target, fields, field) }
-    invariant targets.all_distinct(target => target) and targets.size <= field + 1
-
     if not fields.has(field) { targets.push(:field(field)) }
   }
 

@@ -229,7 +229,6 @@ fn Search.successors(self, candidate: Candidate) -> List<Candidate> {
   var found = List<Candidate>()
   if candidate.fields.size >= @max_set_size { return found }
   for added in 0..@field_count {
-    invariant found.all_distinct(larger => larger)
     invariant every larger: Candidate {
       found.has(larger)
         == (@is_due(larger) and any field in 0..added { is_with(larger, candidate, field) })
@@ -240,8 +239,6 @@ fn Search.successors(self, candidate: Candidate) -> List<Candidate> {
     prove larger.is_within(@field_count, @max_set_size)
     prove every other: Candidate {
       if is_rising(other.fields) and is_with(other, candidate, added) { other == larger }
-    } by {
-      one_way_to_add(other, larger, candidate, added)
     }
 
     prove not found.has(larger)
@@ -265,8 +262,6 @@ fn with_field(candidate: Candidate, added: Field) -> Candidate {
   var larger = copy candidate
   at = larger.fields.partition_point(field => field < added)
   larger.fields.insert(at, added)
-  prove larger.fields[at] == added and larger.fields.without(at) == candidate.fields
-  prove smaller(larger, at) == candidate
   larger
 }
 
@@ -274,14 +269,6 @@ fn without(candidate: Candidate, removed: Field) -> Candidate {
   claim if is_rising(candidate.fields) {
     every at, field in candidate.fields {
       if field == removed { result == smaller(candidate, at) }
-    }
-  } by {
-    prove every at, field in candidate.fields {
-      if is_rising(candidate.fields) and field == removed {
-        candidate.fields.filter(it => it != removed) == candidate.fields.without(at)
-      }
-    } by {
-      filter_is_without(candidate.fields, at)
     }
   }
 

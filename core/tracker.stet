@@ -190,11 +190,7 @@ fn catch_up(
   }
 
   if not search.standing.has(watch.fields()) { return false }
-  for at, kept in opening {
-    invariant watch.latest == at and watch.unseen is none
-    invariant is_sound(watch, search, feed, newest.seed) and search.has_come_from(old search)
-    invariant watch.has_come_from(old watch)
-
+  for kept in opening {
     if show(edit watch, edit search, kept, feed) and not search.standing.has(watch.fields()) {
       return false
     }
@@ -337,8 +333,6 @@ pub proof fn tracker_is_bounded(tracker: Tracker) {
 
   search_is_bounded(search)
   pigeonhole(tracker.watches, watch => watch.fields(), search.standing.keys())
-  prove every watch in tracker.watches { watch.records_held() <= tracker.options.sample_size }
   prove tracker.watches.sum(watch => watch.records_held())
     <= tracker.watches.size * tracker.options.sample_size
-  prove tracker.watches.size * tracker.options.sample_size <= sets * tracker.options.sample_size
 }

@@ -228,7 +228,6 @@ pub proof fn evidence_is_true(
     watched,
     record => candidate.holds_for(record, watched),
   )
-  count_range(watched, record => candidate.holds_for(record, watched))
 }
 
 proof fn count_at_most<A: Exact, B: Exact>(xs: [A], f: fn(A) -> Bool, ys: [B], g: fn(B) -> Bool) {

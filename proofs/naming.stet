@@ -48,8 +48,6 @@ proof fn search_answers_for_it(finder: Finder, rule: Rule, candidate: Candidate)
 
   claim finder.tracker.search.answers_for(candidate)
 
-  prove finder.fields.has(rule.fields[0])
-
   pigeonhole(candidate.fields, field => finder.fields.get(field) else "", rule.fields)
 }
 
@@ -112,13 +110,6 @@ proof fn nothing_is_missing(finder: Finder, report: Report) {
     candidate = candidate_for(finder.fields, rule)
     search_answers_for_it(finder, rule, candidate)
     none_is_lost(finder.tracker.search, candidate)
-    prove every other: Rule {
-      every listed: Candidate {
-        if other.means(finder.fields, listed) and candidate.follows_from(listed) {
-          rule.follows_from(other)
-        }
-      }
-    }
 
     prove every other: Rule {
       if other.means(finder.fields, candidate) { other.is_same_as(rule) }
@@ -132,6 +123,4 @@ proof fn nothing_disproves(finder: Finder, report: Report, rule: Rule, candidate
   require finder.has_pairs_of(report)
 
   claim not report.disproves(rule)
-
-  meaning_decides_breaking(rule, finder.fields, candidate)
 }

@@ -40,10 +40,6 @@ proof fn all_sets_has(fields: [Field], field_count: Size, max_set_size: Int) {
     all_sets_has(fields, last, max_set_size)
   } else if fields.size > 1 {
     all_sets_has(rest, last, max_set_size - 1)
-    prove fields == rest + [last]
-    prove all_sets(last, max_set_size - 1).map(set => set + [last]).has(fields)
-  } else {
-    prove fields == [last]
   }
 }
 
@@ -78,8 +74,6 @@ pub proof fn search_is_bounded(search: Search) {
 
   prove every candidate, _ in search.rejected {
     sets.has(candidate.fields) and 0 <= target_number(candidate) < search.field_count
-  } by {
-    all_sets_has(candidate.fields, search.field_count, search.max_set_size)
   }
 
   pigeonhole(

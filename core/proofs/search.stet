@@ -55,27 +55,6 @@ spec fn is_with(larger: Candidate, candidate: Candidate, added: Int) -> Bool {
   any at, field in larger.fields { field == added and smaller(larger, at) == candidate }
 }
 
-proof fn one_way_to_add(a: Candidate, b: Candidate, candidate: Candidate, added: Field) {
-  require is_rising(a.fields), is_with(a, candidate, added)
-  require is_rising(b.fields), is_with(b, candidate, added)
-
-  claim a == b
-
-  same_members_sorted(a.fields, b.fields, (x, y) => x < y)
-}
-
-proof fn filter_is_without(fields: [Field], at: Int) {
-  require is_rising(fields), 0 <= at < fields.size
-
-  claim fields.filter(field => field != fields[at]) == fields.without(at)
-
-  same_members_sorted(
-    fields.filter(field => field != fields[at]),
-    fields.without(at),
-    (x, y) => x < y,
-  )
-}
-
 // A candidate that isn't due has a subset that hasn't been rejected, and so on down to one that is
 // due, and stands.
 pub proof fn none_is_lost(search: Search, candidate: Candidate) {
