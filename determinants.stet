@@ -82,7 +82,8 @@ pub type Finder { pub readonly fields: List<Text>, tracker: Tracker }
   claim are_distinct(@fields)
   claim @tracker.is_settled() and @tracker.search.field_count == @fields.size
 
-// What a finder keeps has a limit that doesn't depend on how many records it has been given.
+// What a finder keeps has a limit that doesn't depend on how many records it has been given. It has
+// at most one sample for each set of fields, and one rejection for each rule.
 pub proof fn memory_is_bounded(finder: Finder) {
   spec sets = set_count(finder.fields.size, finder.options().max_set_size)
   spec rules = sets * finder.fields.size
@@ -164,6 +165,7 @@ pub fn Finder.report(self) -> Report {
     rejections: @rejections(),
   }
 
+  // A survivor is either listed, or follows from a key on the same fields that is.
   prove every survivor in survivors {
     keys.has(survivor)
       or dependencies.has(survivor)

@@ -1,6 +1,8 @@
 // Shows each record to the watches, passes what they find to the search, and starts and stops
 // watches so that there's one for each set of fields with a standing candidate.
 
+part proofs/tracker
+
 import ./hashing { HashedRecord }
 import ./records { Candidate, Field, Positive, Record }
 import ./search { Search, search_is_bounded, set_count, what_is_broken_is_rejected }
@@ -320,19 +322,3 @@ pub spec fn Tracker.records_held(self) -> Int {
 }
 
 pub spec fn Tracker.watch_count(self) -> Int { @watches.size }
-
-pub proof fn tracker_is_bounded(tracker: Tracker) {
-  require tracker.is_settled()
-
-  spec search = tracker.search
-  spec sets = set_count(search.field_count, search.max_set_size)
-
-  claim tracker.watch_count() <= sets and search.rejected.size <= sets * search.field_count
-  claim tracker.records_held()
-    <= (sets + 1) * tracker.options.sample_size + 2 * sets * search.field_count
-
-  search_is_bounded(search)
-  pigeonhole(tracker.watches, watch => watch.fields(), search.standing.keys())
-  prove tracker.watches.sum(watch => watch.records_held())
-    <= tracker.watches.size * tracker.options.sample_size
-}

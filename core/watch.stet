@@ -1,6 +1,8 @@
 // Checks records against all that one set of fields might decide. Those candidates would each
 // choose the same values, so they share one sample.
 
+part proofs/watch
+
 import ./hashing { HashedRecord, same_values_have_one_hash }
 import ./records { Candidate, Field, Pair, Record, Target, differ_on, same_in, same_target }
 import ./sample { Offer, Sample }
@@ -189,54 +191,4 @@ spec fn size_of(span: Span?) -> Int {
 // The number of the record that's at this position once the unseen ones are taken out.
 spec fn number_at(at: Int, unseen: Span?) -> Int {
   if unseen is some(span) and at + 1 >= span.first { at + 1 + size_of(unseen) } else { at + 1 }
-}
-
-pub proof fn evidence_is_true(
-  watch: Watch,
-  evidence: Evidence,
-  target: Target,
-  feed: [Record],
-  seed: u64,
-) {
-  require watch.has_evidence(evidence), watch.targets.has(target)
-  require watch.is_from(feed, seed), watch.latest == feed.size
-
-  spec candidate = Candidate { fields: watch.fields(), target }
-
-  claim supports(evidence, candidate, feed)
-  claim if evidence.status is :confirmed { candidate.holds_in(feed) }
-
-  watched = evidence.watched(feed)
-  offers = watch.sample.offers
-  prove watched.size == offers.size
-  prove every i in 0..offers.size { watched[i] == offers[i].record }
-  prove every i in 0..offers.size {
-    every j in 0..offers.size {
-      if watch.sample.covers(offers[i]) { not candidate.is_broken_by(watched[i], watched[j]) }
-    }
-  } by {
-    if same_in(watched[i], watched[j], watch.fields()) {
-      same_values_have_one_hash(watch.seen[i], watch.seen[j], watch.fields())
-      prove offers[i].hash == offers[j].hash
-      prove watch.sample.covers(offers[i]) == watch.sample.covers(offers[j])
-    }
-  }
-
-  count_at_most(
-    offers,
-    offer => watch.sample.covers(offer),
-    watched,
-    record => candidate.holds_for(record, watched),
-  )
-}
-
-proof fn count_at_most<A: Exact, B: Exact>(xs: [A], f: fn(A) -> Bool, ys: [B], g: fn(B) -> Bool) {
-  require xs.size == ys.size,
-    every i in 0..xs.size {
-      if f(xs[i]) { g(ys[i]) }
-    }
-
-  claim xs.count(f) <= ys.count(g)
-
-  if not xs.is_empty() { count_at_most(xs[..xs.size - 1], f, ys[..ys.size - 1], g) }
 }
