@@ -148,6 +148,21 @@ test "a report reads as sentences" {
     """
 }
 
+test "a section with nothing in it says so" {
+  expect "{Finder.new([]).report()}"
+    == "0 records\n\nKeys: none\n\nDependencies: none\n\nRejections: none"
+}
+
+test "a verdict only reads as confirmed when it is" {
+  finder = finder_after(["1,a,x", "2,a,x", "3,a,x"], Options { sample_size: 2 })
+  expect "{finder.verdict(Rule.dependency(["postal_code"], "city"))}"
+    == "confirmed: postal_code decides city (checked 3 records, with 2 repeats)"
+  expect "{finder.verdict(Rule.key(["order"]))}"
+    == "unconfirmed: order is a key (checked 2 records; missed 1 outside its sample)"
+  expect "{finder.verdict(Rule.dependency(["city"], "city"))}" == "untested"
+  expect "{UnknownField { name: "zip" }}" == "no field is called \"zip\""
+}
+
 test "an unconfirmed finding says both kinds of record that it missed" {
   missed = Missed { unsampled: 1500, unseen: Span { first: 11, last: 70 } }
   evidence = Evidence { status: :unconfirmed(missed), checked: 10, repeats: 0 }
