@@ -19,4 +19,5 @@
 - A rule with no fields, or with its target among its fields, is never a candidate. Its verdict is untested unless a finding or a known pair settles it.
 - If two values of a set of fields share a 64-bit hash, the later one is counted as outside the sample. That can cost a confirmation, and can't cause a wrong one.
 - A dropped value's records all count as missed, even those that were compared while it was in the sample.
+- A set of fields loses its sample when its last candidate fails. If it comes up again for another target, it catches up as a new set does.
 - In the text of a report, a feed's control characters are escaped or replaced. The records in a rejection keep them.

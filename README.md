@@ -36,7 +36,7 @@ demo/main.stet does the same for a CSV file with a header row:
 | `finder.report()` | Returns the `keys`, `dependencies` and `rejections` so far. You can go on adding afterward. |
 | `finder.verdict(rule)` | Answers one question with `:confirmed`, `:unconfirmed`, `:rejected` or, if the rule is too large to have been tried, `:untested`. It fails on an unknown field. |
 
-A report lists only the smallest findings. If `order` is a key, it doesn't add that `(order, city)` is one, or that `order` decides `city`. `verdict` answers those with the finding that they follow from.
+A report lists only the smallest findings. If `order` is a key, it doesn't add that `(order, city)` is one, or that `order` decides `city`. `verdict` answers those with the finding that they follow from. If there are several, it picks the one that was checked against the most records. A tie goes to the smaller set, and then to the earlier fields.
 
 | In `Options` | Default | What it sets |
 |-|-|-|
@@ -64,16 +64,35 @@ Memory has a bound that doesn't depend on the feed's length. It grows with the n
 | 50 | 3 | 20,000 | 90 s | 1.5 GB |
 
 ## What's proved
-These hold of every report and verdict that's returned, for any feed and options, and even if hashes collide:
+These hold for any feed and options, and even if hashes collide. They're about the values that calls return, and not their text. The claims are in determinants.stet, and terms.stet defines their words.
+
+**Of each report and verdict:**
 - A rejection's two records are the ones that were added under those numbers, and they break its rule. So a rule that's true of the feed is never rejected.
 - A confirmed rule is broken by no two records in the feed, and its `checked` is the number of records added.
-- An unconfirmed finding has checked fewer than that, and its checked, unsampled and unseen records add up to it.
+- An unconfirmed finding has checked fewer than that, and its checked, unsampled and unseen records add up to it. With its unseen range taken out of the feed, at least `checked` records are in no pair that breaks the rule. So if none is unsampled, the rule holds outside that range.
+- An unseen range starts just after the first `sample_size` records, and ends before the latest one.
 
-It's also proved that `add` refuses just the records of the wrong width, and then changes nothing.
+**Of each report:**
+- No idea goes missing. Each key of 1 to `max_set_size` fields, and each dependency of another field on such a set, is rejected or follows from a finding.
+- No pair of records in the report breaks one of its findings.
+
+**Of each verdict:**
+- It fails just when the rule names an unknown field, and it's never `:untested` for one of the ideas above.
+- Its rejection is of the rule that was asked about, and its finding implies that rule.
+- It rejects a rule that a pair in the report breaks, and has a finding for one that follows from the report's. None of the report's findings that imply the rule was checked against more records than the verdict's.
+
+**Of a finder:**
+- With F fields, which make S sets of 1 to `max_set_size`, it keeps at most S samples and S × F rejections. Its samples, its opening records and its pairs hold at most (S + 1) × `sample_size` + 2 × S × F records between them. That counts records and not bytes, and a field that's added to the code later has to be added to the count.
+- `new` refuses just the headers that repeat a name. `add` refuses just the records of the wrong width, and then changes nothing.
+- None of the four calls runs forever.
 
 ## What's only tested
-Most of this is tested against a model that keeps every record and tries every pair.
-- Every rule within `max_set_size` is rejected or follows from a finding, no finding follows from another, and no pair in a report disproves one of its findings.
-- A feed that fits in `sample_size` leaves nothing unconfirmed.
-- The count of repeats, which records are named as unseen, and which values are sampled.
-- The bound on a sample's size, the order and wording of a report, and that no call panics or runs forever.
+Most of this is tested against a model that keeps every record and tries every pair, on feeds of up to seven fields. Wider feeds are tested by planting a rule in them.
+- That a finding checks as much as it could. The proofs would allow a cautious `:unconfirmed`, so it's only tested that a feed which fits in `sample_size` leaves nothing unconfirmed, that a sample fills up, and that an unseen range ends just before the record that brought its set up.
+- No finding follows from another, no rule is listed twice, and none is past `max_set_size`.
+- A verdict's finding is one of the report's, and how a tie is broken.
+- The count of repeats, and which values are sampled.
+- The order and wording of a report, and that a feed can't put a control character in its text.
+- That no call panics. Indexes and counts are checked at run time, and the proofs say nothing about a call that panics.
+
+The memory in bytes, under Cost, was measured by hand.
