@@ -28,3 +28,11 @@ test "the sample orders have a key of two fields" {
 test "input that isn't a table gets no report" {
   expect run(each("", "a,a\n1,2\n", "a,b\n1\n", "a,b\n1,\"2\n")) == (1, "")
 }
+
+// This is what `cut` makes of one column in which two values are missing.
+test "a blank line in a file of one column is a record with an empty value" {
+  (code, printed) = run("order\n1\n\n2\n\n3\n")
+  expect code == 0
+  expect printed.lines().first() == "5 records"
+  expect printed.contains("rejected: order is a key (records 2 and 4 both have \"\")")
+}
