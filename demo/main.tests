@@ -36,3 +36,32 @@ test "a blank line in a file of one column is a record with an empty value" {
   expect printed.lines().first() == "5 records"
   expect printed.contains("rejected: order is a key (records 2 and 4 both have \"\")")
 }
+
+table Cell   | value: Str | written: Str {
+  empty      | ""         | ""
+  quoted     | ""         | `""`
+  space      | " "        | " "
+  word       | "a"        | "a"
+  comma      | ","        | `","`
+  quote      | `"`        | `""""`
+  paragraphs | "a\n\nb"   | "\"a\n\nb\""
+}
+
+type Width = Int where 1 <= it <= 3
+
+test "the report is of just the table that was written" (width: Width, rows: List<[Cell; 3]>) {
+  ending = each("\n", "\r\n")
+  names: List<Text> = ["a", "b", "c"]
+  var finder = Finder.new(names[..width]), file = names[..width].join(",") + ending
+  for row in rows {
+    finder.add(row[..width].map(cell => copy cell.value))
+    file.add(row[..width].map(cell => cell.written).join(",") + ending)
+  }
+
+  expect run(file) == (0, "{finder.report()}\n")
+}
+
+test "a blank line is no record before the header, or in a file of several columns" {
+  expect run("\norder\n1\n2") == run("order\n1\n2\n")
+  expect run("\na,b\n1,2\n\n1,3\n\n") == run("a,b\n1,2\n1,3\n")
+}
