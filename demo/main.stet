@@ -4,21 +4,32 @@ import csv
 import determinants { Finder }
 import error
 import io
+import streams
 import system
 
 fn main() {
-  var reader = csv.chunk_reader(',', system.no_limit)
+  var lines = streams.LineReader.new(system.no_limit)
+  var reader = csv.line_reader_with(csv.Options { max_row_bytes: system.no_limit })
   var finder: Finder? = none
-  while io.read_stdin_chunk() is some(chunk) { add_rows(edit finder, reader.add(chunk)) }
-  add_rows(edit finder, reader.end())
+  while lines.next(() => io.read_stdin_chunk()) {
+    match reader.add_line(lines.line_with_ending()) {
+      :row => add_row(edit finder, reader.row)
+      :need_input => if not reader.is_mid_row() { add_blank_line(edit finder) }
+      :invalid(kind) => fail csv.ParseError { line: reader.error_line(), kind }
+    }
+  }
 
+  if reader.end() is :invalid(kind) { fail csv.ParseError { line: reader.error_line(), kind } }
   finished = finder else fail error.other("the input has no header row")
   Console.print("{finished.report()}")
 }
 
 // The first row names the fields, so there's no finder until it has come.
-fn add_rows(edit finder: Finder?, take rows: List<List<Text>>) {
-  for row in take rows {
-    if edit finder is some(started) { started.add(row) } else { finder = Finder.new(row) }
-  }
+fn add_row(edit finder: Finder?, row: [Text]) {
+  if edit finder is some(started) { started.add(row) } else { finder = Finder.new(row) }
+}
+
+// The reader skips a blank line, but with one column that's how an empty value is written.
+fn add_blank_line(edit finder: Finder?) {
+  if edit finder is some(started) and started.fields.size == 1 { started.add([""]) }
 }
