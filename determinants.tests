@@ -183,6 +183,14 @@ test "a value can't add lines to a report" {
     == "rejected: postal_code is a key (records 1 and 2 both have \"a\\n\u{fffd}\")"
 }
 
+// These are what two of Windows-1252's apostrophes become in a feed that was read as Latin-1.
+test "a rejection shows how two values differ, even by a control character" {
+  finder = finder_after(["1,a,O\u{92}Fallon", "2,a,O\u{91}Fallon"])
+  expect "{finder.verdict(Rule.dependency(["postal_code"], "city"))}".ends_with(
+    `but then "O\u0092Fallon" and "O\u0091Fallon")`
+  )
+}
+
 test "a field's name can't add lines to a report, on either side of a rule" {
   expect "{Rule.key(["a\n"])}" == "a\u{fffd} is a key"
   expect "{Rule.dependency(["a\r", "b\u{9b}"], "c\u{1b}")}"
