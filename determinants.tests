@@ -1,3 +1,5 @@
+import json
+
 fn finder_after(lines: [Str], options: Options = Options {}) -> Finder {
   var finder = Finder.new(["order", "postal_code", "city"], options)
   for line in lines { finder.add(line.split(',').map(value => copy value)) }
@@ -189,6 +191,25 @@ test "a rejection shows how two values differ, even by a control character" {
   expect "{finder.verdict(Rule.dependency(["postal_code"], "city"))}".ends_with(
     `but then "O\u0092Fallon" and "O\u0091Fallon")`
   )
+}
+
+// Whether a rejection prints the value safely, and in a way that gives back exactly that value.
+fn reads_back(value: Text) -> Bool {
+  var finder = Finder.new(["a"])
+  for _ in 0..2 { finder.add([value]) }
+  line = "{finder.verdict(Rule.key(["a"]))}"
+  shown = line.trim_prefix("rejected: a is a key (records 1 and 2 both have ").trim_suffix(")")
+  json.unquote(shown) == value and not shown.char_list().any(char => char.is_unsafe_to_print())
+}
+
+test "any value can be read back from a rejection" (value: Text) { expect reads_back(value) }
+
+test "so can each character that's unsafe to print" {
+  for code in 0..=0x10ffff {
+    if Char.of(u32(code)) is some(char) and char.is_unsafe_to_print() {
+      expect reads_back("\\{char}0")
+    }
+  }
 }
 
 test "a field's name can't add lines to a report, on either side of a rule" {
