@@ -181,8 +181,7 @@ test "an unconfirmed finding only mentions the kind of record that it missed" {
 
 test "a value can't add lines to a report" {
   verdict = finder_after(["1,a\n\u{9b},x", "2,a\n\u{9b},x"]).verdict(Rule.key(["postal_code"]))
-  expect "{verdict}"
-    == "rejected: postal_code is a key (records 1 and 2 both have \"a\\n\u{fffd}\")"
+  expect "{verdict}" == "rejected: postal_code is a key (records 1 and 2 both have \"a\\n\\u009b\")"
 }
 
 // These are what two of Windows-1252's apostrophes become in a feed that was read as Latin-1.

@@ -87,14 +87,28 @@ fn what_was_missed(missed: Missed) -> Text {
   parts.join(", and ")
 }
 
-// Values are quoted, so that an empty one or a stray space can be seen.
 fn Rejection.show(self, record: Record, names: [Text]) -> Text {
   values = names.map(name => {
     at = @header.value.find(name) else panic("a rejection's header has its rule's fields")
-    replace_control_chars(json.quote(record.values[at]))
+    quoted(record.values[at])
   })
 
   together(values)
+}
+
+// Writes a JSON string, so that an empty text or a stray space can be seen. What's unsafe to print
+// is escaped too, and not replaced, since it may be all that tells two texts apart.
+fn quoted(text: Str) -> Text {
+  var out = ""
+  for char in json.quote(text).chars {
+    if char.is_unsafe_to_print() {
+      for unit in "{char}".to_utf16() { out.add("\\u{Int(unit).hex(4)}") }
+    } else {
+      out.push_char(char)
+    }
+  }
+
+  out
 }
 
 fn together(words: [Text]) -> Text {
