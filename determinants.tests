@@ -211,6 +211,18 @@ test "so can each character that's unsafe to print" {
   }
 }
 
+// A data frame's index is exported under an empty name.
+test "a name that's empty or has a comma is quoted" {
+  expect "{Rule.key([""])}" == `"" is a key`
+  expect "{Rule.dependency(["city, state", "street"], "zip")}"
+    == `("city, state", street) decides zip`
+}
+
+test "a field's name can't add lines to a failure" {
+  expect "{DuplicateField { name: "a\n" }}" == `two fields are called "a\n"`
+  expect "{UnknownField { name: "a\n" }}" == `no field is called "a\n"`
+}
+
 test "a field's name can't add lines to a report, on either side of a rule" {
   expect "{Rule.key(["a\n"])}" == "a\u{fffd} is a key"
   expect "{Rule.dependency(["a\r", "b\u{9b}"], "c\u{1b}")}"
