@@ -229,6 +229,46 @@ test "a field's name can't add lines to a report, on either side of a rule" {
     == "(a\u{fffd}, b\u{fffd}) decides c\u{fffd}"
 }
 
+// Most of these look like a piece of a rule's text, or like another name once it's printed.
+const odd_names: List<Text> = [
+  "a",
+  "b",
+  "",
+  " ",
+  "a ",
+  "a, b",
+  "a,",
+  "(a, b)",
+  "(a",
+  "b)",
+  "a decides b",
+  "b decides a",
+  "b is a key",
+  "decides",
+  `""`,
+  `"a"`,
+  `"a, b"`,
+  "a\n",
+  "a\t",
+  `a\n`,
+  `"a\n"`,
+]
+
+test "no two rules read alike" {
+  var sets: List<List<Text>> = [[]], rules = Map<Text, Rule>()
+  for first in odd_names { sets += [[first]] + odd_names.map(second => [first, second]) }
+  for fields in sets {
+    for rule in [Rule.key(fields)] + odd_names.map(target => Rule.dependency(fields, target)) {
+      expect rules.get_or_insert("{rule}", rule) == rule
+    }
+  }
+}
+
+test "no name puts a control character in a rule or a failure" (name: Text) {
+  text = "{Rule.dependency([name], name)} {DuplicateField { name }} {UnknownField { name }}"
+  expect not text.char_list().any(char => char.is_unsafe_to_print())
+}
+
 // The report has a key, a dependency, and rejections of both kinds, so names and values come up in
 // each place where they can.
 test "nothing in a feed can put a control character in a report" {
