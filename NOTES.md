@@ -20,5 +20,5 @@
 - If two values of a set of fields share a 64-bit hash, the later one is counted as outside the sample. That can cost a confirmation, and can't cause a wrong one.
 - A dropped value's records all count as missed, even those that were compared while it was in the sample.
 - A set of fields loses its sample when its last candidate fails. If it comes up again for another target, it catches up as a new set does.
-- In the text of a report, a value is a JSON string, with its control characters and direction marks escaped. In a field's name they're replaced.
+- In the text of a report, a value is a JSON string, with its control characters and direction marks escaped. So is a field's name, if it's empty or has one of those, a space, a comma, a parenthesis or a quote.
 - The demo skips blank lines, except after a header of one column. There each is a record with an empty value, even at the end of the file.

@@ -61,13 +61,13 @@ pub type Verdict = confirmed(Finding) | unconfirmed(Finding) | rejected(Rejectio
 pub data UnknownField { name: Text }
 
 UnknownField is Shown {
-  fn text(self) -> Text { "no field is called \"{@name}\"" }
+  fn text(self) -> Text { "no field is called {quoted(@name)}" }
 }
 
 pub data DuplicateField { name: Text }
 
 DuplicateField is Shown {
-  fn text(self) -> Text { "two fields are called \"{@name}\"" }
+  fn text(self) -> Text { "two fields are called {quoted(@name)}" }
 }
 
 pub data WrongWidth { expected: Size, found: Size }

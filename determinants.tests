@@ -224,9 +224,9 @@ test "a field's name can't add lines to a failure" {
 }
 
 test "a field's name can't add lines to a report, on either side of a rule" {
-  expect "{Rule.key(["a\n"])}" == "a\u{fffd} is a key"
+  expect "{Rule.key(["a\n"])}" == `"a\n" is a key`
   expect "{Rule.dependency(["a\r", "b\u{9b}"], "c\u{1b}")}"
-    == "(a\u{fffd}, b\u{fffd}) decides c\u{fffd}"
+    == `("a\r", "b\u009b") decides "c\u001b"`
 }
 
 // Most of these look like a piece of a rule's text, or like another name once it's printed.

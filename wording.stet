@@ -3,16 +3,11 @@
 part of determinants
 
 import json
-import printf { replace_control_chars }
 
 pub Rule is Shown {
   fn text(self) -> Text {
-    subject = together(@fields.map(name => replace_control_chars(name)))
-    if @target is some(name) {
-      "{subject} decides {replace_control_chars(name)}"
-    } else {
-      "{subject} is a key"
-    }
+    subject = together(@fields.map(show_name))
+    if @target is some(name) { "{subject} decides {show_name(name)}" } else { "{subject} is a key" }
   }
 }
 
@@ -94,6 +89,15 @@ fn Rejection.show(self, record: Record, names: [Text]) -> Text {
   })
 
   together(values)
+}
+
+// A name is quoted unless it's one plain word, so that it's clear where it starts and ends.
+fn show_name(name: Text) -> Text {
+  needs_quotes = name.is_empty() or name.char_list().any(char => {
+    char is ',' | '(' | ')' | '"' or char.is_space() or char.is_unsafe_to_print()
+  })
+
+  if needs_quotes { quoted(name) } else { name }
 }
 
 // Writes a JSON string, so that an empty text or a stray space can be seen. What's unsafe to print
