@@ -1,8 +1,11 @@
 // Wide feeds on which needless work soon runs past a test's limit on steps.
 
-import determinants { Finder }
+import determinants { Finder, Options, Rule }
+import random
 
-fn finder_of(width: Size) -> Finder { Finder.new(List.filled_by(width, field => "f{field}")) }
+fn finder_of(width: Size, options: Options = Options {}) -> Finder {
+  Finder.new(List.filled_by(width, field => "f{field}"), options)
+}
 
 // Adds a record that shares these fields with the first record, and nothing with any other.
 fn add_twin(edit finder: Finder, fields: [Int]) {
@@ -21,4 +24,25 @@ test "each of 2,415 keys can be asked about" {
   keys = finder.report().keys
   expect keys.size == 2415
   for key in keys { expect finder.verdict(key.rule) == :confirmed(key) }
+}
+
+// The feed fits in the first sample size and outgrows the second, so all four verdicts come up.
+test "questions of every kind are cheap, however many rules survive" {
+  var finder = finder_of(70, Options { sample_size: each(40, 20) }), rng = random.new(1)
+  for _ in 0..40 {
+    finder.add(List.filled_by(70, field => "{rng.below(if field % 3 == 0 { 2 } else { 60 })}"))
+  }
+
+  var untested = 0, rejected = 0, found = 0
+  for _ in 0..20_000 {
+    fields = List.filled_by(1 + rng.below(4), _ => finder.fields[rng.below(70)])
+    target: Text? = if rng.below(2) == 0 { none } else { finder.fields[rng.below(70)] }
+    match finder.verdict(Rule { fields, target }) {
+      :untested => untested += 1
+      :rejected(_) => rejected += 1
+      :confirmed(_) | :unconfirmed(_) => found += 1
+    }
+  }
+
+  expect untested > 1000 and rejected > 1000 and found > 1000
 }
