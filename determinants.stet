@@ -151,7 +151,7 @@ pub fn Finder.report(self) -> Report {
 
   // A verdict draws on the same pairs and survivors.
   claim @has_pairs_of(result)
-  claim every each in result.findings() { each.is_one_of(@fields, @tracker.survivors()) }
+  claim every each in result.findings() { @has_survivor_for(each) }
 
   survivors = @tracker.survivors().sorted_by(survivor => survivor.candidate.rank())
   keys = survivors.filter(survivor => survivor.candidate.target is :identity)
@@ -184,6 +184,7 @@ pub fn Finder.report(self) -> Report {
   }
 
   prove every at, each in report.dependencies { not report.disproves(each.rule) } by {
+    prove @tracker.vouches_for(dependencies[at])
     nothing_disproves(self, report, each.rule, dependencies[at].candidate)
   }
 
@@ -260,7 +261,7 @@ pub fn Finder.verdict(self, rule: Rule) -> Verdict fails UnknownField {
   }
 
   proof if @report() returns report { nothing_disproves(self, report, rule, candidate) }
-  survivors = @tracker.survivors()
+  survivors = @tracker.survivors_among(candidate.fields)
   reasons = survivors.filter(survivor => survivor.candidate.implies(candidate))
   prove every survivor in survivors {
     if candidate.follows_from(survivor.candidate) { reasons.has(survivor) }
@@ -270,7 +271,7 @@ pub fn Finder.verdict(self, rule: Rule) -> Verdict fails UnknownField {
   prove if @report() returns report {
     every each in report.findings() {
       if rule.follows_from(each.rule) {
-        any reason in reasons { reason.evidence == each.evidence }
+        any reason in reasons { reason.evidence.checked == each.evidence.checked }
       }
     }
   }

@@ -210,14 +210,28 @@ fn catch_up(
 pub fn Tracker.survivors(self) -> List<Survivor> {
   proved require @is_settled()
 
-  claim every survivor in result {
-    survivor.is_honest(@feed)
-      and @search.stands(survivor.candidate)
-      and survivor.evidence.saw_ends(@options.sample_size, @feed.size)
-  }
-
+  claim every survivor in result { survivor.is_honest(@feed) and @vouches_for(survivor) }
   claim every candidate: Candidate {
     if @search.stands(candidate) {
+      any survivor in result { survivor.candidate == candidate }
+    }
+  }
+
+  all_fields: List<Field> = List.filled_by(@search.field_count, field => field)
+  prove every field in 0..@search.field_count {
+    all_fields[field] == field and all_fields.has(field)
+  }
+
+  @survivors_among(all_fields)
+}
+
+// Returns just the survivors that have no fields but these. On a wide feed that's far fewer.
+pub fn Tracker.survivors_among(self, fields: [Field]) -> List<Survivor> {
+  proved require @is_settled()
+
+  claim every survivor in result { survivor.is_honest(@feed) and @vouches_for(survivor) }
+  claim every candidate: Candidate {
+    if @search.stands(candidate) and is_among(candidate.fields, fields) {
       any survivor in result { survivor.candidate == candidate }
     }
   }
@@ -226,11 +240,13 @@ pub fn Tracker.survivors(self) -> List<Survivor> {
   for done, watch in @watches {
     invariant every candidate: Candidate {
       if @search.stands(candidate)
+          and is_among(candidate.fields, fields)
           and any i in 0..done { @watches[i].fields() == candidate.fields } {
         any survivor in found { survivor.candidate == candidate }
       }
     }
 
+    if not watch.fields().all(field => fields.has(field)) { continue }
     standing = @search.standing[watch.fields()]
     evidence = watch.evidence()
     spec before = found
@@ -258,6 +274,19 @@ pub spec fn Survivor.is_honest(self, feed: [Record]) -> Bool {
   @evidence.accounts_for(feed.size)
     and supports(@evidence, @candidate, feed)
     and if @evidence.status is :confirmed { @candidate.holds_in(feed) }
+}
+
+// Whether the candidate stands, and the evidence is that of the watch on its fields.
+pub spec fn Tracker.vouches_for(self, survivor: Survivor) -> Bool {
+  @search.stands(survivor.candidate)
+    and survivor.evidence.saw_ends(@options.sample_size, @feed.size)
+    and any watch in @watches {
+      watch.fields() == survivor.candidate.fields and watch.has_evidence(survivor.evidence)
+    }
+}
+
+pub spec fn is_among(chosen: [Field], fields: [Field]) -> Bool {
+  every field in chosen { fields.has(field) }
 }
 
 // Whether the sets of fields that have a watch are just those with a standing candidate.

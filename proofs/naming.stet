@@ -86,9 +86,11 @@ spec fn Finder.has_pairs_of(self, report: Report) -> Bool {
   }
 }
 
-spec fn Finding.is_one_of(self, names: [Text], survivors: [Survivor]) -> Bool {
-  any survivor in survivors {
-    @rule.means(names, survivor.candidate) and @evidence == survivor.evidence
+spec fn Finder.has_survivor_for(self, finding: Finding) -> Bool {
+  any survivor: Survivor {
+    @tracker.vouches_for(survivor)
+      and finding.rule.means(@fields, survivor.candidate)
+      and finding.evidence == survivor.evidence
   }
 }
 

@@ -34,7 +34,7 @@ test "questions of every kind are cheap, however many rules survive" {
   }
 
   var untested = 0, rejected = 0, found = 0
-  for _ in 0..20_000 {
+  for _ in 0..40_000 {
     fields = List.filled_by(1 + rng.below(4), _ => finder.fields[rng.below(70)])
     target: Text? = if rng.below(2) == 0 { none } else { finder.fields[rng.below(70)] }
     match finder.verdict(Rule { fields, target }) {
