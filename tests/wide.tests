@@ -46,3 +46,21 @@ test "questions of every kind are cheap, however many rules survive" {
 
   expect untested > 1000 and rejected > 1000 and found > 1000
 }
+
+// Each two of the common fields are found together in a pair of records, and then each rare field
+// repeats once. That leaves as keys just the sets of two that have a rare field.
+fn key_count(common: [Int], rare: [Int]) -> Int {
+  var finder = finder_of(common.size + rare.size)
+  finder.add(List.filled(finder.fields.size, ""))
+  for at, field in common {
+    for other in common[..at] { add_twin(edit finder, [other, field]) }
+  }
+
+  for field in rare { add_twin(edit finder, [field]) }
+  finder.report().keys.size
+}
+
+test "new candidates aren't held up by 2,415 counterexamples on other fields" {
+  fields = List.filled_by(140, field => field)
+  expect key_count(fields[..70], fields[70..]) == 7315
+}
