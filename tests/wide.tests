@@ -64,3 +64,9 @@ test "new candidates aren't held up by 2,415 counterexamples on other fields" {
   fields = List.filled_by(140, field => field)
   expect key_count(fields[..70], fields[70..]) == 7315
 }
+
+test "that's so wherever the common fields are among the rest" {
+  var fields = List.filled_by(140, field => field), rng = random.new(1)
+  if each(false, true) { rng.shuffle(edit fields) }
+  expect key_count(fields[70..], fields[..70]) == 7315
+}
