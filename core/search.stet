@@ -18,7 +18,10 @@ pub type Search {
   pub readonly rejected: Map<Candidate, Pair> = Map(),
   // Each pair that's in `rejected`, once.
   pub readonly pairs: List<Pair> = [],
+  // For each field, the positions in `pairs` of those whose records agree on it, in rising order.
+  agreeing: List<List<Size>>,
 }
+  claim is_index_of(@agreeing, @pairs) and @agreeing.size == @field_count
   claim every candidate, pair in @rejected { @pairs.has(pair) and pair.breaks(candidate) }
   claim every candidate, _ in @rejected { @is_due(candidate) }
   claim every _, targets in @standing {
@@ -51,7 +54,7 @@ pub fn Search.new(field_count: Size, max_set_size: Positive) -> Search {
     standing[[field]] = targets_of([field], field_count)
   }
 
-  Search { field_count, max_set_size, standing }
+  Search { field_count, max_set_size, standing, agreeing: List.filled(field_count, []) }
 }
 
 // Returns what a set of fields might still decide, including what one of its subsets may.
@@ -75,8 +78,13 @@ pub fn Search.counterexample(self, candidate: Candidate) -> Pair? {
 
   if @rejected.get(candidate) is some(pair) { return pair }
 
+  // The pair has to agree on each of the fields, so the one with the fewest pairs will do. A
+  // question may name no fields, and then any pair might.
+  rarest = candidate.fields.min_by(field => @agreeing[field].size)
+    else return try @pairs.last_where(pair => pair.disproves(candidate))
+
   // A new candidate most often falls to the pair that has just brought down its subset.
-  try @pairs.last_where(pair => pair.disproves(candidate))
+  @pairs[try @agreeing[rarest].last_where(at => @pairs[at].disproves(candidate))]
 }
 
 // Rejects every candidate that the pair disproves, and moves on to larger sets in their place. One
@@ -92,7 +100,7 @@ pub fn Search.refute(edit self, pair: Pair) {
 
   var failed = @withdraw(pair)
   if failed.is_empty() { return }
-  @pairs.push(pair)
+  keep(pair, edit @pairs, edit @agreeing)
 
   while failed.pop() is some((candidate, reason)) {
     decreases @room_left()
@@ -103,6 +111,20 @@ pub fn Search.refute(edit self, pair: Pair) {
     @reject(candidate, reason, edit failed)
     proof search_is_bounded(self)
   }
+}
+
+// Adds a pair to the list, and to the index.
+fn keep(pair: Pair, edit pairs: List<Pair>, edit agreeing: List<List<Size>>) {
+  proved require is_index_of(agreeing, pairs)
+
+  claim pairs == old pairs + [pair]
+  claim is_index_of(agreeing, pairs) and agreeing.size == old agreeing.size
+
+  for field, edit positions in agreeing {
+    if agree_on(pair.first.value, pair.second.value, [field]) { positions.push(pairs.size) }
+  }
+
+  pairs.push(pair)
 }
 
 // Records a candidate's failure. Each of its successors then stands, or has failed in its turn.
@@ -116,6 +138,7 @@ fn Search.reject(
 
   claim @is_complete_but_for(failed)
   claim @pairs == old @pairs
+    and @agreeing == old @agreeing
     and @field_count == old @field_count
     and @max_set_size == old @max_set_size
   claim @rejected.size == old @rejected.size + 1
@@ -273,6 +296,16 @@ fn without(candidate: Candidate, removed: Field) -> Candidate {
   }
 
   Candidate { fields: candidate.fields.filter(field => field != removed), target: candidate.target }
+}
+
+// Whether each pair is listed under every field that its records agree on, and no list is longer
+// than there are pairs.
+spec fn is_index_of(agreeing: [List<Size>], pairs: [Pair]) -> Bool {
+  every field, positions in agreeing {
+    positions.size <= pairs.size and every at, pair in pairs {
+      if pair.first.values.get(field) == pair.second.values.get(field) { positions.has(at) }
+    }
+  }
 }
 
 pub spec fn Search.is_from(self, feed: [Record]) -> Bool {
