@@ -264,7 +264,6 @@ fn Search.successors(self, candidate: Candidate) -> List<Candidate> {
       if is_rising(other.fields) and is_with(other, candidate, added) { other == larger }
     }
 
-    prove not found.has(larger)
     if larger.fields.all(field => @rejected.has(without(larger, field))) { found.push(larger) }
   }
 
