@@ -3,13 +3,16 @@
 ## Open questions
 - **What is a missing value?** The spec doesn't say. Values are texts, compared byte for byte, and an empty one is a value like any other. So two records with no order number disprove that it's a key, where SQL would let two NULLs pass.
 - **How small is a small set?** Two fields, unless the caller asks for more.
+- **Should a very wide feed be refused, or cut down?** Every rejection is kept, and nothing limits their number. At the default options, 300 fields take 3.7 GB, and twice as many would need about eight times that.
+- **Should a long feed get a second pass?** Records go in once, so a key is never confirmed past `sample_size` records, and one duplicate in 100,000 is found about 4% of the time. A set that comes up late is never confirmed either, however few values it has. The report says what each one missed.
+- **Should characters that only look alike be escaped?** They aren't. So a rejection may show "New York" twice, when one has a no-break space.
 
 ## What must always hold
 1. Every rejection comes with two records that I really put in, and they disprove it.
 2. A key or a dependency that's true of my feed is never rejected.
 3. What's called confirmed was checked against every record, so no two records break it.
 4. Any other survivor says what it missed, and each record is counted as either checked or missed.
-5. No idea goes missing. Each rule within the size limit is either rejected or follows from a survivor, and no pair in the report disproves a survivor.
+5. No idea goes missing. Each rule within the size limit is either rejected or follows from a survivor, and no rejection's pair disproves a survivor.
 6. Memory doesn't keep growing with the length of the feed.
 7. A record that's refused changes nothing.
 

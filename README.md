@@ -61,7 +61,11 @@ Memory has a bound that doesn't depend on the feed's length. It grows with the n
 | 20 | 3 | 1,000,000 | 5 s | 150 MB |
 | 50 | 2 | 1,000,000 | 4 s | 170 MB |
 | 100 | 2 | 100,000 | 8 s | 620 MB |
-| 50 | 3 | 20,000 | 90 s | 1.5 GB |
+| 50 | 3 | 20,000 | 45 s | 2 GB |
+| 100, each with few repeats | 2 | 20,000 | 55 s | 2.4 GB |
+| 300 | 2 | 1,000 | 30 s | 3.7 GB |
+
+The data matters as much as the width. If each field repeats only now and then, every set of two survives and fills a sample. And with `max_set_size` at 2, the number of rejections grows as the cube of the number of fields, to 9 million in the last row. So set it to 1 for several hundred fields.
 
 ## What's proved
 These hold for any feed and options, and even if hashes collide. They're about the values that calls return, and not their text. The claims are in determinants.stet, and terms.stet defines their words.
@@ -74,12 +78,12 @@ These hold for any feed and options, and even if hashes collide. They're about t
 
 **Of each report:**
 - No idea goes missing. Each key of 1 to `max_set_size` fields, and each dependency of another field on such a set, is rejected or follows from a finding.
-- No pair of records in the report breaks one of its findings.
+- No rejection's pair of records breaks a finding. Two records from different rejections may still break an unconfirmed one.
 
 **Of each verdict:**
 - It fails just when the rule names an unknown field, and it's never `:untested` for one of the ideas above.
 - Its rejection is of the rule that was asked about, and its finding implies that rule.
-- It rejects a rule that a pair in the report breaks, and has a finding for one that follows from the report's. None of the report's findings that imply the rule was checked against more records than the verdict's.
+- It rejects a rule that a rejection's pair breaks, and has a finding for one that follows from the report's. None of the report's findings that imply the rule was checked against more records than the verdict's.
 
 **Of a finder:**
 - With F fields, which make S sets of 1 to `max_set_size`, it keeps at most S samples and S × F rejections. Its samples, its opening records and its pairs hold at most (S + 1) × `sample_size` + 2 × S × F records between them. That counts records and not bytes, and a field that's added to the code later has to be added to the count.
@@ -92,7 +96,9 @@ Most of this is tested against a model that keeps every record and tries every p
 - No finding follows from another, no rule is listed twice, and none is past `max_set_size`.
 - A verdict's finding is one of the report's, and how a tie is broken.
 - The count of repeats, and which values are sampled.
-- The order and wording of a report, and that a feed can't put a control character in its text.
+- The order and wording of a report. That includes that each value can be read back from its text, that no two rules read alike, and that a feed can't put a control character in a report or a failure.
+- That the demo hands the finder exactly the rows of its file.
+- That adding records and asking questions stay quick on a wide feed.
 - That no call panics. Indexes and counts are checked at run time, and the proofs say nothing about a call that panics.
 
 The memory in bytes, under Cost, was measured by hand.
