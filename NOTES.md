@@ -1,11 +1,7 @@
 # Notes
 
 ## Open questions
-- **What is a missing value?** The spec doesn't say. Values are texts, compared byte for byte, and an empty one is a value like any other. So two records with no order number disprove that it's a key, where SQL would let two NULLs pass.
-- **How small is a small set?** Two fields, unless the caller asks for more.
-- **Should a very wide feed be refused, or cut down?** Every rejection is kept, and nothing limits their number. At the default options, 300 fields take 3.7 GB, and twice as many would need about eight times that.
-- **Should a long feed get a second pass?** Records go in once, so a key is never confirmed past `sample_size` records, and one duplicate in 100,000 is found about 4% of the time. A set that comes up late is never confirmed either, however few values it has. The report says what each one missed.
-- **Should characters that only look alike be escaped?** They aren't. So a rejection may show "New York" twice, when one has a no-break space.
+None.
 
 ## What must always hold
 1. Every rejection comes with two records that I really put in, and they disprove it.
@@ -17,11 +13,13 @@
 7. A record that's refused changes nothing.
 
 ## Other rules
+- Values are texts, compared byte for byte, and an empty one is a value like any other. So two records with no order number disprove that it's a key.
+- A wide feed is neither refused nor cut down, whatever it costs.
 - The smallest set is one field, so a field that never changes is reported as decided by each other field that isn't a key.
 - With no records, or only one, each field is a confirmed key. `checked` shows how little that rests on.
 - A rule with no fields, or with its target among its fields, is never a candidate. Its verdict is untested unless a finding or a known pair settles it.
 - If two values of a set of fields share a 64-bit hash, the later one is counted as outside the sample. That can cost a confirmation, and can't cause a wrong one.
 - A dropped value's records all count as missed, even those that were compared while it was in the sample.
 - A set of fields loses its sample when its last candidate fails. If it comes up again for another target, it catches up as a new set does.
-- In the text of a report, a value is a JSON string, with its control characters and direction marks escaped. So is a field's name, if it's empty or has one of those, a space, a comma, a parenthesis or a quote.
+- In the text of a report, a value is a JSON string, with its control characters and direction marks escaped. So is a field's name, if it's empty or has one of those, a space, a comma, a parenthesis or a quote. Characters that only look alike aren't escaped.
 - The demo skips blank lines, except after a header of one column. There each is a record with an empty value, even at the end of the file.
