@@ -48,3 +48,70 @@ test "nothing is added if the first difference is in ASCII" {
   expect rejection("Berlin", "Berlin ").ends_with(`"Berlin" and "Berlin ")`)
   expect rejection("", "x\u{e9}").ends_with("\"\" and \"x\u{e9}\")")
 }
+
+// What the rule adds for two values, worked out a position at a time.
+fn expected_addition(first: Str, second: Str) -> Text {
+  for at in 0..max(first.char_count(), second.char_count()) {
+    codes = [first, second].map(value => value.char_list().get(at).map(char => Int(char)))
+    if codes[0] == codes[1] { continue }
+    if codes.all(code => code is none or code is some(0..=127)) { return "" }
+    words = codes.map(code => if code is some(n) { "U+{hexadecimal(n)}" } else { "the end" })
+    return ", which differ at character {at + 1}: {words.join(" and ")}"
+  }
+
+  panic("the values are the same")
+}
+
+fn hexadecimal(n: Int, width: Int = 4) -> Text {
+  if n == 0 and width <= 0 { return "" }
+  "{hexadecimal(n / 16, width - 1)}{Char("0123456789ABCDEF"[n % 16])}"
+}
+
+// Returns what comes between the last value and the closing parenthesis.
+fn addition(rejected: Str) -> Text {
+  (_, ending) = rejected.cut_last('"')
+  (ending else panic("a rejection quotes a value")).trim_suffix(")")
+}
+
+test "any two values are told apart at their first difference" (start: Text, a: Text, b: Text) {
+  if a == b { return }
+  expect addition(rejection(start + a, start + b)) == expected_addition(start + a, start + b)
+}
+
+// These are at the edges of ASCII and of each size in UTF-8, or are escaped, or share all but their
+// last byte with another.
+const odd_characters =
+  "\u{0}a\"\u{7f}\u{80}\u{a0}\u{7ff}\u{800}\u{200b}\u{200f}\u{ffff}\u{10000}\u{10001}\u{10ffff}"
+
+test "so are all the short values of odd characters" {
+  pieces: List<Text> = [""] + odd_characters.char_list().map(char => "{char}")
+  values = Set.of(pieces.flat_map(start => pieces.map(end => start + end)))
+  for first in values {
+    for second in values {
+      if first != second {
+        expect addition(rejection(first, second)) == expected_addition(first, second)
+      }
+    }
+  }
+}
+
+table Value   | written: Str {
+  latin       | "a"
+  cyrillic    | "\u{430}"
+  with_space  | "a "
+  with_accent | "a\u{301}"
+}
+
+test "each rejection in a report is about its own target's values" (rows: List<[Value; 3]>) {
+  var finder = Finder.new(["a", "\u{430}", "c"])
+  for row in rows { finder.add(row.map(value => copy value.written)) }
+  for rejected in finder.report().rejections {
+    if rejected.rule.target is some(name) {
+      at = finder.fields.find(name) else panic("a target is a field")
+      expect addition("{rejected}")
+        == expected_addition(rejected.first.values[at], rejected.second.values[at])
+    } else {
+      expect not "{rejected}".contains("differ")
+    }
+  }
+}
