@@ -11,6 +11,7 @@ None.
 5. No idea goes missing. Each rule within the size limit is either rejected or follows from a survivor, and no rejection's pair disproves a survivor.
 6. Memory doesn't keep growing with the length of the feed.
 7. A record that's refused changes nothing.
+8. From a rejected dependency's text I can always tell where its two values first differ: either each has an ASCII character or its end there, or the text names the position and what each has.
 
 ## Other rules
 - Values are texts, compared byte for byte, and an empty one is a value like any other. So two records with no order number disprove that it's a key.

@@ -52,6 +52,17 @@ A finding's `evidence` has the number of records that it was `checked` against, 
 
 **An unconfirmed finding may be false.** To settle everything, set `sample_size` to at least the number of records. A dependency on one field only needs it to be at least that field's number of distinct values.
 
+## Reading a rejection
+Two values can differ and still look alike, as when one has a no-break space. So the text of a rejected dependency looks at the first position where the target's two values differ. If either has a character above U+007F there, it names the position and what each has:
+
+```text
+rejected: zip decides city (records 1 and 2 both have "1", but then "New York" and "New York", which differ at character 4: U+0020 and U+00A0)
+```
+
+Characters are the Unicode code points of the value itself, before any escaping, and are counted from 1. The first record's comes first, and a value that has run out has `the end`. The text is the same in a report and in a verdict.
+
+Only the first difference is named, so nothing is added if that one is in ASCII, whatever comes after it. Field names that look alike aren't marked.
+
 ## Cost
 Memory has a bound that doesn't depend on the feed's length. It grows with the number of field sets, since each that survives holds up to `sample_size` records, and each rejection is kept. So raise `max_set_size` with care on a wide feed. These are for made-up feeds with the default `sample_size`, on one core:
 
@@ -97,6 +108,7 @@ Most of this is tested against a model that keeps every record and tries every p
 - A verdict's finding is one of the report's, and how a tie is broken.
 - The count of repeats, and which values are sampled.
 - The order and wording of a report. That includes that each value can be read back from its text, that no two rules read alike, and that a feed can't put a control character in a report or a failure.
+- That a rejected dependency's text names its values' first difference, just when that's outside ASCII.
 - That the demo hands the finder exactly the rows of its file.
 - That adding records and asking questions stay quick on a wide feed.
 - That no call panics. Indexes and counts are checked at run time, and the proofs say nothing about a call that panics.

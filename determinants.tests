@@ -188,7 +188,7 @@ test "a value can't add lines to a report" {
 test "a rejection shows how two values differ, even by a control character" {
   finder = finder_after(["1,a,O\u{92}Fallon", "2,a,O\u{91}Fallon"])
   expect "{finder.verdict(Rule.dependency(["postal_code"], "city"))}".ends_with(
-    `but then "O\u0092Fallon" and "O\u0091Fallon")`
+    `but then "O\u0092Fallon" and "O\u0091Fallon", which differ at character 2: U+0092 and U+0091)`
   )
 }
 

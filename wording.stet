@@ -30,7 +30,8 @@ pub Rejection is Shown {
     both = "records {@first.number} and {@second.number}"
     var reason = "{both} both have {@show(@first.value, @rule.fields)}"
     if @rule.target is some(name) {
-      reason.add(", but then {@show(@first.value, [name])} and {@show(@second.value, [name])}")
+      at = @column(name)
+      reason.add(", but then {contrast(@first.values[at], @second.values[at])}")
     }
 
     "rejected: {@rule} ({reason})"
@@ -83,12 +84,32 @@ fn what_was_missed(missed: Missed) -> Text {
 }
 
 fn Rejection.show(self, record: Record, names: [Text]) -> Text {
-  values = names.map(name => {
-    at = @header.value.find(name) else panic("a rejection's header has its rule's fields")
-    quoted(record.values[at])
-  })
+  together(names.map(name => quoted(record.values[@column(name)])))
+}
 
-  together(values)
+fn Rejection.column(self, name: Text) -> Field {
+  @header.value.find(name) else panic("a rejection's header has its rule's fields")
+}
+
+// Shows two values that differ. A character outside ASCII may be invisible or look like another,
+// so if either value has one where they first differ, that place is spelled out.
+fn contrast(first: Str, second: Str) -> Text {
+  var out = "{quoted(first)} and {quoted(second)}"
+  common = first.common_prefix(second)
+  in_first = first[common.size..].chars.first()
+  in_second = second[common.size..].chars.first()
+  if is_beyond_ascii(in_first) or is_beyond_ascii(in_second) {
+    out.add(", which differ at character {common.char_count() + 1}: ")
+    out.add("{show_char(in_first)} and {show_char(in_second)}")
+  }
+
+  out
+}
+
+fn is_beyond_ascii(next: Char?) -> Bool { next is some(char) and Int(char) > 0x7f }
+
+fn show_char(next: Char?) -> Text {
+  if next is some(char) { "U+{Int(char).hex(4).upper_ascii()}" } else { "the end" }
 }
 
 // A name is quoted unless it's one plain word, so that it's clear where it starts and ends.
