@@ -2,11 +2,16 @@ import system { FakeLog, FakeStdin, FakeStdout }
 
 const orders: [u8] = embed "orders.csv"
 
-// Returns the exit code and what was printed.
+// Returns the exit code, what was printed, and the lines on standard error.
+fn run_with_log(input: [u8]) -> (u8, Text, List<Text>) {
+  var stdout = FakeStdout.new(), log = FakeLog.new()
+  code = with Console = edit stdout, Stdin = FakeStdin.new(input), Log = edit log { main() }
+  (code, stdout.out.utf8_lossy(), log.lines)
+}
+
 fn run(input: [u8]) -> (u8, Text) {
-  var stdout = FakeStdout.new()
-  code = with Console = edit stdout, Stdin = FakeStdin.new(input), Log = FakeLog.new() { main() }
-  (code, stdout.out.utf8_lossy())
+  (code, printed, _) = run_with_log(input)
+  (code, printed)
 }
 
 test "the sample orders have a key of two fields" {
@@ -64,4 +69,15 @@ test "the report is of just the table that was written" (width: Width, rows: Lis
 test "a blank line is no record before the header, or in a file of several columns" {
   expect run("\norder\n1\n2") == run("order\n1\n2\n")
   expect run("\na,b\n1,2\n\n1,3\n\n") == run("a,b\n1,2\n1,3\n")
+}
+
+test "a row of the wrong width is named by the line that it starts on" {
+  ending = each("\n", "\r\n")
+  lines = ["a,b", "1,2", "", `"x`, `y",3`, `"p`, `q",4,5`]
+  expect run_with_log(lines.join(ending) + ending)
+    == (1, "", ["error: a record has 3 values, not 2, on line 6"])
+}
+
+test "so is a last row with no line break after it" {
+  expect run_with_log("a,b\n1,2\n3") == (1, "", ["error: a record has 1 value, not 2, on line 3"])
 }
