@@ -50,9 +50,13 @@ table Cell   | value: Str | written: Str {
   comma      | ","        | `","`
   quote      | `"`        | `""""`
   paragraphs | "a\n\nb"   | "\"a\n\nb\""
+  crlf       | "a\r\nb"   | "\"a\r\nb\""
+  lone_cr    | "a\rb"     | "\"a\rb\""
 }
 
 type Width = Int where 1 <= it <= 3
+
+fn written(row: [Cell]) -> Text { row.map(cell => cell.written).join(",") }
 
 test "the report is of just the table that was written" (width: Width, rows: List<[Cell; 3]>) {
   ending = each("\n", "\r\n")
@@ -60,7 +64,7 @@ test "the report is of just the table that was written" (width: Width, rows: Lis
   var finder = Finder.new(names[..width]), file = names[..width].join(",") + ending
   for row in rows {
     finder.add(row[..width].map(cell => copy cell.value))
-    file.add(row[..width].map(cell => cell.written).join(",") + ending)
+    file.add(written(row[..width]) + ending)
   }
 
   expect run(file) == (0, "{finder.report()}\n")
@@ -80,4 +84,32 @@ test "a row of the wrong width is named by the line that it starts on" {
 
 test "so is a last row with no line break after it" {
   expect run_with_log("a,b\n1,2\n3") == (1, "", ["error: a record has 1 value, not 2, on line 3"])
+}
+
+// Among the good rows, none stands for a blank line. The rows after the bad one have any width.
+test "the line that's named is where the first bad row starts" (
+  width: Width,
+  good: List<[Cell; 3]?>,
+  bad: List<Cell>,
+  later: List<List<Cell>>,
+) {
+  if bad.size == width or written(bad).is_empty() { return }
+  ending = each("\n", "\r\n")
+  names: List<Text> = [each("a", "\u{feff}a", "{ending}{ending}a", "\"a{ending}a\""), "b", "c"]
+  var file = names[..width].join(",") + ending
+  for row in good {
+    file.add((if row is some(cells) { written(cells[..width]) } else { "" }) + ending)
+  }
+
+  line = file.count("\n") + 1
+  file.add(written(bad))
+  for row in later { file.add(ending + written(row)) }
+
+  found = bad.size.with_noun("value", "values")
+  expect run_with_log(file) == (1, "", ["error: a record has {found}, not {width}, on line {line}"])
+}
+
+test "the other errors about a file keep their words" {
+  expect run_with_log("a,a\n1,2\n") == (1, "", [`error: two fields are called "a"`])
+  expect run_with_log("a,b\n1,2\n3,\"") == (1, "", ["error: a quote isn't closed, on line 3"])
 }
