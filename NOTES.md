@@ -12,6 +12,7 @@ None.
 6. Memory doesn't keep growing with the length of the feed.
 7. A record that's refused changes nothing.
 8. From a rejected dependency's text I can always tell where its two values first differ: either each has an ASCII character or its end there, or the text names the position and what each has.
+9. The line that the demo names is the one on which the first row of the wrong width starts.
 
 ## Other rules
 - Values are texts, compared byte for byte, and an empty one is a value like any other. So two records with no order number disprove that it's a key.
@@ -24,3 +25,4 @@ None.
 - A set of fields loses its sample when its last candidate fails. If it comes up again for another target, it catches up as a new set does.
 - In the text of a report, a value is a JSON string, with its control characters and direction marks escaped. So is a field's name, if it's empty or has one of those, a space, a comma, a parenthesis or a quote. Characters that only look alike aren't escaped.
 - The demo skips blank lines, except after a header of one column. There each is a record with an empty value, even at the end of the file.
+- In all of the demo's errors, a line ends at a line feed. A lone carriage return inside a quoted value doesn't start a new one, though some editors show it so.

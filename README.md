@@ -28,6 +28,8 @@ demo/main.stet does the same for a CSV file with a header row:
     stet build demo/main.stet -o tmp/demo
     tmp/demo < demo/orders.csv
 
+It stops at the first row of the wrong width, prints no report and exits with 1. Its error gives the line that the row starts on, as in `error: a record has 16 values, not 15, on line 150000`. The header, blank lines and line breaks inside quoted values all count.
+
 ## Calls
 | Call | What it does |
 |-|-|
@@ -109,7 +111,7 @@ Most of this is tested against a model that keeps every record and tries every p
 - The count of repeats, and which values are sampled.
 - The order and wording of a report. That includes that each value can be read back from its text, that no two rules read alike, and that a feed can't put a control character in a report or a failure.
 - That a rejected dependency's text names its values' first difference, just when that's outside ASCII.
-- That the demo hands the finder exactly the rows of its file.
+- That the demo hands the finder exactly the rows of its file, and names the line of the first one of the wrong width.
 - That adding records and asking questions stay quick on a wide feed.
 - That no call panics. Indexes and counts are checked at run time, and the proofs say nothing about a call that panics.
 

@@ -1,11 +1,18 @@
 // Reads CSV with a header row from standard input, and prints what it finds.
 
 import csv
-import determinants { Finder }
+import determinants { Finder, WrongWidth }
 import error
 import io
 import streams
 import system
+
+// A row's line is the one that it starts on, since a quoted value can carry it over several.
+type BadRow { problem: WrongWidth, line: Int }
+
+BadRow is Shown {
+  fn text(self) -> Text { "{@problem}, on line {@line}" }
+}
 
 fn main() {
   var lines = streams.LineReader.new(system.no_limit)
@@ -13,7 +20,7 @@ fn main() {
   var finder: Finder? = none
   while lines.next(() => io.read_stdin_chunk()) {
     match reader.add_line(lines.line_with_ending()) {
-      :row => add_row(edit finder, reader.row)
+      :row => add_row(edit finder, reader.row, reader.line)
       :need_input => if not reader.is_mid_row() { add_blank_line(edit finder) }
       :invalid(kind) => fail csv.ParseError { line: reader.error_line(), kind }
     }
@@ -25,8 +32,12 @@ fn main() {
 }
 
 // The first row names the fields, so there's no finder until it has come.
-fn add_row(edit finder: Finder?, row: [Text]) {
-  if edit finder is some(started) { started.add(row) } else { finder = Finder.new(row) }
+fn add_row(edit finder: Finder?, row: [Text], line: Int) {
+  if edit finder is some(started) {
+    started.add(row) catch problem { fail BadRow { problem, line } }
+  } else {
+    finder = Finder.new(row)
+  }
 }
 
 // The reader skips a blank line, but with one column that's how an empty value is written.
