@@ -1,7 +1,7 @@
 # Notes
 
 ## Open questions
-None.
+- The ticket wants answers in the report, and old programs unchanged. So `Report` has a new field, `answers`, with a default. The one thing that this breaks is a pattern that lists all of a `Report`'s fields with no `..`, which no longer compiles. Is that acceptable? The other way is a second type of report.
 
 ## What must always hold
 1. Every rejection comes with two records that I really put in, and they disprove it.
@@ -13,16 +13,23 @@ None.
 7. A record that's refused changes nothing.
 8. From a rejected dependency's text I can always tell where its two values first differ: either each has an ASCII character or its end there, or the text names the position and what each has.
 9. The line that the demo names is the one on which the first row of the wrong width starts.
+10. A question within its limit is always settled: it's confirmed if it's true of my feed, and otherwise rejected with exactly the right number of exceptions.
+11. A count of exceptions is never above the true one, and is marked whenever it may be below.
+12. Rules 1 to 8 hold of the answers to my questions too. No pair anywhere in a report disproves a finding or an answer that survives.
 
 ## Other rules
 - Values are texts, compared byte for byte, and an empty one is a value like any other. So two records with no order number disprove that it's a key.
 - A wide feed is neither refused nor cut down, whatever it costs.
 - The smallest set is one field, so a field that never changes is reported as decided by each other field that isn't a key.
 - With no records, or only one, each field is a confirmed key. `checked` shows how little that rests on.
-- A rule with no fields, or with its target among its fields, is never a candidate. Its verdict is untested unless a finding or a known pair settles it.
-- If two values of a set of fields share a 64-bit hash, the later one is counted as outside the sample. That can cost a confirmation, and can't cause a wrong one.
+- A rule with no fields, or with its target among its fields, is never a candidate, and can't be a question. Its verdict is untested unless a finding, an answer or a known pair settles it.
+- If two values of a set of fields share a 64-bit hash, the later one is counted as outside the sample. That can cost a confirmation, and can't cause a wrong one. A question goes by the values themselves, so this can't happen to it.
 - A dropped value's records all count as missed, even those that were compared while it was in the sample.
 - A set of fields loses its sample when its last candidate fails. If it comes up again for another target, it catches up as a new set does.
+- Past its limit, a question keeps the combinations that came first, and counts the exceptions among the records that have those. Any record that shares its fields' values with one of them can still reject it.
+- A rejected question keeps the pair that first rejected it, and that's the pair in its verdict too.
+- A question and its finding that were checked against equally many records both show the question's evidence. A question that only follows from a finding shows its own.
 - In the text of a report, a value is a JSON string, with its control characters and direction marks escaped. So is a field's name, if it's empty or has one of those, a space, a comma, a parenthesis or a quote. Characters that only look alike aren't escaped.
 - The demo skips blank lines, except after a header of one column. There each is a record with an empty value, even at the end of the file.
 - In all of the demo's errors, a line ends at a line feed. A lone carriage return inside a quoted value doesn't start a new one, though some editors show it so.
+- An empty argument after `--key` or `--dependency` names no fields. A field whose name is empty is written `""`.
