@@ -1,0 +1,61 @@
+// Counts a candidate's exceptions: the fewest records that would have to go for it to hold.
+//
+// Of the records that share values in the candidate's fields, only those with the commonest target
+// can stay. So a record is one more exception, unless it makes its target commoner than any was.
+
+import ./records { Candidate, Positive, Record, values_in }
+
+pub type Tally {
+  pub readonly candidate: Candidate,
+  // The most combinations of values to remember. It keeps those that come first, so each count is
+  // of every record that has the combination.
+  pub readonly limit: Positive,
+  // For the values in the candidate's fields, how many records have their commonest target.
+  most: Map<List<Text>, Size> = Map(),
+  // How many records have those values with each target. A key needs none, since its target is
+  // different in every record.
+  counts: Map<(List<Text>, Text), Size> = Map(),
+  pub readonly record_count: Size = 0,
+  // How many records had a combination that there was no room for.
+  pub readonly left_out: Size = 0,
+  // How many of the other records would have to go.
+  pub readonly exceptions: Size = 0,
+}
+
+pub fn Tally.new(take candidate: Candidate, limit: Positive) -> Tally { Tally { candidate, limit } }
+
+pub fn Tally.combination_count(self) -> Size {
+  if @candidate.target is :identity { @most.size } else { @counts.size }
+}
+
+// Counts the next record, and returns whether there was room for it.
+pub fn Tally.add(edit self, record: Record) -> Bool {
+  values = values_in(record, @candidate.fields)
+  is_full = @combination_count() >= @limit
+  count: Size? = match @candidate.target {
+    :identity => if is_full and not @most.has(values) { none } else { 1 }
+    :field(field) => count_in(edit @counts, (values, record.values[field]), is_full)
+  }
+
+  @record_count += 1
+  alike = count else {
+    @left_out += 1
+    return false
+  }
+
+  edit most = @most.get_or_insert(values, 0)
+  if alike > most { most = alike } else { @exceptions += 1 }
+  true
+}
+
+// Adds one to a combination's count and returns that, unless it's new and there's no room.
+fn count_in(
+  edit counts: Map<(List<Text>, Text), Size>,
+  combination: (List<Text>, Text),
+  is_full: Bool,
+) -> Size? {
+  if is_full and not counts.has(combination) { return none }
+  edit count = counts.get_or_insert(combination, 0)
+  count += 1
+  count
+}
