@@ -10,6 +10,7 @@ pub module
 
 part wording, terms, proofs/naming
 
+import ./core/question { Question }
 import ./core/records { Candidate, Field, Pair, Target, is_rising }
 import ./core/search { none_is_lost, set_count }
 import ./core/tracker { Survivor, Tracker, tracker_is_bounded }
@@ -22,6 +23,7 @@ pub type Evidence = watch.Evidence
 pub type Status = watch.Status
 pub type Missed = watch.Missed
 pub type Span = watch.Span
+pub type Exceptions = question.Exceptions
 
 // The idea that records which agree on `fields` also agree on `target`. With no target, it's the
 // idea that they're a key, so that no two records agree on them.
@@ -44,14 +46,19 @@ pub data Rejection {
   header: Frozen<List<Text>>,
 }
 
-// Each list has smaller sets first, and then follows the order of the fields. A rule that follows
-// from a finding isn't listed, so neither is what a key decides.
+// What the records show about one of the questions that a finder started with.
+pub type Answer = confirmed(Finding) | unconfirmed(Finding) | rejected(Rejection, Exceptions)
+
+// The answers are in the order asked. Each other list has smaller sets first, and then follows the
+// order of the fields. A rule that follows from a finding isn't listed in those, so neither is what
+// a key decides.
 pub data Report {
   fields: List<Text>,
   record_count: Size,
   keys: List<Finding>,
   dependencies: List<Finding>,
   rejections: List<Rejection>,
+  answers: List<Answer> = [],
 }
 
 // The answer to a question about one rule. A finding may be for a smaller rule that implies it.
@@ -68,6 +75,17 @@ pub data DuplicateField { name: Text }
 
 DuplicateField is Shown {
   fn text(self) -> Text { "two fields are called {quoted(@name)}" }
+}
+
+pub type BadQuestion = no_fields(Rule) | target_among_fields(Rule)
+
+BadQuestion is Shown {
+  fn text(self) -> Text {
+    match self {
+      :no_fields(rule) => "a question has no fields: {rule}"
+      :target_among_fields(rule) => "a question has its target among its fields: {rule}"
+    }
+  }
 }
 
 pub data WrongWidth { expected: Size, found: Size }
@@ -106,6 +124,28 @@ pub fn Finder.new(fields: [Text], options: Options = Options {}) -> Finder fails
   }
 
   Finder { fields, tracker: Tracker.new(fields.size, options) }
+}
+
+// Starts on a feed, with rules to check in full whatever the options say. Each of these questions
+// remembers at most `question_limit` combinations of values in its fields and target.
+pub fn Finder.with_questions(
+  fields: [Text],
+  questions: [Rule],
+  options: Options = Options {},
+  question_limit: Positive = 1_000_000,
+) -> Finder fails DuplicateField | UnknownField | BadQuestion {
+  var finder = Finder.new(fields, options)
+  for rule in questions {
+    candidate = numbered(fields, rule)
+    if rule.fields.is_empty() { fail BadQuestion.no_fields(rule) }
+    if rule.target is some(name) and rule.fields.has(name) {
+      fail BadQuestion.target_among_fields(rule)
+    }
+
+    finder.tracker.ask(candidate, question_limit)
+  }
+
+  finder
 }
 
 // Takes the next record, as one value for each field. A record that's refused isn't counted.
@@ -163,6 +203,7 @@ pub fn Finder.report(self) -> Report {
     keys: @findings(keys),
     dependencies: @findings(dependencies),
     rejections: @rejections(),
+    answers: @tracker.questions.map(question => @answer(question)),
   }
 
   // A survivor is either listed, or follows from a key on the same fields that is.
@@ -216,6 +257,19 @@ fn Finder.rejections(self) -> List<Rejection> {
   header = Frozen.of(@fields)
   rejected = @tracker.search.rejected.entry_list().sorted_by(entry => entry.key.rank())
   rejected.map(entry => rejection(header, entry.key, entry.value))
+}
+
+fn Finder.answer(self, question: Question) -> Answer {
+  candidate = question.candidate()
+  if question.pair is some(pair) {
+    return :rejected(rejection(Frozen.of(@fields), candidate, pair), question.exceptions())
+  }
+
+  finding = @finding(Survivor { candidate, evidence: question.evidence() })
+  match finding.evidence.status {
+    :confirmed => :confirmed(finding)
+    :unconfirmed(_) => :unconfirmed(finding)
+  }
 }
 
 // Says what the records so far show about one rule, whose fields may be in any order.

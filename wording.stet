@@ -48,9 +48,19 @@ pub Verdict is Shown {
   }
 }
 
+pub Answer is Shown {
+  fn text(self) -> Text {
+    match self {
+      :confirmed(found) | :unconfirmed(found) => "{found}"
+      :rejected(rejected, exceptions) => "{rejected}; {how_many(exceptions)}"
+    }
+  }
+}
+
 pub Report is Shown {
   fn text(self) -> Text {
     var out = @record_count.with_noun("record", "records")
+    if not @answers.is_empty() { add_section(edit out, "Questions", @answers) }
     add_section(edit out, "Keys", @keys)
     add_section(edit out, "Dependencies", @dependencies)
     add_section(edit out, "Rejections", @rejections)
@@ -62,6 +72,12 @@ fn add_section<T: Shown>(edit out: Text, title: Str, items: [T]) {
   out.add("\n\n{title}:")
   if items.is_empty() { out.add(" none") }
   for item in items { out.add("\n  {item}") }
+}
+
+fn how_many(exceptions: Exceptions) -> Text {
+  count = exceptions.count.with_noun("exception", "exceptions")
+  records = exceptions.record_count.with_noun("record", "records")
+  if exceptions.is_lower_bound { "at least {count} in {records}" } else { "{count} in {records}" }
 }
 
 fn what_was_missed(missed: Missed) -> Text {

@@ -4,6 +4,7 @@
 part proofs/tracker
 
 import ./hashing { HashedRecord }
+import ./question { Question }
 import ./records { Candidate, Field, Positive, Record }
 import ./search { Search, search_is_bounded, set_count, what_is_broken_is_rejected }
 import ./watch { Evidence, Watch, evidence_is_true, supports }
@@ -25,6 +26,8 @@ pub type Tracker {
   pub readonly record_count: Size = 0,
   pub readonly search: Search,
   watches: List<Watch>,
+  // In the order that they were asked.
+  pub readonly questions: List<Question> = [],
   // The first records. Most candidates fail early, so their successors can catch up on them all.
   opening: List<HashedRecord> = [],
   // Every record so far, for the claims to speak of. It takes no memory.
@@ -55,6 +58,14 @@ fn new_watch(search: Search, fields: [Field], options: Options) -> Watch {
   Watch.new(fields, search.possible_targets(fields), options.sample_size)
 }
 
+// Starts to check a candidate in full, unless it has been asked about already.
+pub fn Tracker.ask(edit self, take candidate: Candidate, limit: Positive) {
+  require @record_count == 0
+
+  if @questions.any(question => question.candidate() == candidate) { return }
+  @questions.push(Question.new(candidate, limit))
+}
+
 // Takes the next record, which has one value for each field.
 pub fn Tracker.add(edit self, take values: List<Text>) {
   proved require @is_settled()
@@ -71,6 +82,7 @@ pub fn Tracker.add(edit self, take values: List<Text>) {
   if @opening.size < @options.sample_size { @opening.push(newest) }
 
   rejected_before = @search.rejected.size
+  for edit question in @questions { _ = question.check(newest.record) }
   for at, edit watch in @watches {
     invariant @search.is_from(@feed)
       and @search.is_complete()

@@ -1,0 +1,119 @@
+// Examples of the questions that a finder can start with, and of their answers.
+
+import determinants { BadQuestion, DuplicateField, Exceptions, Finder, Options, Rule, UnknownField }
+
+const tiny_sample = Options { sample_size: 1 }
+
+fn Finder.add_lines(edit self, lines: [Str]) {
+  for line in lines { @add(line.split(',').map(value => copy value)) }
+}
+
+fn Finder.answers(self) -> List<Text> { @report().answers.map(answer => "{answer}") }
+
+fn orders() -> Finder {
+  questions = [
+    Rule.dependency(["zip"], "city"),
+    Rule.key(["line", "order"]),
+    Rule.dependency(["city"], "zip"),
+    Rule.key(["order", "line", "order"]),
+  ]
+
+  var finder = Finder.with_questions(["order", "line", "zip", "city"], questions, tiny_sample)
+  finder.add_lines([
+    "1,1,10115,Berln", "1,2,10115,Berlin", "2,1,10115,Berlin", "3,1,80331,Munich",
+    "3,1,80331,Munich",
+  ])
+
+  finder
+}
+
+test "each question is answered once, in the order asked, whatever the sample size" {
+  expect "{orders().report()}".lines().first_items(7).join("\n") == """
+    5 records
+
+    Questions:
+      rejected: zip decides city (records 1 and 2 both have "10115", but then "Berln" and "Berlin"); 1 exception in 5 records
+      rejected: (order, line) is a key (records 4 and 5 both have ("3", "1")); 1 exception in 5 records
+      confirmed: city decides zip (checked 5 records, with 2 repeats)
+
+    """
+}
+
+test "exceptions go on being counted after the first pair" {
+  var finder =
+    Finder.with_questions(["zip", "city"], [Rule.dependency(["zip"], "city"), Rule.key(["zip"])])
+  dependency = `rejected: zip decides city (records 2 and 3 both have "2", but then "x" and "y")`
+  key = `rejected: zip is a key (records 2 and 3 both have "2")`
+
+  finder.add_lines(["1,a", "2,x", "2,y", "1,b", "1,b", "1,c"])
+  expect finder.answers()
+    == ["{dependency}; 3 exceptions in 6 records", "{key}; 4 exceptions in 6 records"]
+
+  finder.add_lines(["1,a", "1,a"])
+  expect finder.answers()
+    == ["{dependency}; 4 exceptions in 8 records", "{key}; 6 exceptions in 8 records"]
+  expect finder.report().answers[0] is :rejected(_, exceptions)
+    and exceptions == Exceptions { count: 4, is_lower_bound: false, record_count: 8 }
+}
+
+fn ids(lines: [Str], options: Options) -> Finder {
+  var finder = Finder.with_questions(["id"], [Rule.key(["id"])], options, question_limit: 2)
+  finder.add_lines(lines)
+  finder
+}
+
+test "past its limit, a survivor says what it missed" {
+  expect ids(["1", "2"], tiny_sample).answers() == ["confirmed: id is a key (checked 2 records)"]
+  expect ids(["1", "2", "3"], tiny_sample).answers()
+    == ["unconfirmed: id is a key (checked 2 records; missed 1 outside its sample)"]
+}
+
+test "past its limit, a rejection stays and its count is a lower bound" {
+  rejected = `rejected: id is a key (records 1 and 2 both have "1")`
+  expect ids(["1", "1", "2"], tiny_sample).answers() == ["{rejected}; 1 exception in 3 records"]
+  expect ids(["1", "1", "2", "3"], tiny_sample).answers()
+    == ["{rejected}; at least 1 exception in 4 records"]
+}
+
+test "large counts have commas" {
+  expect ids(List.filled(1002, "1"[..]), tiny_sample)
+    .answers()[0]
+    .ends_with("; 1,001 exceptions in 1,002 records")
+}
+
+// Returns why a finder can't start with this question after a good one.
+fn refusal(rule: Rule) -> Text? {
+  _ = Finder.with_questions(["zip", "city"], [Rule.key(["zip"]), rule]) catch e { return "{e}" }
+  none
+}
+
+test "a question needs known fields, and a target that isn't one of them" {
+  expect refusal(Rule.key(["zap"])) == `no field is called "zap"`
+  expect refusal(Rule.dependency(["zip"], "zap")) == `no field is called "zap"`
+  expect refusal(Rule.key([])) == "a question has no fields: () is a key"
+  expect refusal(Rule.dependency([], "city")) == "a question has no fields: () decides city"
+  expect refusal(Rule.dependency(["zip", "city"], "city"))
+    == "a question has its target among its fields: (zip, city) decides city"
+}
+
+test "a program can tell why starting failed" {
+  expect Finder.with_questions(["a", "a"], []) fails DuplicateField { name: "a" }
+  expect Finder.with_questions(["a"], [Rule.key(["b"])]) fails UnknownField { name: "b" }
+  expect Finder.with_questions(["a"], [Rule.key([])]) fails BadQuestion.no_fields(_)
+}
+
+test "with no records a question is confirmed, and a refused record doesn't count" {
+  var finder = Finder.with_questions(["zip", "city"], [Rule.dependency(["zip"], "city")])
+  confirmed = "confirmed: zip decides city (checked 0 records, with 0 repeats)"
+  expect finder.answers() == [confirmed]
+  expect finder.add(["1", "a", "x"]) fails _
+  expect finder.answers() == [confirmed]
+}
+
+// This is how a program that was written before there were questions might start.
+fn start(fields: [Text]) -> Finder fails DuplicateField { Finder.new(fields) }
+
+test "with no questions, the report has no such section" {
+  expect Finder.with_questions(["a"], []).report() == start(["a"]).report()
+  expect not "{start(["a"]).report()}".contains("Questions")
+}
