@@ -41,9 +41,18 @@ pub fn Question.check(edit self, next: Frozen<Record>) -> Pair? {
   }
 
   if not differ_on(first.value, next.value, @candidate().target) { return none }
-  @pair = Pair { first, second: next }
-  @firsts = Map()
+  @reject(Pair { first, second: next })
   @pair
+}
+
+// Takes a pair that was found elsewhere. Past its limit, a question may have missed it.
+pub fn Question.consider(edit self, pair: Pair) {
+  if @pair is none and pair.disproves(@candidate()) { @reject(pair) }
+}
+
+fn Question.reject(edit self, take pair: Pair) {
+  @pair = pair
+  @firsts = Map()
 }
 
 // Returns the evidence for a candidate that hasn't been rejected.

@@ -16,7 +16,7 @@ pub type Search {
   // The candidates that still stand, by their fields. No list of targets is empty.
   pub readonly standing: Map<List<Field>, List<Target>>,
   pub readonly rejected: Map<Candidate, Pair> = Map(),
-  // Each pair that's in `rejected`, once.
+  // Each pair that's in `rejected` or has rejected a question, once.
   pub readonly pairs: List<Pair> = [],
   // For each field, the positions in `pairs` of those whose records agree on it, in rising order.
   agreeing: List<List<Size>>,
@@ -111,6 +111,13 @@ pub fn Search.refute(edit self, pair: Pair) {
     @reject(candidate, reason, edit failed)
     proof search_is_bounded(self)
   }
+}
+
+// Takes a pair that has rejected a question. It's kept even if it disproves no candidate here,
+// since it's in the report and may settle a larger rule.
+pub fn Search.adopt(edit self, pair: Pair) {
+  @refute(pair)
+  if not @pairs.has(pair) { keep(pair, edit @pairs, edit @agreeing) }
 }
 
 // Adds a pair to the list, and to the index.

@@ -38,3 +38,10 @@ test "a pair that rejects nothing new isn't kept" {
   search.refute(pair("pqr", "pst"))
   expect search.pairs.size == 1
 }
+
+test "a question's pair is kept all the same, but only once" {
+  var search = Search.new(3, 1)
+  search.adopt(pair("abc", "axy"))
+  for _ in 0..2 { search.adopt(pair("pqr", "pst")) }
+  expect search.pairs == [pair("abc", "axy"), pair("pqr", "pst")]
+}

@@ -1,5 +1,5 @@
-// Shows each record to the watches, passes what they find to the search, and starts and stops
-// watches so that there's one for each set of fields with a standing candidate.
+// Shows each record to the questions and the watches, passes what they find to the search, and
+// starts and stops watches so that there's one for each set of fields with a standing candidate.
 
 part proofs/tracker
 
@@ -82,7 +82,11 @@ pub fn Tracker.add(edit self, take values: List<Text>) {
   if @opening.size < @options.sample_size { @opening.push(newest) }
 
   rejected_before = @search.rejected.size
-  for edit question in @questions { _ = question.check(newest.record) }
+  pairs_before = @search.pairs.size
+  for edit question in @questions {
+    if question.check(newest.record) is some(pair) { @search.adopt(pair) }
+  }
+
   for at, edit watch in @watches {
     invariant @search.is_from(@feed)
       and @search.is_complete()
@@ -99,6 +103,11 @@ pub fn Tracker.add(edit self, take values: List<Text>) {
   }
 
   if @search.rejected.size > rejected_before { @update_watches(newest) }
+
+  // This comes last, so that a question which can find its own pair has that one.
+  for pair in @search.pairs[pairs_before..] {
+    for edit question in @questions { question.consider(pair) }
+  }
 }
 
 // Shows a record to a watch, and passes what it finds to the search. It returns whether there was

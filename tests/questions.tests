@@ -117,3 +117,51 @@ test "with no questions, the report has no such section" {
   expect Finder.with_questions(["a"], []).report() == start(["a"]).report()
   expect not "{start(["a"]).report()}".contains("Questions")
 }
+
+test "a question's pair settles the verdicts on other rules" {
+  expect orders().verdict(Rule.key(["order", "city"])) is :rejected(found)
+    and (found.first.number, found.second.number) == (4, 5)
+}
+
+fn one_late_duplicate() -> Finder {
+  var finder = Finder.with_questions(["id", "ref"], [Rule.key(["id"]), Rule.key(["ref"])])
+  for n in 1..=10_000 { finder.add(["{n}", "{if n == 10_000 { 7 } else { n }}"]) }
+  finder
+}
+
+test "a question's pair rejects the findings that it breaks" {
+  finder = one_late_duplicate()
+  expect finder.answers() == [
+    "confirmed: id is a key (checked 10,000 records)",
+    `rejected: ref is a key (records 7 and 10000 both have "7"); 1 exception in 10,000 records`,
+  ]
+
+  expect finder.report().rejections.map(each => "{each.rule}") == ["ref is a key", "ref decides id"]
+}
+
+test "the search moves on to larger sets after a question's pair" {
+  var finder = Finder.with_questions(["a", "b"], [Rule.key(["a"]), Rule.key(["b"])], tiny_sample)
+  for n in 0..100 { finder.add(["{n}", "{n}"]) }
+  finder.add_lines(["5,x", "x,5"])
+  expect finder.report().keys.map(key => key.rule) == [Rule.key(["a", "b"])]
+}
+
+test "a pair from the search rejects a question that had no room for it" {
+  expect ids(["1", "2", "3", "3", "1"], Options {}).answers()
+    == [`rejected: id is a key (records 3 and 4 both have "3"); at least 1 exception in 5 records`]
+}
+
+// Only the first question has room for record 3.
+test "one question's pair rejects another, above the size limit" {
+  var finder = Finder.with_questions(
+    ["a", "b", "c", "d"],
+    [Rule.dependency(["a", "b"], "d"), Rule.key(["a", "b", "c"])],
+    Options { max_set_size: 1 },
+    question_limit: 2,
+  )
+
+  finder.add_lines(["0,0,0,0", "0,0,1,0", "0,1,0,1", "0,1,0,2"])
+  expect finder.report().answers.all(answer => {
+    answer is :rejected(found, _) and (found.first.number, found.second.number) == (3, 4)
+  })
+}
