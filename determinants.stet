@@ -13,7 +13,7 @@ part wording, terms, proofs/naming
 import ./core/question { Question }
 import ./core/records { Candidate, Field, Pair, Target, is_rising }
 import ./core/search { none_is_lost, set_count }
-import ./core/tracker { Survivor, Tracker, tracker_is_bounded }
+import ./core/tracker { Survivor, Tracker, survivor_of, tracker_is_bounded }
 import ./core/watch
 
 pub type Options = tracker.Options
@@ -203,7 +203,7 @@ pub fn Finder.report(self) -> Report {
     keys: @findings(keys),
     dependencies: @findings(dependencies),
     rejections: @rejections(),
-    answers: @tracker.questions.map(question => @answer(question)),
+    answers: @tracker.questions.map(question => @answer(question, keys, dependencies)),
   }
 
   // A survivor is either listed, or follows from a key on the same fields that is.
@@ -259,13 +259,16 @@ fn Finder.rejections(self) -> List<Rejection> {
   rejected.map(entry => rejection(header, entry.key, entry.value))
 }
 
-fn Finder.answer(self, question: Question) -> Answer {
+fn Finder.answer(self, question: Question, keys: [Survivor], dependencies: [Survivor]) -> Answer {
   candidate = question.candidate()
   if question.pair is some(pair) {
     return :rejected(rejection(Frozen.of(@fields), candidate, pair), question.exceptions())
   }
 
-  finding = @finding(Survivor { candidate, evidence: question.evidence() })
+  // If it's a finding too, that has the better of their evidence.
+  listed = if candidate.target is :identity { keys } else { dependencies }
+  finding =
+    @finding(listed.first_where(each => each.candidate == candidate) else survivor_of(question))
   match finding.evidence.status {
     :confirmed => :confirmed(finding)
     :unconfirmed(_) => :unconfirmed(finding)

@@ -227,7 +227,7 @@ fn catch_up(
   true
 }
 
-// Returns each standing candidate with its evidence, in no particular order.
+// Returns each standing candidate with its best evidence, in no particular order.
 pub fn Tracker.survivors(self) -> List<Survivor> {
   proved require @is_settled()
 
@@ -243,10 +243,31 @@ pub fn Tracker.survivors(self) -> List<Survivor> {
     all_fields[field] == field and all_fields.has(field)
   }
 
-  @survivors_among(all_fields)
+  asked = @asked_survivors()
+  @survivors_among(all_fields).map(survivor => best_of(survivor, asked))
 }
 
-// Returns just the survivors that have no fields but these. On a wide feed that's far fewer.
+// A question on the same candidate stands in for a watch, unless it was checked less.
+fn best_of(survivor: Survivor, asked: [Survivor]) -> Survivor {
+  same = asked.first_where(each => each.candidate == survivor.candidate) else return survivor
+  if same.evidence.checked >= survivor.evidence.checked { same } else { survivor }
+}
+
+// Returns each question that hasn't been rejected, with its own evidence.
+pub fn Tracker.asked_survivors(self) -> List<Survivor> {
+  @questions.filter_map(question => if question.pair is none {
+    survivor_of(question)
+  } else {
+    none
+  })
+}
+
+pub fn survivor_of(question: Question) -> Survivor {
+  Survivor { candidate: question.candidate(), evidence: question.evidence() }
+}
+
+// Returns the standing candidates that have no fields but these, with their watches' evidence. On a
+// wide feed that's far fewer than all of them.
 pub fn Tracker.survivors_among(self, fields: [Field]) -> List<Survivor> {
   proved require @is_settled()
 

@@ -165,3 +165,22 @@ test "one question's pair rejects another, above the size limit" {
     answer is :rejected(found, _) and (found.first.number, found.second.number) == (3, 4)
   })
 }
+
+fn Finder.keys(self) -> List<Text> { @report().keys.map(key => "{key}") }
+
+test "a finding has its question's evidence, if that was checked more" {
+  expect orders()
+    .report().dependencies
+    .map(each => "{each}")
+    .has("confirmed: city decides zip (checked 5 records, with 2 repeats)")
+  expect one_late_duplicate().keys() == ["confirmed: id is a key (checked 10,000 records)"]
+  for finder in [ids(["1", "2"], tiny_sample), ids(["1", "2", "3"], tiny_sample)] {
+    expect finder.keys() == finder.answers()
+  }
+}
+
+test "a question has its finding's evidence, if that was checked more" {
+  finder = ids(["1", "2", "3"], Options {})
+  expect finder.answers() == ["confirmed: id is a key (checked 3 records)"]
+  expect finder.keys() == finder.answers()
+}
