@@ -309,7 +309,7 @@ pub fn Finder.verdict(self, rule: Rule) -> Verdict fails UnknownField {
     none_is_lost(@tracker.search, candidate)
   }
 
-  if @tracker.search.counterexample(candidate) is some(pair) {
+  if @tracker.counterexample(candidate) is some(pair) {
     prove every other: Candidate {
       if @tracker.search.stands(other) { not candidate.follows_from(other) }
     }
@@ -318,7 +318,9 @@ pub fn Finder.verdict(self, rule: Rule) -> Verdict fails UnknownField {
   }
 
   proof if @report() returns report { nothing_disproves(self, report, rule, candidate) }
-  survivors = @tracker.survivors_among(candidate.fields)
+
+  // The questions come first, since one wins a tie with its own finding, as it does in a report.
+  survivors = @tracker.asked_survivors() + @tracker.survivors_among(candidate.fields)
   reasons = survivors.filter(survivor => survivor.candidate.implies(candidate))
   prove every survivor in survivors {
     if candidate.follows_from(survivor.candidate) { reasons.has(survivor) }

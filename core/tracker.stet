@@ -5,7 +5,7 @@ part proofs/tracker
 
 import ./hashing { HashedRecord }
 import ./question { Question }
-import ./records { Candidate, Field, Positive, Record }
+import ./records { Candidate, Field, Pair, Positive, Record }
 import ./search { Search, search_is_bounded, set_count, what_is_broken_is_rejected }
 import ./watch { Evidence, Watch, evidence_is_true, supports }
 
@@ -225,6 +225,15 @@ fn catch_up(
   }
 
   true
+}
+
+// Returns a known pair that disproves the candidate. If it was asked about, that's its question's.
+pub fn Tracker.counterexample(self, candidate: Candidate) -> Pair? {
+  if @questions.first_where(question => question.candidate() == candidate) is some(question) {
+    return question.pair
+  }
+
+  @search.counterexample(candidate)
 }
 
 // Returns each standing candidate with its best evidence, in no particular order.

@@ -184,3 +184,27 @@ test "a question has its finding's evidence, if that was checked more" {
   expect finder.answers() == ["confirmed: id is a key (checked 3 records)"]
   expect finder.keys() == finder.answers()
 }
+
+test "a question's answer is its verdict" {
+  finder = one_late_duplicate()
+  expect "{finder.verdict(Rule.key(["id"]))}" == finder.answers()[0]
+  expect finder.report().answers[1] is :rejected(found, _)
+    and finder.verdict(Rule.key(["ref"])) == :rejected(found)
+}
+
+fn four_fields(questions: [Rule]) -> Finder {
+  var finder = Finder.with_questions(["a", "b", "c", "d"], questions, Options { max_set_size: 1 })
+  finder.add_lines(["0,0,0,0", "0,0,1,1", "0,1,0,1", "1,0,0,1"])
+  finder
+}
+
+test "a question above the size limit isn't listed as a key, but settles verdicts" {
+  finder = four_fields([Rule.key(["a", "b", "c"])])
+  confirmed = "confirmed: (a, b, c) is a key (checked 4 records)"
+  expect finder.answers() == [confirmed]
+  expect "{finder.report()}".contains("\nKeys: none\n")
+
+  rule = Rule.dependency(["a", "b", "c"], "d")
+  expect "{finder.verdict(rule)}" == confirmed
+  expect four_fields([]).verdict(rule) == :untested
+}
