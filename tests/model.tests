@@ -1,6 +1,8 @@
 // Judges reports by the spec's words, with a model that keeps every record and tries every pair.
 
-import determinants { Evidence, Finder, Finding, Options, Rejection, Report, Rule, Span }
+import determinants {
+  Answer, Evidence, Finder, Finding, Missed, Options, Rejection, Report, Rule, Span,
+}
 import random
 
 // A feed has as many of these fields as it needs. They aren't in alphabetical order, so that
@@ -45,8 +47,22 @@ fn implies(strong: Rule, weak: Rule) -> Bool {
     and (strong.target is none or strong.target == weak.target)
 }
 
+fn rejected_answers(report: Report) -> List<Rejection> {
+  report.answers.filter_map(answer => if answer is :rejected(it, _) { it } else { none })
+}
+
+fn surviving_answers(report: Report) -> List<Finding> {
+  report.answers.filter_map(it => if it is :confirmed(found) | :unconfirmed(found) {
+    found
+  } else {
+    none
+  })
+}
+
 fn is_disproved(rule: Rule, report: Report) -> Bool {
-  report.rejections.any(it => breaks(rule, it.first.values, it.second.values))
+  (report.rejections + rejected_answers(report)).any(
+    it => breaks(rule, it.first.values, it.second.values)
+  )
 }
 
 fn check_rejection(rejection: Rejection, rows: [Row]) {
@@ -86,7 +102,11 @@ fn check_report(report: Report, rows: [Row], options: Options) {
 
   rules = all_rules(report.fields, options.max_set_size)
   for finding in findings {
-    check_evidence(finding.rule, finding.evidence, rows, options)
+    // One that's also an answer is left to `check_survivor`.
+    if not surviving_answers(report).has(finding) {
+      check_evidence(finding.rule, finding.evidence, rows, options)
+    }
+
     expect rules.has(finding.rule)
     expect findings.count(other => implies(other.rule, finding.rule)) == 1
     expect not is_disproved(finding.rule, report)
@@ -116,7 +136,9 @@ fn is_best(finding: Finding, reasons: [Finding]) -> Bool {
 fn place(rule: Rule) -> (Int, List<Int>) { (rule.fields.size, rule.fields.map(position)) }
 
 fn check_verdict(finder: Finder, report: Report, rule: Rule, rows: [Row]) {
-  reasons = (report.keys + report.dependencies).filter(finding => implies(finding.rule, rule))
+  reasons = (report.keys + report.dependencies + surviving_answers(report)).filter(
+    finding => implies(finding.rule, rule)
+  )
   is_confirmed = reasons.any(reason => reason.evidence.status == :confirmed)
   match finder.verdict(rule) {
     :confirmed(finding) => expect is_best(finding, reasons) and is_confirmed and is_true(rule, rows)
@@ -182,10 +204,10 @@ test "any short feed" (
 
 // Random values break every rule at once. Here c follows from a, and d from a and b, until a rare
 // slip, so candidates fail late and their successors have something to miss.
-test "a long, quiet feed" (max_set_size: SetSize, sample_size: SampleSize, seed: u64) {
+fn quiet_feed(length: Size, seed: u64) -> List<Row> {
   var rng = random.new(seed), rows = List<Row>()
   spread = 2 + rng.below(8)
-  for _ in 0..60 {
+  for _ in 0..length {
     a = rng.below(spread)
     b = rng.below(spread)
     var numbers = [a, b, a / 2, (a + b) % 3]
@@ -193,7 +215,11 @@ test "a long, quiet feed" (max_set_size: SetSize, sample_size: SampleSize, seed:
     rows.push(numbers.map(number => "{number}"))
   }
 
-  check_feed(4, rows, Options { max_set_size, sample_size, seed })
+  rows
+}
+
+test "a long, quiet feed" (max_set_size: SetSize, sample_size: SampleSize, seed: u64) {
+  check_feed(4, quiet_feed(60, seed), Options { max_set_size, sample_size, seed })
 }
 
 type Width = Int where 1 <= it <= 7
@@ -214,4 +240,128 @@ test "a feed of any width, whose records differ little" (
   }
 
   check_feed(width, rows, Options { max_set_size, sample_size, seed })
+}
+
+fn combinations(rule: Rule, rows: [Row]) -> Int {
+  named = if rule.target is some(target) { rule.fields + [target] } else { rule.fields }
+  Set.of(rows.map(row => values_in(row, named))).size
+}
+
+// Of the rows that share the rule's fields, it keeps the most that get along with one of them.
+fn fewest_to_remove(rule: Rule, rows: [Row]) -> Int {
+  var removed = rows.size
+  for _, group in rows.group_by(row => values_in(row, rule.fields)) {
+    removed -= group.map(row => max(1, group.count(other => not breaks(rule, row, other)))).max()
+      else 0
+  }
+
+  removed
+}
+
+fn first_pair(rule: Rule, rows: [Row]) -> (Int, Int)? {
+  for at, row in rows {
+    if is_true(rule, rows[..=at]) { continue }
+    earliest = try rows.find_where(it => values_in(it, rule.fields) == values_in(row, rule.fields))
+    return (earliest + 1, at + 1)
+  }
+
+  none
+}
+
+// What a question has checked by itself: the rows with the first values to come.
+fn own_evidence(rule: Rule, rows: [Row], limit: Int) -> Evidence {
+  values = Set.of(rows.map(row => values_in(row, rule.fields))).keys()
+  kept = values.first_items(limit)
+  checked = rows.filter(row => kept.has(values_in(row, rule.fields)))
+  expect is_true(rule, checked)
+  missed = Missed { unsampled: rows.size - checked.size, unseen: none }
+  Evidence {
+    status: if missed.unsampled == 0 { :confirmed } else { :unconfirmed(missed) },
+    checked: checked.size,
+    repeats: checked.size - kept.size,
+  }
+}
+
+fn check_survivor(found: Finding, report: Report, rows: [Row], options: Options, limit: Int) {
+  expect not is_disproved(found.rule, report)
+  listed = (report.keys + report.dependencies).first_where(it => it.rule == found.rule)
+  if listed is some(finding) { expect finding == found }
+
+  own = own_evidence(found.rule, rows, limit)
+  if listed is not none and found.evidence.checked > own.checked {
+    check_evidence(found.rule, found.evidence, rows, options)
+  } else {
+    expect found.evidence == own
+  }
+}
+
+fn check_answer(answer: Answer, rule: Rule, rows: [Row], limit: Int) {
+  is_within = combinations(rule, rows) <= limit
+  match answer {
+    :confirmed(found) => expect found.rule == rule and found.evidence.status == :confirmed
+    :unconfirmed(found) =>
+      expect found.rule == rule and found.evidence.status != :confirmed and not is_within
+    :rejected(found, exceptions) => {
+      check_rejection(found, rows)
+      expect found.rule == rule and exceptions.record_count == rows.size
+      expect exceptions.is_lower_bound == not is_within
+      expect exceptions.count <= fewest_to_remove(rule, rows)
+      if is_within {
+        expect exceptions.count == fewest_to_remove(rule, rows)
+        expect first_pair(rule, rows) == (found.first.number, found.second.number)
+      }
+    }
+  }
+}
+
+// Asks some rules of any size, each with its fields shuffled and one of them repeated.
+fn check_questions(rows: [Row], options: Options, limit: SampleSize) {
+  var rng = random.new(options.seed), rules = List<Rule>(), asked = List<Rule>()
+  possible = all_rules(names[..4], 4)
+  for _ in 0..=rng.below(8) {
+    rule = possible[rng.below(possible.size)]
+    var fields = rule.fields + [rule.fields[0]]
+    rng.shuffle(edit fields)
+    asked.push(Rule { ..rule, fields })
+    rules.push_unique(rule)
+  }
+
+  var finder = Finder.with_questions(names[..4], asked, options, limit)
+  var report = finder.report()
+  for at, row in rows {
+    finder.add(row)
+    before = replace(edit report, finder.report())
+    expect rejected_answers(before).all(it => rejected_answers(report).has(it))
+    expect report.answers.size == rules.size
+    for i, answer in report.answers { check_answer(answer, rules[i], rows[..=at], limit) }
+    for found in surviving_answers(report) {
+      check_survivor(found, report, rows[..=at], options, limit)
+    }
+  }
+
+  check_report(report, rows, options)
+  for rule in possible { check_verdict(finder, report, rule, rows) }
+  for found in rejected_answers(report) { expect finder.verdict(found.rule) == :rejected(found) }
+}
+
+type ShortFeed = List<[Value; 4]> where it.size <= 16
+
+test "any questions about a short feed" (
+  cells: ShortFeed,
+  max_set_size: SetSize,
+  sample_size: SampleSize,
+  limit: SampleSize,
+  seed: u64,
+) {
+  rows = cells.map(row => row.map(value => "{value}"))
+  check_questions(rows, Options { max_set_size, sample_size, seed }, limit)
+}
+
+test "any questions about a quiet feed" (
+  max_set_size: SetSize,
+  sample_size: SampleSize,
+  limit: SampleSize,
+  seed: u64,
+) {
+  check_questions(quiet_feed(24, seed), Options { max_set_size, sample_size, seed }, limit)
 }
