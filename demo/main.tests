@@ -1,11 +1,15 @@
-import system { FakeLog, FakeStdin, FakeStdout }
+import system { FakeEnv, FakeLog, FakeStdin, FakeStdout }
 
 const orders: [u8] = embed "orders.csv"
 
 // Returns the exit code, what was printed, and the lines on standard error.
-fn run_with_log(input: [u8]) -> (u8, Text, List<Text>) {
+fn run_with_log(input: [u8], arguments: List<Text> = []) -> (u8, Text, List<Text>) {
   var stdout = FakeStdout.new(), log = FakeLog.new()
-  code = with Console = edit stdout, Stdin = FakeStdin.new(input), Log = edit log { main() }
+  env = FakeEnv { arguments, trusts_arguments: true }
+  code = with Console = edit stdout, Stdin = FakeStdin.new(input), Log = edit log, Env = env {
+    main()
+  }
+
   (code, stdout.out.utf8_lossy(), log.lines)
 }
 
@@ -112,4 +116,78 @@ test "the line that's named is where the first bad row starts" (
 test "the other errors about a file keep their words" {
   expect run_with_log("a,a\n1,2\n") == (1, "", [`error: two fields are called "a"`])
   expect run_with_log("a,b\n1,2\n3,\"") == (1, "", ["error: a quote isn't closed, on line 3"])
+}
+
+const order_lines = """
+  order,line,zip,city
+  1,1,10115,Berln
+  1,2,10115,Berlin
+  2,1,10115,Berlin
+  3,1,80331,Munich
+  3,1,80331,Munich
+  """
+
+fn answers(input: [u8], arguments: List<Text>) -> List<Text> {
+  (code, printed, log) = run_with_log(input, arguments)
+  expect code == 0 and log.is_empty()
+  section = printed.split_text("\n\n").get(1) else ""
+  section.trim_prefix("Questions:\n").lines().map(line => copy line.trim())
+}
+
+test "questions are answered in the order of the arguments" {
+  key = `rejected: (order, line) is a key (records 4 and 5 both have ("3", "1"))`
+    + "; 1 exception in 5 records"
+  dependency = `rejected: zip decides city (records 1 and 2 both have "10115", `
+    + `but then "Berln" and "Berlin"); 1 exception in 5 records`
+  expect answers(order_lines, ["--key", "order,line", "--dependency", "zip,city"])
+    == [key, dependency]
+  expect answers(order_lines, [
+    "--dependency", "zip,city", "--key", "line,order", "--key", "order,line",
+  ]) == [dependency, key]
+}
+
+test "a dependency's last name is its target" {
+  expect answers(order_lines, ["--dependency", "city,order,zip"])
+    == ["confirmed: (order, city) decides zip (checked 5 records, with 1 repeat)"]
+}
+
+test "names are written as in CSV" {
+  expect answers("\"a,b\",c\n1,2\n", ["--key", `"a,b"`])
+    == [`confirmed: "a,b" is a key (checked 1 record)`]
+
+  cell = each(Cell.all.filter(cell => cell != :empty))
+  expect answers("{cell.written},c\n1,2\n", ["--key", cell.written])
+    == ["confirmed: {Rule.key([cell.value])} (checked 1 record)"]
+}
+
+fn complaint(arguments: List<Text>) -> Text {
+  (code, printed, log) = run_with_log(order_lines, arguments)
+  expect code == 1 and printed.is_empty()
+  log.join("\n")
+}
+
+test "a bad question gets an error and no report" {
+  expect complaint(["--key", "nope"]) == `error: no field is called "nope"`
+  expect complaint(["--dependency", "city"]) == "error: a question has no fields: () decides city"
+  expect complaint(["--dependency", "city,city"])
+    == "error: a question has its target among its fields: city decides city"
+}
+
+test "so do names that aren't one row of CSV" {
+  expected = "error: expected one row of field names after --key"
+  expect complaint(["--key"]) == expected
+  expect complaint(["--key", each("", "order\nline")]) == expected
+  expect complaint(["--key", `"order`])
+    == "error: the names after --key aren't CSV: a quote isn't closed"
+}
+
+test "so does any other argument" {
+  other = each("--frob", "--help", "--", "orders.csv")
+  expected = "error: unknown argument {other}; the options are --key and --dependency"
+  expect complaint([other]) == expected
+  expect complaint(["--key", "order", other, "line"]) == expected
+}
+
+test "an argument can't add lines to an error" {
+  expect complaint(["a\nb"]).starts_with(`error: unknown argument "a\x0ab";`)
 }
