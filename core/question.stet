@@ -1,7 +1,8 @@
 // Checks a candidate that the user asked about, from the first record on. It goes by the values
 // themselves and not by their hashes, so up to its limit it misses nothing.
 
-import ./records { Candidate, Pair, Positive, Record, differ_on, values_in }
+import bytes
+import ./records { Candidate, Field, Pair, Positive, Record, agree_on }
 import ./tally { Tally }
 import ./watch { Evidence, Missed, Status }
 
@@ -16,9 +17,9 @@ pub data Exceptions {
 
 pub type Question {
   tally: Tally,
-  // The first record with each of the tally's values in the candidate's fields. These take most of
-  // the memory, and aren't needed once there's a pair.
-  firsts: Map<List<Text>, Frozen<Record>> = Map(),
+  // The first record with each of the tally's values in the candidate's fields. They're packed,
+  // since they take most of the memory, and they aren't needed once there's a pair.
+  firsts: List<List<u8>> = [],
   // The records that rejected the candidate.
   pub readonly pair: Pair? = none,
 }
@@ -31,18 +32,39 @@ pub fn Question.candidate(self) -> read Candidate { @tally.candidate }
 
 // Checks the next record. If that's the one to reject the candidate, it returns the pair.
 pub fn Question.check(edit self, next: Frozen<Record>) -> Pair? {
-  had_room = @tally.add(next.value)
+  sighting = @tally.add(next.value)
   if @pair is not none { return none }
-
-  values = values_in(next.value, @candidate().fields)
-  first = @firsts.get(values) else {
-    if had_room { @firsts[values] = next }
-    return none
+  match sighting {
+    :first => @firsts.push(pack(next.value))
+    :clash => @reject(Pair {
+      first: Frozen.of(first_like(next.value, @candidate().fields, @firsts)),
+      second: next,
+    })
+    :repeat | :no_room => {}
   }
 
-  if not differ_on(first.value, next.value, @candidate().target) { return none }
-  @reject(Pair { first, second: next })
   @pair
+}
+
+// A question is only rejected once, so this search is cheaper than keeping an index.
+fn first_like(record: Record, fields: [Field], firsts: [List<u8>]) -> Record {
+  for packed in firsts {
+    first = unpack(packed)
+    if agree_on(first, record, fields) { return first }
+  }
+
+  panic("each of the tally's values has a first record")
+}
+
+fn pack(record: Record) -> List<u8> {
+  var packed = bytes.encode((record.number, record.values))
+  packed.shrink_to_fit()
+  packed
+}
+
+fn unpack(packed: [u8]) -> Record {
+  (number, values) = bytes.try_decode<(Size, List<Text>)>(packed) else panic("it was packed here")
+  Record { number, values }
 }
 
 // Takes a pair that was found elsewhere. Past its limit, a question may have missed it.
@@ -52,7 +74,7 @@ pub fn Question.consider(edit self, pair: Pair) {
 
 fn Question.reject(edit self, take pair: Pair) {
   @pair = pair
-  @firsts = Map()
+  @firsts = []
 }
 
 // Returns the evidence for a candidate that hasn't been rejected.

@@ -35,3 +35,7 @@ test "it keeps no more records than its limit, and only its pair once it's rejec
   expect question_after(["ax", "bx", "cx", "dx"], 2).firsts.size == 2
   expect question_after(["ax", "bx", "ay", "cx"], 9).firsts.is_empty()
 }
+
+test "any record comes back as it was packed" (original: Record) {
+  expect unpack(pack(original)) == original
+}

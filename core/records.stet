@@ -32,10 +32,6 @@ pub fn Candidate.rank(self) -> (Size, List<Field>, Int) {
 // Two records, in the order that they went in. Many samples and rejections may share a record.
 pub data Pair { first: Frozen<Record>, second: Frozen<Record> }
 
-pub fn values_in(record: Record, fields: [Field]) -> List<Text> {
-  fields.map(field => record.values[field])
-}
-
 pub fn agree_on(a: Record, b: Record, fields: [Field]) -> Bool {
   claim result == same_in(a, b, fields)
 

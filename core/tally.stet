@@ -3,7 +3,14 @@
 // Of the records that share values in the candidate's fields, only those with the commonest target
 // can stay. So a record is one more exception, unless it makes its target commoner than any was.
 
-import ./records { Candidate, Positive, Record, values_in }
+import ./records { Candidate, Field, Positive, Record }
+
+// How a record compares with those that were counted before it.
+pub type Sighting =
+  | first    // None has its values in the candidate's fields.
+  | repeat   // Some have those, and its target too.
+  | clash    // Some have those, but none has its target. There may be no room for it.
+  | no_room  // None has those, and there's no room for it.
 
 pub type Tally {
   pub readonly candidate: Candidate,
@@ -11,10 +18,10 @@ pub type Tally {
   // of every record that has the combination.
   pub readonly limit: Positive,
   // For the values in the candidate's fields, how many records have their commonest target.
-  most: Map<List<Text>, Size> = Map(),
+  most: Map<List<u8>, Size> = Map(),
   // How many records have those values with each target. A key needs none, since its target is
   // different in every record.
-  counts: Map<(List<Text>, Text), Size> = Map(),
+  counts: Map<(List<u8>, Text), Size> = Map(),
   pub readonly record_count: Size = 0,
   // How many records had a combination that there was no room for.
   pub readonly left_out: Size = 0,
@@ -28,9 +35,9 @@ pub fn Tally.combination_count(self) -> Size {
   if @candidate.target is :identity { @most.size } else { @counts.size }
 }
 
-// Counts the next record, and returns whether there was room for it.
-pub fn Tally.add(edit self, record: Record) -> Bool {
-  values = values_in(record, @candidate.fields)
+// Counts the next record, if there's room for it.
+pub fn Tally.add(edit self, record: Record) -> Sighting {
+  values = joined(record, @candidate.fields)
   is_full = @combination_count() >= @limit
   count: Size? = match @candidate.target {
     :identity => if is_full and not @most.has(values) { none } else { 1 }
@@ -40,22 +47,38 @@ pub fn Tally.add(edit self, record: Record) -> Bool {
   @record_count += 1
   alike = count else {
     @left_out += 1
-    return false
+    return if @most.has(values) { :clash } else { :no_room }
   }
 
   edit most = @most.get_or_insert(values, 0)
+  sighting: Sighting = if most == 0 { :first } else if alike > 1 { :repeat } else { :clash }
   if alike > most { most = alike } else { @exceptions += 1 }
-  true
+  sighting
 }
 
 // Adds one to a combination's count and returns that, unless it's new and there's no room.
 fn count_in(
-  edit counts: Map<(List<Text>, Text), Size>,
-  combination: (List<Text>, Text),
+  edit counts: Map<(List<u8>, Text), Size>,
+  combination: (List<u8>, Text),
   is_full: Bool,
 ) -> Size? {
   if is_full and not counts.has(combination) { return none }
   edit count = counts.get_or_insert(combination, 0)
   count += 1
   count
+}
+
+// No text has this byte, so it shows where each value ends.
+const end_mark: u8 = 0xff
+
+// Returns the record's values in these fields, in much less memory than a list of texts takes.
+fn joined(record: Record, fields: [Field]) -> List<u8> {
+  var out = List<u8>()
+  out.reserve(fields.sum(field => record.values[field].size + 1))
+  for field in fields {
+    out.extend(record.values[field])
+    out.push(end_mark)
+  }
+
+  out
 }
