@@ -128,6 +128,45 @@ pub spec fn Candidate.holds_for(self, record: Record, feed: [Record]) -> Bool {
   every other in feed { not @is_broken_by(record, other) }
 }
 
+// How many different combinations of values the feed has in the candidate's fields and target.
+pub spec fn Candidate.combinations_in(self, feed: [Record]) -> Int {
+  last = feed.last() else return 0
+  earlier = feed[..feed.size - 1]
+  @combinations_in(earlier) + Int(not any other in earlier { @same_combination(last, other) })
+}
+
+pub spec fn Candidate.same_combination(self, a: Record, b: Record) -> Bool {
+  same_in(a, b, @fields) and (@target is :identity or same_target(a, b, @target))
+}
+
+// Some records to take out of a feed.
+pub spec data Removal { records: List<Record> }
+
+pub spec fn Candidate.holds_without(self, removal: Removal, feed: [Record]) -> Bool {
+  every a in feed {
+    every b in feed {
+      removal.records.has(a) or removal.records.has(b) or not @is_broken_by(a, b)
+    }
+  }
+}
+
+// Whether there's no way to make the candidate hold by removing fewer records than this.
+pub spec fn Candidate.needs_removing(self, count: Int, feed: [Record]) -> Bool {
+  every removal: Removal {
+    if @holds_without(removal, feed) { removal.records.size >= count }
+  }
+}
+
+pub spec fn Candidate.holds_after_removing(self, count: Int, feed: [Record]) -> Bool {
+  any removal: Removal {
+    removal.records.size == count and @holds_without(removal, feed)
+  }
+}
+
+pub spec fn is_numbered(feed: [Record]) -> Bool {
+  every at, record in feed { record.number == at + 1 }
+}
+
 // Whether this is the record that the feed has under its number.
 pub spec fn Record.is_from(self, feed: [Record]) -> Bool {
   1 <= @number <= feed.size and feed[@number - 1] == self

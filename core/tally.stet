@@ -3,7 +3,9 @@
 // Of the records that share values in the candidate's fields, only those with the commonest target
 // can stay. So a record is one more exception, unless it makes its target commoner than any was.
 
-import ./records { Candidate, Field, Positive, Record }
+part proofs/tally, proofs/joining
+
+import ./records { Candidate, Field, Positive, Record, Removal, is_numbered, same_in, same_target }
 
 // How a record compares with those that were counted before it.
 pub type Sighting =
@@ -27,9 +29,32 @@ pub type Tally {
   pub readonly left_out: Size = 0,
   // How many of the other records would have to go.
   pub readonly exceptions: Size = 0,
+  // Every record, and those that there was room for, for the claims to speak of. They take no
+  // memory.
+  pub readonly feed: ProofOnly<List<Record>> = proof_only([]),
+  pub readonly counted: ProofOnly<List<Record>> = proof_only([]),
 }
+  claim @feed.size == @record_count and is_numbered(@feed)
+  claim @counted.size + @left_out == @record_count and is_taken_from(@counted, @feed)
+  claim @exceptions == exceptions_in(@candidate, @counted)
+  claim has_each_most(@most, @candidate, @counted)
+  claim if @candidate.target is :field(field) {
+    has_each_count(@counts, @candidate, field, @counted)
+  }
 
-pub fn Tally.new(take candidate: Candidate, limit: Positive) -> Tally { Tally { candidate, limit } }
+  // It only leaves a record out when the feed has more combinations than its limit.
+  claim @most.size <= @combination_count() <= @limit
+  claim if @left_out == 0 {
+    @counted == @feed and @combination_count() == @candidate.combinations_in(@feed)
+  } else {
+    @combination_count() == @limit and @candidate.combinations_in(@feed) > @limit
+  }
+
+pub fn Tally.new(take candidate: Candidate, limit: Positive) -> Tally {
+  claim result.candidate == old candidate and result.limit == limit and result.feed.is_empty()
+
+  Tally { candidate, limit }
+}
 
 pub fn Tally.combination_count(self) -> Size {
   if @candidate.target is :identity { @most.size } else { @counts.size }
@@ -37,6 +62,22 @@ pub fn Tally.combination_count(self) -> Size {
 
 // Counts the next record, if there's room for it.
 pub fn Tally.add(edit self, record: Record) -> Sighting {
+  require record.number == @record_count + 1
+
+  spec earlier = old @counted
+  spec is_known = any other in earlier { same_in(record, other, (old @candidate).fields) }
+  spec is_repeat = any other in earlier { are_alike(old @candidate, record, other) }
+
+  claim @candidate == old @candidate and @limit == old @limit and @feed == old @feed + [record]
+  claim @counted == earlier or @counted == earlier + [record]
+  claim @combination_count() >= (old self).combination_count() + Int(result is :first)
+  claim match result {
+    :first => not is_known and @left_out == 0
+    :repeat => is_repeat and @left_out == old @left_out
+    :clash => is_known and not is_repeat
+    :no_room => not is_known and @counted == earlier
+  }
+
   values = joined(record, @candidate.fields)
   is_full = @combination_count() >= @limit
   count: Size? = match @candidate.target {
@@ -45,11 +86,13 @@ pub fn Tally.add(edit self, record: Record) -> Sighting {
   }
 
   @record_count += 1
+  @feed = proof_only(@feed + [record])
   alike = count else {
     @left_out += 1
     return if @most.has(values) { :clash } else { :no_room }
   }
 
+  @counted = proof_only(@counted + [record])
   edit most = @most.get_or_insert(values, 0)
   sighting: Sighting = if most == 0 { :first } else if alike > 1 { :repeat } else { :clash }
   if alike > most { most = alike } else { @exceptions += 1 }
@@ -73,12 +116,20 @@ const end_mark: u8 = 0xff
 
 // Returns the record's values in these fields, in much less memory than a list of texts takes.
 fn joined(record: Record, fields: [Field]) -> List<u8> {
+  claim is_joined(result, record, fields)
+
   var out = List<u8>()
   out.reserve(fields.sum(field => record.values[field].size + 1))
-  for field in fields {
+  for at, field in fields {
+    invariant is_joined(out, record, fields[..at])
+
     out.extend(record.values[field])
     out.push(end_mark)
   }
 
   out
+}
+
+pub spec fn are_alike(candidate: Candidate, a: Record, b: Record) -> Bool {
+  same_in(a, b, candidate.fields) and same_target(a, b, candidate.target)
 }
