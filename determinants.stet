@@ -8,10 +8,10 @@
 
 pub module
 
-part wording, terms, proofs/naming
+part wording, terms, proofs/naming, proofs/asking
 
 import ./core/question { Question }
-import ./core/records { Candidate, Field, Pair, Target, is_rising }
+import ./core/records { Candidate, Field, Pair, Removal, Target, is_rising }
 import ./core/search { none_is_lost, set_count }
 import ./core/tracker { Survivor, Tracker, survivor_of, tracker_is_bounded }
 import ./core/watch
@@ -96,18 +96,31 @@ WrongWidth is Shown {
   }
 }
 
-pub type Finder { pub readonly fields: List<Text>, tracker: Tracker }
+pub type Finder {
+  pub readonly fields: List<Text>,
+  tracker: Tracker,
+  // The questions and their limit, for the claims to speak of. They take no memory.
+  asked: ProofOnly<List<Rule>> = proof_only([]),
+  limit: ProofOnly<Int> = proof_only(0),
+}
+  claim has_questions(@tracker, @fields, @asked, @limit)
   claim are_distinct(@fields)
   claim @tracker.is_settled() and @tracker.search.field_count == @fields.size
 
 // What a finder keeps has a limit that doesn't depend on how many records it has been given. It has
-// at most one sample for each set of fields, and one rejection for each rule.
+// at most one sample for each set of fields, and one rejection for each rule. A question adds one
+// pair, and at most one record and two counts for each combination that it has room for.
 pub proof fn memory_is_bounded(finder: Finder) {
   spec sets = set_count(finder.fields.size, finder.options().max_set_size)
   spec rules = sets * finder.fields.size
+  spec pairs = rules + finder.questions().size
 
   claim finder.tracker.watch_count() <= sets and finder.tracker.search.rejected.size <= rules
-  claim finder.tracker.records_held() <= (sets + 1) * finder.options().sample_size + 2 * rules
+  claim finder.tracker.records_held() <= (sets + 1) * finder.options().sample_size + 2 * pairs
+  claim finder.tracker.questions.size == finder.questions().size
+  claim every each in finder.tracker.questions {
+    each.entries_held() <= 3 * finder.question_limit()
+  }
 
   tracker_is_bounded(finder.tracker)
 }
@@ -117,7 +130,9 @@ pub fn Finder.new(fields: [Text], options: Options = Options {}) -> Finder fails
   claim terminates
   claim succeeds == are_distinct(fields)
   claim if succeeds { result.fields == fields and result.feed().is_empty() }
-  claim if succeeds { result.options() == options }
+  claim if succeeds {
+    result.options() == options and result.questions().is_empty()
+  }
 
   for at, name in fields {
     if fields[..at].has(name) { fail DuplicateField { name } }
@@ -134,18 +149,44 @@ pub fn Finder.with_questions(
   options: Options = Options {},
   question_limit: Positive = 1_000_000,
 ) -> Finder fails DuplicateField | UnknownField | BadQuestion {
-  var finder = Finder.new(fields, options)
-  for rule in questions {
+  claim terminates
+  claim succeeds == (are_distinct(fields) and every rule in questions { rule.can_be_asked(fields) })
+  claim if succeeds { result.fields == fields and result.feed().is_empty() }
+  claim if succeeds {
+    result.options() == options and result.question_limit() == question_limit
+  }
+
+  claim if succeeds { result.questions() == without_repeats(questions) }
+
+  var started = Finder.new(fields, options).tracker
+  for at, rule in questions {
+    invariant started.is_settled() and started.feed.is_empty()
+    invariant started.options == options and started.search.field_count == fields.size
+    invariant every done in questions[..at] { done.can_be_asked(fields) }
+    invariant has_questions(started, fields, without_repeats(questions[..at]), question_limit)
+
     candidate = numbered(fields, rule)
     if rule.fields.is_empty() { fail BadQuestion.no_fields(rule) }
     if rule.target is some(name) and rule.fields.has(name) {
       fail BadQuestion.target_among_fields(rule)
     }
 
-    finder.tracker.ask(candidate, question_limit)
+    spec earlier = without_repeats(questions[..at])
+    prove every i, each in started.questions {
+      (each.candidate() == candidate) == rule.is_same_as(earlier[i])
+    } by {
+      sameness_carries_over(fields, rule, candidate, earlier[i], each.candidate())
+    }
+
+    started.ask(candidate, question_limit)
   }
 
-  finder
+  Finder {
+    fields,
+    tracker: started,
+    asked: proof_only(without_repeats(questions)),
+    limit: proof_only(question_limit),
+  }
 }
 
 // Takes the next record, as one value for each field. A record that's refused isn't counted.
@@ -154,6 +195,7 @@ pub fn Finder.add(edit self, take values: List<Text>) fails WrongWidth {
   claim fails == ((old values).size != @fields.size)
   claim if fails { identical(self, old self) }
   claim @fields == old @fields and @options() == (old self).options()
+  claim @questions() == (old self).questions() and @question_limit() == (old self).question_limit()
   claim if succeeds {
     @feed().size == (old self).feed().size + 1
       and (old self).feed().is_prefix_of(@feed())
@@ -175,23 +217,28 @@ pub fn Finder.report(self) -> Report {
   claim every each in result.dependencies { each.is_honest(@fields, @feed()) }
   claim every each in result.rejections { each.is_proved_by(@fields, @feed()) }
   claim every each in result.rejections { not each.rule.holds_in(@fields, @feed()) }
-  claim every each in result.findings() {
+  claim every each in result.survivors() {
     each.evidence.saw_ends(@options().sample_size, @feed().size)
   }
 
   claim every each in result.keys { each.rule.target is none }
   claim every each in result.dependencies { each.rule.target is not none }
 
+  claim result.answers.size == @questions().size
+  claim every at, each in result.answers {
+    each.rule().is_same_as(@questions()[at]) and each.is_right(@fields, @feed(), @question_limit())
+  }
+
   // No idea goes missing, and the report doesn't contradict itself.
   claim every rule: Rule {
     if @answers_for(rule) { result.rejects(rule) or result.implies(rule) }
   }
 
-  claim every each in result.findings() { not result.disproves(each.rule) }
+  claim every each in result.survivors() { not result.disproves(each.rule) }
 
   // A verdict draws on the same pairs and survivors.
   claim @has_pairs_of(result)
-  claim every each in result.findings() { @has_survivor_for(each) }
+  claim every each in result.survivors() { @has_survivor_for(each) }
 
   survivors = @tracker.survivors().sorted_by(survivor => survivor.candidate.rank())
   keys = survivors.filter(survivor => survivor.candidate.target is :identity)
@@ -203,7 +250,7 @@ pub fn Finder.report(self) -> Report {
     keys: @findings(keys),
     dependencies: @findings(dependencies),
     rejections: @rejections(),
-    answers: @tracker.questions.map(question => @answer(question, keys, dependencies)),
+    answers: @answer_all(keys, dependencies),
   }
 
   // A survivor is either listed, or follows from a key on the same fields that is.
@@ -227,6 +274,10 @@ pub fn Finder.report(self) -> Report {
   prove every at, each in report.dependencies { not report.disproves(each.rule) } by {
     prove @tracker.vouches_for(dependencies[at])
     nothing_disproves(self, report, each.rule, dependencies[at].candidate)
+  }
+
+  prove every each in report.answered() { not report.disproves(each.rule) } by {
+    nothing_disproves_survivor(self, report, each)
   }
 
   proof nothing_is_missing(self, report)
@@ -259,7 +310,34 @@ fn Finder.rejections(self) -> List<Rejection> {
   rejected.map(entry => rejection(header, entry.key, entry.value))
 }
 
+fn Finder.answer_all(self, keys: [Survivor], dependencies: [Survivor]) -> List<Answer> {
+  proved require @can_list(keys) and @can_list(dependencies)
+
+  claim result.size == @questions().size and every at, each in result {
+    each.rule().is_same_as(@questions()[at])
+      and each.is_right(@fields, @feed(), @question_limit())
+      and @stands_behind(each)
+  }
+
+  answers = @tracker.questions.map(question => @answer(question, keys, dependencies))
+  prove every at, each in answers { each.rule().is_same_as(@questions()[at]) } by {
+    following_carries_over(@fields, @questions()[at], @tracker.questions[at].candidate())
+  }
+
+  answers
+}
+
 fn Finder.answer(self, question: Question, keys: [Survivor], dependencies: [Survivor]) -> Answer {
+  proved require @can_list(keys) and @can_list(dependencies)
+  proved require any each in @tracker.questions { identical(each, question) }
+
+  claim result.rule().means(@fields, question.candidate())
+  claim result.is_right(@fields, @feed(), @question_limit()) by {
+    counts_carry_over(result.rule(), @fields, question.candidate(), @feed())
+  }
+
+  claim @stands_behind(result)
+
   candidate = question.candidate()
   if question.pair is some(pair) {
     return :rejected(rejection(Frozen.of(@fields), candidate, pair), question.exceptions())
@@ -311,7 +389,7 @@ pub fn Finder.verdict(self, rule: Rule) -> Verdict fails UnknownField {
 
   if @tracker.counterexample(candidate) is some(pair) {
     prove every other: Candidate {
-      if @tracker.search.stands(other) { not candidate.follows_from(other) }
+      if not @tracker.search.is_disproved(other) { not candidate.follows_from(other) }
     }
 
     return :rejected(rejection(Frozen.of(@fields), candidate, pair))
@@ -328,7 +406,7 @@ pub fn Finder.verdict(self, rule: Rule) -> Verdict fails UnknownField {
 
   prove if @answers_for(rule) { not reasons.is_empty() }
   prove if @report() returns report {
-    every each in report.findings() {
+    every each in report.survivors() {
       if rule.follows_from(each.rule) {
         any reason in reasons { reason.evidence.checked == each.evidence.checked }
       }

@@ -2,9 +2,9 @@
 // themselves and not by their hashes, so up to its limit it misses nothing.
 
 import bytes
-import ./records { Candidate, Field, Pair, Positive, Record, agree_on }
-import ./tally { Tally }
-import ./watch { Evidence, Missed, Status }
+import ./records { Candidate, Field, Pair, Positive, Record, agree_on, same_in }
+import ./tally { Tally, count_is_fewest, count_within }
+import ./watch { Evidence, Missed, Status, supports }
 
 // The fewest records that would have to be removed for a rule to hold.
 pub data Exceptions {
@@ -23,8 +23,26 @@ pub type Question {
   // The records that rejected the candidate.
   pub readonly pair: Pair? = none,
 }
+  claim @firsts.size <= @tally.combination_count()
+  claim if @pair is some(pair) {
+    pair.is_from(@tally.feed)
+      and pair.breaks(@tally.candidate)
+      and @firsts.is_empty()
+      and if @tally.left_out == 0 { pair.is_first_to_break(@tally.candidate, @tally.feed) }
+  }
+  claim if @pair is none {
+    every record in @tally.counted { @tally.candidate.holds_for(record, @tally.feed) }
+  }
+  claim every packed in @firsts {
+    any record in @tally.counted {
+      is_packed(packed, record) and record.is_first_in(@tally.candidate.fields, @tally.feed)
+    }
+  }
 
 pub fn Question.new(take candidate: Candidate, limit: Positive) -> Question {
+  claim result.candidate() == old candidate and result.limit() == limit
+  claim result.feed().is_empty() and result.pair is none
+
   Question { tally: Tally.new(candidate, limit) }
 }
 
@@ -32,14 +50,20 @@ pub fn Question.candidate(self) -> read Candidate { @tally.candidate }
 
 // Checks the next record. If that's the one to reject the candidate, it returns the pair.
 pub fn Question.check(edit self, next: Frozen<Record>) -> Pair? {
+  proved require next.number == @feed().size + 1
+
+  claim @has_come_from(old self) and @feed() == (old self).feed() + [next.value]
+  claim if result is some(pair) { old @pair is none and @pair == pair } else { @pair == old @pair }
+
   sighting = @tally.add(next.value)
   if @pair is not none { return none }
   match sighting {
     :first => @firsts.push(pack(next.value))
-    :clash => @reject(Pair {
-      first: Frozen.of(first_like(next.value, @candidate().fields, @firsts)),
-      second: next,
-    })
+    :clash => {
+      first = first_like(next.value, @tally.candidate.fields, @firsts)
+      @pair = Pair { first: Frozen.of(first), second: next }
+      @firsts = []
+    }
     :repeat | :no_room => {}
   }
 
@@ -48,6 +72,8 @@ pub fn Question.check(edit self, next: Frozen<Record>) -> Pair? {
 
 // A question is only rejected once, so this search is cheaper than keeping an index.
 fn first_like(record: Record, fields: [Field], firsts: [List<u8>]) -> Record {
+  claim same_in(result, record, fields) and any packed in firsts { unpacks_to(packed, result) }
+
   for packed in firsts {
     first = unpack(packed)
     if agree_on(first, record, fields) { return first }
@@ -57,29 +83,49 @@ fn first_like(record: Record, fields: [Field], firsts: [List<u8>]) -> Record {
 }
 
 fn pack(record: Record) -> List<u8> {
+  claim is_packed(result, record)
+
   var packed = bytes.encode((record.number, record.values))
   packed.shrink_to_fit()
   packed
 }
 
 fn unpack(packed: [u8]) -> Record {
+  claim unpacks_to(packed, result)
+
   (number, values) = bytes.try_decode<(Size, List<Text>)>(packed) else panic("it was packed here")
   Record { number, values }
 }
 
 // Takes a pair that was found elsewhere. Past its limit, a question may have missed it.
 pub fn Question.consider(edit self, pair: Pair) {
-  if @pair is none and pair.disproves(@candidate()) { @reject(pair) }
-}
+  proved require pair.is_from(@feed())
 
-fn Question.reject(edit self, take pair: Pair) {
-  @pair = pair
-  @firsts = []
+  claim @has_come_from(old self) and @feed() == (old self).feed()
+  claim @pair == if old @pair is none and pair.breaks(@candidate()) { pair } else { old @pair }
+
+  if @pair is none and pair.disproves(@candidate()) {
+    @pair = pair
+    @firsts = []
+  }
 }
 
 // Returns the evidence for a candidate that hasn't been rejected.
 pub fn Question.evidence(self) -> Evidence {
-  require @pair is none
+  proved require @pair is none
+
+  claim @has_evidence(result) and result.accounts_for(@feed().size)
+  claim supports(result, @candidate(), @feed()) by {
+    count_within(
+      @tally.counted,
+      _ => true,
+      @feed(),
+      record => @candidate().holds_for(record, @feed()),
+    )
+  }
+
+  claim if result.status is :confirmed { @candidate().holds_in(@feed()) }
+  claim (result.status is :confirmed) == @is_within_limit()
 
   status: Status = if @tally.left_out == 0 {
     :confirmed
@@ -93,12 +139,50 @@ pub fn Question.evidence(self) -> Evidence {
 
 // Returns the exceptions to a candidate that has been rejected.
 pub fn Question.exceptions(self) -> Exceptions {
-  require @pair is not none
+  proved require @pair is not none
 
+  claim result.record_count == @feed().size and result.is_lower_bound == not @is_within_limit()
+  claim @candidate().needs_removing(result.count, @feed())
+  claim if @is_within_limit() { @candidate().holds_after_removing(result.count, @feed()) }
+
+  proof count_is_fewest(@tally)
+  prove @candidate().needs_removing(1, @feed())
   Exceptions {
     // The pair shows that there's one, even if the tally had no room for its records.
     count: max(@tally.exceptions, 1),
     is_lower_bound: @tally.left_out > 0,
     record_count: @tally.record_count,
+  }
+}
+
+pub spec fn Question.feed(self) -> [Record] { @tally.feed }
+
+pub spec fn Question.limit(self) -> Int { @tally.limit }
+
+pub spec fn Question.is_within_limit(self) -> Bool {
+  @candidate().combinations_in(@feed()) <= @limit()
+}
+
+pub spec fn Question.has_evidence(self, evidence: Evidence) -> Bool {
+  @pair is none and evidence.checked == @tally.counted.size and evidence.unseen() is none
+}
+
+// Whether this is the same question later on.
+pub spec fn Question.has_come_from(self, earlier: Question) -> Bool {
+  @candidate() == earlier.candidate()
+    and @limit() == earlier.limit()
+    and if earlier.pair is not none { @pair == earlier.pair }
+}
+
+// How many entries it has, of packed records and of counts.
+pub spec fn Question.entries_held(self) -> Int { @firsts.size + @tally.entries_held() }
+
+spec fn is_packed(packed: [u8], record: Record) -> Bool {
+  bytes.spells(packed, (record.number, record.values))
+}
+
+spec fn unpacks_to(packed: [u8], unpacked: Record) -> Bool {
+  every record: Record {
+    if is_packed(packed, record) { unpacked == record }
   }
 }

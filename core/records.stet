@@ -139,6 +139,23 @@ pub spec fn Candidate.same_combination(self, a: Record, b: Record) -> Bool {
   same_in(a, b, @fields) and (@target is :identity or same_target(a, b, @target))
 }
 
+// Whether no earlier record in the feed has this one's values in the fields.
+pub spec fn Record.is_first_in(self, fields: [Field], feed: [Record]) -> Bool {
+  every other in feed {
+    if same_in(self, other, fields) { @number <= other.number }
+  }
+}
+
+// Whether the candidate held until the second record, and the first is the earliest that it could
+// be paired with.
+pub spec fn Pair.is_first_to_break(self, candidate: Candidate, feed: [Record]) -> Bool {
+  @first.value.is_first_in(candidate.fields, feed) and every a in feed {
+    every b in feed {
+      if candidate.is_broken_by(a, b) { max(a.number, b.number) >= @second.number }
+    }
+  }
+}
+
 // Some records to take out of a feed.
 pub spec data Removal { records: List<Record> }
 

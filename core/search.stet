@@ -116,6 +116,12 @@ pub fn Search.refute(edit self, pair: Pair) {
 // Takes a pair that has rejected a question. It's kept even if it disproves no candidate here,
 // since it's in the report and may settle a larger rule.
 pub fn Search.adopt(edit self, pair: Pair) {
+  proved require @is_complete()
+
+  claim @is_complete() and @has_grown_from(old self) and @pairs.has(pair)
+  claim every kept in @pairs { kept == pair or (old @pairs).has(kept) }
+  claim @pairs.size - old @pairs.size <= @rejected.size - old @rejected.size + 1
+
   @refute(pair)
   if not @pairs.has(pair) { keep(pair, edit @pairs, edit @agreeing) }
 }
@@ -346,10 +352,17 @@ pub spec fn Search.answers_for(self, candidate: Candidate) -> Bool {
 
 // Whether this is the same search later on. Nothing changes without a new rejection.
 pub spec fn Search.has_come_from(self, earlier: Search) -> Bool {
+  @has_grown_from(earlier)
+    and @pairs.size - earlier.pairs.size <= @rejected.size - earlier.rejected.size
+}
+
+// The same, but it may have adopted pairs too.
+pub spec fn Search.has_grown_from(self, earlier: Search) -> Bool {
   @field_count == earlier.field_count
     and @max_set_size == earlier.max_set_size
     and (every candidate, _ in earlier.rejected { @rejected.has(candidate) })
-    and 0 <= @pairs.size - earlier.pairs.size <= @rejected.size - earlier.rejected.size
+    and earlier.pairs.is_prefix_of(@pairs)
+    and earlier.rejected.size <= @rejected.size
     and if @rejected.size == earlier.rejected.size {
       every fields: List<Field> { @standing.has(fields) == earlier.standing.has(fields) }
     }

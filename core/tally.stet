@@ -43,7 +43,7 @@ pub type Tally {
   }
 
   // It only leaves a record out when the feed has more combinations than its limit.
-  claim @most.size <= @combination_count() <= @limit
+  claim @most.size <= @combination_count() <= @limit and @counts.size <= @limit
   claim if @left_out == 0 {
     @counted == @feed and @combination_count() == @candidate.combinations_in(@feed)
   } else {
@@ -133,3 +133,5 @@ fn joined(record: Record, fields: [Field]) -> List<u8> {
 pub spec fn are_alike(candidate: Candidate, a: Record, b: Record) -> Bool {
   same_in(a, b, candidate.fields) and same_target(a, b, candidate.target)
 }
+
+pub spec fn Tally.entries_held(self) -> Int { @most.size + @counts.size }

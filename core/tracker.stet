@@ -36,12 +36,14 @@ pub type Tracker {
   claim @feed.size == @record_count and every at, record in @feed { record.number == at + 1 }
   claim are_in_step(@watches, @search, @feed, @options)
   claim @search.max_set_size == @options.max_set_size
-    and @search.pairs.size <= @search.rejected.size
+    and @search.pairs.size <= @search.rejected.size + rejected_count(@questions)
+  claim every question in @questions { is_in_step(question, @search, @feed) }
+  claim @questions.all_distinct(question => question.candidate())
   claim @opening.size == min(@record_count, @options.sample_size)
   claim every kept in @opening { kept.is_from(@feed, @options.seed) }
 
 pub fn Tracker.new(field_count: Size, options: Options) -> Tracker {
-  claim result.feed.is_empty() and result.is_settled()
+  claim result.feed.is_empty() and result.is_settled() and result.questions.is_empty()
   claim result.options == options and result.search.field_count == field_count
 
   search = Search.new(field_count, options.max_set_size)
@@ -60,7 +62,19 @@ fn new_watch(search: Search, fields: [Field], options: Options) -> Watch {
 
 // Starts to check a candidate in full, unless it has been asked about already.
 pub fn Tracker.ask(edit self, take candidate: Candidate, limit: Positive) {
-  require @record_count == 0
+  proved require @feed.is_empty() and @is_settled()
+
+  spec is_new = every question in old @questions { question.candidate() != old candidate }
+
+  claim @is_settled() and identical(self, Tracker { ..old self, questions: @questions })
+  claim @questions.size == old @questions.size + Int(is_new)
+  claim every at, question in @questions {
+    if at < old @questions.size {
+      question.has_come_from((old @questions)[at])
+    } else {
+      question.candidate() == old candidate and question.limit() == limit
+    }
+  }
 
   if @questions.any(question => question.candidate() == candidate) { return }
   @questions.push(Question.new(candidate, limit))
@@ -75,6 +89,7 @@ pub fn Tracker.add(edit self, take values: List<Text>) {
     and @search.field_count == old @search.field_count
   claim @feed.size == old @feed.size + 1 and (old @feed).is_prefix_of(@feed)
   claim @feed[@feed.size - 1].values == old values
+  claim are_same_questions(@questions, old @questions)
 
   @record_count += 1
   newest = HashedRecord.new(Record { number: @record_count, values }, @options.seed)
@@ -83,14 +98,11 @@ pub fn Tracker.add(edit self, take values: List<Text>) {
 
   rejected_before = @search.rejected.size
   pairs_before = @search.pairs.size
-  for edit question in @questions {
-    if question.check(newest.record) is some(pair) { @search.adopt(pair) }
-  }
+  show_questions(edit @questions, edit @search, newest.record, @feed)
 
+  spec asked = @search
   for at, edit watch in @watches {
-    invariant @search.is_from(@feed)
-      and @search.is_complete()
-      and @search.has_come_from(old @search)
+    invariant @search.is_from(@feed) and @search.is_complete() and @search.has_come_from(asked)
     invariant every i, each in @watches {
       each.has_come_from((old @watches)[i])
         and each.unseen == (old @watches)[i].unseen
@@ -105,8 +117,72 @@ pub fn Tracker.add(edit self, take values: List<Text>) {
   if @search.rejected.size > rejected_before { @update_watches(newest) }
 
   // This comes last, so that a question which can find its own pair has that one.
-  for pair in @search.pairs[pairs_before..] {
-    for edit question in @questions { question.consider(pair) }
+  share_pairs(edit @questions, @search, pairs_before, @feed)
+}
+
+// Shows a record to each question, and passes what they find to the search.
+fn show_questions(
+  edit questions: List<Question>,
+  edit search: Search,
+  record: Frozen<Record>,
+  feed: ProofOnly<List<Record>>,
+) {
+  proved require search.is_complete() and search.is_from(feed) and record.number == feed.size
+  proved require every question in questions {
+    question.feed() + [record.value] == feed and has_pair_of(search, question)
+  }
+
+  claim search.is_complete() and search.is_from(feed) and search.has_grown_from(old search)
+  claim are_same_questions(questions, old questions)
+  claim every question in questions { is_in_step(question, search, feed) }
+  claim spare_pairs(search, questions) <= spare_pairs(old search, old questions)
+
+  for at, edit question in questions {
+    invariant search.is_complete() and search.is_from(feed) and search.has_grown_from(old search)
+    invariant are_same_questions(questions, old questions)
+    invariant spare_pairs(search, questions) <= spare_pairs(old search, old questions)
+    invariant every i, each in questions {
+      has_pair_of(search, each)
+        and if i < at { each.feed() == feed } else { each.feed() + [record.value] == feed }
+    }
+
+    if question.check(record) is some(pair) { search.adopt(pair) }
+  }
+}
+
+// Shows each question the search's pairs, from this position on.
+fn share_pairs(
+  edit questions: List<Question>,
+  search: Search,
+  start: Size,
+  feed: ProofOnly<List<Record>>,
+) {
+  proved require search.is_from(feed) and start <= search.pairs.size
+  proved require every question in questions {
+    is_in_step(question, search, feed) and has_heeded(question, search.pairs[..start])
+  }
+
+  claim are_same_questions(questions, old questions)
+  claim rejected_count(questions) >= rejected_count(old questions)
+  claim every question in questions {
+    is_in_step(question, search, feed) and has_heeded(question, search.pairs)
+  }
+
+  for at, edit question in questions {
+    invariant are_same_questions(questions, old questions)
+    invariant rejected_count(questions) >= rejected_count(old questions)
+    invariant every i, each in questions {
+      is_in_step(each, search, feed)
+        and has_heeded(each, if i < at { search.pairs[..] } else { search.pairs[..start] })
+    }
+
+    spec before = question
+    for next in start..search.pairs.size {
+      invariant question.has_come_from(before) and is_in_step(question, search, feed)
+      invariant has_heeded(question, search.pairs[..next])
+
+      question.consider(search.pairs[next])
+    }
   }
 }
 
@@ -134,7 +210,7 @@ fn show(
 fn Tracker.update_watches(edit self, newest: HashedRecord) {
   proved require newest.is_from(@feed, @options.seed) and newest.record.number == @record_count
 
-  claim @is_settled() and @has_come_from(old self)
+  claim @has_right_watches() and @has_come_from(old self)
 
   // A new watch may reject more candidates as it catches up, and their successors need watches too.
   loop {
@@ -229,6 +305,11 @@ fn catch_up(
 
 // Returns a known pair that disproves the candidate. If it was asked about, that's its question's.
 pub fn Tracker.counterexample(self, candidate: Candidate) -> Pair? {
+  proved require @is_settled()
+
+  claim if result is some(pair) { @search.pairs.has(pair) and pair.breaks(candidate) }
+  claim (result is not none) == @search.is_disproved(candidate)
+
   if @questions.first_where(question => question.candidate() == candidate) is some(question) {
     return question.pair
   }
@@ -247,6 +328,8 @@ pub fn Tracker.survivors(self) -> List<Survivor> {
     }
   }
 
+  claim every survivor in result { @confirms_if_asked(survivor) }
+
   all_fields: List<Field> = List.filled_by(@search.field_count, field => field)
   prove every field in 0..@search.field_count {
     all_fields[field] == field and all_fields.has(field)
@@ -264,6 +347,19 @@ fn best_of(survivor: Survivor, asked: [Survivor]) -> Survivor {
 
 // Returns each question that hasn't been rejected, with its own evidence.
 pub fn Tracker.asked_survivors(self) -> List<Survivor> {
+  proved require @is_settled()
+
+  claim every survivor in result { survivor.is_honest(@feed) and @vouches_for(survivor) }
+  claim every survivor in result {
+    any question in @questions { survivor.is_of(question) }
+  }
+
+  claim every question in @questions {
+    if question.pair is none {
+      any survivor in result { survivor.is_of(question) }
+    }
+  }
+
   @questions.filter_map(question => if question.pair is none {
     survivor_of(question)
   } else {
@@ -272,6 +368,10 @@ pub fn Tracker.asked_survivors(self) -> List<Survivor> {
 }
 
 pub fn survivor_of(question: Question) -> Survivor {
+  proved require question.pair is none
+
+  claim result.is_of(question) and result.is_honest(question.feed())
+
   Survivor { candidate: question.candidate(), evidence: question.evidence() }
 }
 
@@ -281,6 +381,7 @@ pub fn Tracker.survivors_among(self, fields: [Field]) -> List<Survivor> {
   proved require @is_settled()
 
   claim every survivor in result { survivor.is_honest(@feed) and @vouches_for(survivor) }
+  claim every survivor in result { @has_watch_for(survivor) }
   claim every candidate: Candidate {
     if @search.stands(candidate) and is_among(candidate.fields, fields) {
       any survivor in result { survivor.candidate == candidate }
@@ -327,21 +428,73 @@ pub spec fn Survivor.is_honest(self, feed: [Record]) -> Bool {
     and if @evidence.status is :confirmed { @candidate.holds_in(feed) }
 }
 
-// Whether the candidate stands, and the evidence is that of the watch on its fields.
+pub spec fn Survivor.is_of(self, question: Question) -> Bool {
+  @candidate == question.candidate()
+    and question.has_evidence(@evidence)
+    and (@evidence.status is :confirmed) == question.is_within_limit()
+}
+
+// Whether no known pair breaks the candidate, and the evidence is a watch's or a question's.
 pub spec fn Tracker.vouches_for(self, survivor: Survivor) -> Bool {
-  @search.stands(survivor.candidate)
+  not @search.is_disproved(survivor.candidate)
     and survivor.evidence.saw_ends(@options.sample_size, @feed.size)
-    and any watch in @watches {
-      watch.fields() == survivor.candidate.fields and watch.has_evidence(survivor.evidence)
+    and (@has_watch_for(survivor) or any question in @questions { survivor.is_of(question) })
+}
+
+// Whether the survivor is confirmed, if a question on its candidate is.
+pub spec fn Tracker.confirms_if_asked(self, survivor: Survivor) -> Bool {
+  every question in @questions {
+    if question.candidate() == survivor.candidate
+        and question.pair is none
+        and question.is_within_limit() {
+      survivor.evidence.status is :confirmed
     }
+  }
+}
+
+// Whether the candidate stands, and the evidence is that of the watch on its fields.
+pub spec fn Tracker.has_watch_for(self, survivor: Survivor) -> Bool {
+  @search.stands(survivor.candidate) and any watch in @watches {
+    watch.fields() == survivor.candidate.fields and watch.has_evidence(survivor.evidence)
+  }
 }
 
 pub spec fn is_among(chosen: [Field], fields: [Field]) -> Bool {
   every field in chosen { fields.has(field) }
 }
 
-// Whether the sets of fields that have a watch are just those with a standing candidate.
 pub spec fn Tracker.is_settled(self) -> Bool {
+  @has_right_watches() and every question in @questions { has_heeded(question, @search.pairs) }
+}
+
+// Whether the question is rejected if any of these pairs breaks it.
+spec fn has_heeded(question: Question, pairs: [Pair]) -> Bool {
+  question.pair is not none or every pair in pairs { not pair.breaks(question.candidate()) }
+}
+
+spec fn is_in_step(question: Question, search: Search, feed: [Record]) -> Bool {
+  question.feed() == feed and has_pair_of(search, question)
+}
+
+spec fn has_pair_of(search: Search, question: Question) -> Bool {
+  if question.pair is some(pair) { search.pairs.has(pair) }
+}
+
+pub spec fn are_same_questions(questions: [Question], earlier: [Question]) -> Bool {
+  questions.size == earlier.size and every at, each in questions { each.has_come_from(earlier[at]) }
+}
+
+spec fn rejected_count(questions: [Question]) -> Int {
+  questions.count(question => question.pair is not none)
+}
+
+// How many more pairs there are than rejections, of candidates and of questions.
+spec fn spare_pairs(search: Search, questions: [Question]) -> Int {
+  search.pairs.size - search.rejected.size - rejected_count(questions)
+}
+
+// Whether the sets of fields that have a watch are just those with a standing candidate.
+spec fn Tracker.has_right_watches(self) -> Bool {
   (every watch in @watches { @search.standing.has(watch.fields()) })
     and are_all_watched(@watches, @search)
 }
@@ -356,7 +509,10 @@ spec fn is_watched(fields: [Field], watches: [Watch]) -> Bool {
 
 // Whether this is the same tracker later on, with no record added.
 spec fn Tracker.has_come_from(self, earlier: Tracker) -> Bool {
-  @feed == earlier.feed and @options == earlier.options and @search.has_come_from(earlier.search)
+  @feed == earlier.feed
+    and @options == earlier.options
+    and @search.has_come_from(earlier.search)
+    and identical(@questions, earlier.questions)
 }
 
 // Whether the watch has only given up on targets that the search has rejected.

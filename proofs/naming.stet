@@ -81,9 +81,13 @@ spec fn Report.lists(self, candidate: Candidate) -> Bool {
 }
 
 spec fn Finder.has_pairs_of(self, report: Report) -> Bool {
-  every each in report.rejections {
-    @tracker.search.pairs.has(Pair { first: each.first, second: each.second })
+  (every each in report.rejections { @has_pair_of(each) }) and every answer in report.answers {
+    if answer is :rejected(each, _) { @has_pair_of(each) }
   }
+}
+
+spec fn Finder.has_pair_of(self, rejected: Rejection) -> Bool {
+  @tracker.search.pairs.has(Pair { first: rejected.first, second: rejected.second })
 }
 
 spec fn Finder.has_survivor_for(self, finding: Finding) -> Bool {

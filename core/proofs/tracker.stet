@@ -10,7 +10,8 @@ pub proof fn tracker_is_bounded(tracker: Tracker) {
 
   claim tracker.watch_count() <= sets and search.rejected.size <= sets * search.field_count
   claim tracker.records_held()
-    <= (sets + 1) * tracker.options.sample_size + 2 * sets * search.field_count
+    <= (sets + 1) * tracker.options.sample_size
+      + 2 * (sets * search.field_count + tracker.questions.size)
 
   search_is_bounded(search)
   pigeonhole(tracker.watches, watch => watch.fields(), search.standing.keys())
