@@ -260,6 +260,7 @@ pub fn Finder.report(self) -> Report {
       or any key in keys { key.candidate.fields == survivor.candidate.fields }
   }
 
+  // Both kinds are listed under their own names.
   prove every key in keys { report.lists(key.candidate) }
   prove every dependency in dependencies { report.lists(dependency.candidate) }
   prove every survivor in survivors {
@@ -272,7 +273,6 @@ pub fn Finder.report(self) -> Report {
   }
 
   prove every at, each in report.dependencies { not report.disproves(each.rule) } by {
-    prove @tracker.vouches_for(dependencies[at])
     nothing_disproves(self, report, each.rule, dependencies[at].candidate)
   }
 

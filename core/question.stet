@@ -146,7 +146,6 @@ pub fn Question.exceptions(self) -> Exceptions {
   claim if @is_within_limit() { @candidate().holds_after_removing(result.count, @feed()) }
 
   proof count_is_fewest(@tally)
-  prove @candidate().needs_removing(1, @feed())
   Exceptions {
     // The pair shows that there's one, even if the tally had no room for its records.
     count: max(@tally.exceptions, 1),

@@ -120,9 +120,7 @@ fn joined(record: Record, fields: [Field]) -> List<u8> {
 
   var out = List<u8>()
   out.reserve(fields.sum(field => record.values[field].size + 1))
-  for at, field in fields {
-    invariant is_joined(out, record, fields[..at])
-
+  for field in fields {
     out.extend(record.values[field])
     out.push(end_mark)
   }

@@ -139,8 +139,6 @@ fn show_questions(
 
   for at, edit question in questions {
     invariant search.is_complete() and search.is_from(feed) and search.has_grown_from(old search)
-    invariant are_same_questions(questions, old questions)
-    invariant spare_pairs(search, questions) <= spare_pairs(old search, old questions)
     invariant every i, each in questions {
       has_pair_of(search, each)
         and if i < at { each.feed() == feed } else { each.feed() + [record.value] == feed }
@@ -169,8 +167,6 @@ fn share_pairs(
   }
 
   for at, edit question in questions {
-    invariant are_same_questions(questions, old questions)
-    invariant rejected_count(questions) >= rejected_count(old questions)
     invariant every i, each in questions {
       is_in_step(each, search, feed)
         and has_heeded(each, if i < at { search.pairs[..] } else { search.pairs[..start] })

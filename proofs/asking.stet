@@ -36,13 +36,6 @@ proof fn counts_carry_over(rule: Rule, names: [Text], candidate: Candidate, feed
     rule.holds_without(names, removal, feed) == candidate.holds_without(removal, feed)
   }
 
-  meaning_decides_breaking(rule, names, candidate)
-  prove every a: Record {
-    every b: Record {
-      rule.same_combination(names, a, b) == candidate.same_combination(a, b)
-    }
-  }
-
   if not feed.is_empty() {
     counts_carry_over(rule, names, candidate, feed[..feed.size - 1])
   }

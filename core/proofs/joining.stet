@@ -59,13 +59,14 @@ proof fn last_value_is_clear(before_a: [u8], a: [u8], before_b: [u8], b: [u8]) {
   claim before_a == before_b and a == b
 
   whole = before_a + a + [end_mark]
+
+  // If either value were the longer, it would have the mark that comes before the other.
   prove if before_a.size < before_b.size {
     whole[before_b.size - 1] == a[before_b.size - 1 - before_a.size]
   }
 
+  // And the other way around.
   prove if before_b.size < before_a.size {
     whole[before_a.size - 1] == b[before_a.size - 1 - before_b.size]
   }
-
-  prove before_a.size == before_b.size
 }

@@ -96,13 +96,6 @@ proof fn none_is_commoner(candidate: Candidate, records: [Record], record: Recor
   if records.last() is some(last) {
     earlier = records[..records.size - 1]
     none_is_commoner(candidate, earlier, record)
-    if are_alike(candidate, record, last) {
-      count_same(
-        earlier,
-        other => are_alike(candidate, record, other),
-        other => are_alike(candidate, last, other),
-      )
-    }
   }
 }
 
@@ -167,7 +160,6 @@ proof fn best_removal_is_counted(candidate: Candidate, records: [Record]) {
     best_removal_is_counted(candidate, earlier)
     best_removal_leaves_most(candidate, earlier, last)
     none_is_commoner(candidate, earlier, last)
-    without_group(candidate.fields, best_removal(candidate, earlier), last, last)
     breakers_of(candidate, earlier, last, last)
   }
 }
@@ -224,8 +216,6 @@ pub proof fn count_within(
 
   claim records.count(f) <= others.count(g)
 
-  prove records.all_distinct(record => record)
-
   pigeonhole(records.filter(f), record => record, others.filter(g))
 }
 
@@ -241,8 +231,6 @@ proof fn smaller_in_each_group(fields: [Field], small: [Record], large: [Record]
   if small.first() is some(gone) {
     less = small.filter(other => not same_in(gone, other, fields))
     more = large.filter(other => not same_in(gone, other, fields))
-    without_group(fields, small, gone, gone)
-    without_group(fields, large, gone, gone)
     prove every member in less {
       group_size(fields, less, member) <= group_size(fields, more, member)
     } by {
@@ -266,7 +254,6 @@ pub proof fn count_is_fewest(tally: Tally) {
   prove every removal: Removal {
     if candidate.holds_without(removal, tally.feed) { removal.records.size >= best.size }
   } by {
-    prove candidate.holds_without(removal, tally.counted)
     prove every member in best {
       group_size(candidate.fields, best, member)
         <= group_size(candidate.fields, removal.records, member)
