@@ -30,15 +30,49 @@ demo/main.stet does the same for a CSV file with a header row:
 
 It stops at the first row of the wrong width, prints no report and exits with 1. Its error gives the line that the row starts on, as in `error: a record has 16 values, not 15, on line 150000`. The header, blank lines and line breaks inside quoted values all count.
 
+## Asking questions
+The search only samples each set of fields, so on a long feed it leaves rules unconfirmed. To settle the ones that you care about, name them when you start. Each is checked from the first record on, whatever `sample_size` and `max_set_size` are:
+
+```stet
+import local/determinants { Finder, Rule }
+
+fn main() {
+  questions = [Rule.key(["order", "line"]), Rule.dependency(["zip"], "city")]
+  var finder = Finder.with_questions(["order", "line", "zip", "city"], questions)
+  finder.add(["1", "1", "10115", "Berln"])
+  finder.add(["1", "2", "10115", "Berlin"])
+  finder.add(["2", "1", "10115", "Berlin"])
+
+  for answer in finder.report().answers { Console.print("{answer}") }
+}
+```
+```text
+confirmed: (order, line) is a key (checked 3 records)
+rejected: zip decides city (records 1 and 2 both have "10115", but then "Berln" and "Berlin"); 1 exception in 3 records
+```
+
+An `Answer` is `:confirmed(finding)`, `:unconfirmed(finding)` or `:rejected(rejection, exceptions)`. `exceptions.count` is the fewest records that would have to be removed for the rule to hold, which tells a typo from a rule that's just false. The answers are in the order asked, and a report's text has them first, under `Questions:`. The order of a question's fields doesn't matter, and a repeated field or question counts once.
+
+A question remembers at most `question_limit` different combinations of values in its fields and target. That's 1,000,000 unless you pass another, as in `Finder.with_questions(fields, questions, question_limit: 5_000_000)`.
+- **Up to and including the limit,** the answer is exact. A rejection's pair is the first record to break the rule, with the earliest one that shares its values in the question's fields.
+- **Past it,** the question goes on with the combinations that came first, so it can miss a flaw that only touches later ones. A survivor says what it missed. A rejection has `exceptions.is_lower_bound` set, and reads `; at least 2 exceptions in 1,200,000 records`.
+
+Questions and the search share their pairs, so any pair in a report rejects each finding and question that it breaks. A question that's also a finding has the same evidence in both places, whichever was checked against more records. Verdicts draw on the answers too, even above `max_set_size`.
+
+The demo takes any number of questions. Names are written as one CSV row, and a dependency's last name is its target. On a bad question or any other argument, it prints an error and no report, and exits with 1.
+
+    tmp/demo --key order,line --dependency postal_code,city < demo/orders.csv
+
 ## Calls
 | Call | What it does |
 |-|-|
 | `Finder.new(fields, options)` | Starts on a feed. It fails if two fields share a name. |
+| `Finder.with_questions(fields, questions, options, question_limit)` | The same, with rules to check in full. It also fails if one names an unknown field, has no fields, or has its target among its fields. |
 | `finder.add(values)` | Takes a record, as one text for each field. It fails if there are more or fewer. Records are numbered from 1. |
-| `finder.report()` | Returns the `keys`, `dependencies` and `rejections` so far. You can go on adding afterward. |
-| `finder.verdict(rule)` | Answers one question with `:confirmed`, `:unconfirmed`, `:rejected` or, if the rule is too large to have been tried, `:untested`. It fails on an unknown field. |
+| `finder.report()` | Returns the `answers`, `keys`, `dependencies` and `rejections` so far. You can go on adding afterward. |
+| `finder.verdict(rule)` | Judges one rule, which needn't have been a question, as `:confirmed`, `:unconfirmed`, `:rejected` or, if the rule is too large to have been tried, `:untested`. It fails on an unknown field. |
 
-A report lists only the smallest findings. If `order` is a key, it doesn't add that `(order, city)` is one, or that `order` decides `city`. `verdict` answers those with the finding that they follow from. If there are several, it picks the one that was checked against the most records. A tie goes to the smaller set, and then to the earlier fields.
+A report lists only the smallest findings. If `order` is a key, it doesn't add that `(order, city)` is one, or that `order` decides `city`. `verdict` answers those with the finding or the answer that they follow from. If there are several, it picks the one that was checked against the most records. A tie goes to the smaller set, and then to the earlier fields.
 
 | In `Options` | Default | What it sets |
 |-|-|-|
@@ -52,7 +86,7 @@ A finding's `evidence` has the number of records that it was `checked` against, 
 - **`unsampled`** counts records whose values didn't fit in the sample. The sample keeps the values with the lowest hashes, and checks every record that has one. So a flaw that touches many values is soon found, however far apart its records are, but a lone duplicate is likely to slip by.
 - **`unseen`** is a range of record numbers. A larger set becomes a candidate only when its subsets have failed. It then catches up on the first `sample_size` records, and misses any between those and the one that brought it up.
 
-**An unconfirmed finding may be false.** To settle everything, set `sample_size` to at least the number of records. A dependency on one field only needs it to be at least that field's number of distinct values.
+**An unconfirmed finding may be false.** To settle one rule, ask it as a question. To settle everything, set `sample_size` to at least the number of records. A dependency on one field only needs it to be at least that field's number of distinct values.
 
 ## Reading a rejection
 Two values can differ and still look alike, as when one has a no-break space. So the text of a rejected dependency looks at the first position where the target's two values differ. If either has a character above U+007F there, it names the position and what each has:
@@ -80,10 +114,21 @@ Memory has a bound that doesn't depend on the feed's length. It grows with the n
 
 The data matters as much as the width. If each field repeats only now and then, every set of two survives and fills a sample. And with `max_set_size` at 2, the number of rejections grows as the cube of the number of fields, to 9 million in the last row. So set it to 1 for several hundred fields.
 
+A question costs memory for each combination that it remembers. Until it's rejected, that includes a packed copy of the first record with each, so long records cost more. These are for the demo on a made-up feed of 12 fields and 72 bytes a record, at the default limit:
+
+| Questions | Combinations in each | 1,000,000 records | 3,000,000 records |
+|-|-:|-:|-:|
+| None | | 0.9 s, 23 MB | 2.6 s, 23 MB |
+| A dependency on postal code | 20,000 | 1.2 s, 28 MB | 3.2 s, 29 MB |
+| A dependency that's rejected at once | At the limit | 1.3 s, 125 MB | 3.7 s, 126 MB |
+| A key | At the limit | 1.5 s, 191 MB | 3.6 s, 191 MB |
+| A dependency that holds | At the limit | 1.7 s, 295 MB | 3.8 s, 296 MB |
+| Two keys | At the limit | 2.2 s, 359 MB | 5.1 s, 359 MB |
+
 ## What's proved
 These hold for any feed and options, and even if hashes collide. They're about the values that calls return, and not their text. The claims are in determinants.stet, and terms.stet defines their words.
 
-**Of each report and verdict:**
+**Of each report, answer and verdict:**
 - A rejection's two records are the ones that were added under those numbers, and they break its rule. So a rule that's true of the feed is never rejected.
 - A confirmed rule is broken by no two records in the feed, and its `checked` is the number of records added.
 - An unconfirmed finding has checked fewer than that, and its checked, unsampled and unseen records add up to it. With its unseen range taken out of the feed, at least `checked` records are in no pair that breaks the rule. So if none is unsampled, the rule holds outside that range.
@@ -91,27 +136,33 @@ These hold for any feed and options, and even if hashes collide. They're about t
 
 **Of each report:**
 - No idea goes missing. Each key of 1 to `max_set_size` fields, and each dependency of another field on such a set, is rejected or follows from a finding.
-- No rejection's pair of records breaks a finding. Two records from different rejections may still break an unconfirmed one.
+- No pair of records in a rejection or an answer breaks a finding, or an answer that isn't rejected. Two records from different pairs may still break an unconfirmed one.
+
+**Of the answers:**
+- There's one for each different question, in the order asked, and it's about that very rule.
+- Within its limit, a question is never unconfirmed. So it's confirmed if it's true of the feed, and otherwise rejected, by the first record to break it and the earliest that shares its values.
+- Removing fewer records than a count of exceptions never makes the rule hold. Within the limit, removing that many can. A count is marked as a lower bound just when the question is past its limit.
 
 **Of each verdict:**
 - It fails just when the rule names an unknown field, and it's never `:untested` for one of the ideas above.
 - Its rejection is of the rule that was asked about, and its finding implies that rule.
-- It rejects a rule that a rejection's pair breaks, and has a finding for one that follows from the report's. None of the report's findings that imply the rule was checked against more records than the verdict's.
+- It rejects a rule that a pair in the report breaks, and has a finding for one that follows from the report's findings or surviving answers. None of those that imply the rule was checked against more records than the verdict's.
 
 **Of a finder:**
-- With F fields, which make S sets of 1 to `max_set_size`, it keeps at most S samples and S × F rejections. Its samples, its opening records and its pairs hold at most (S + 1) × `sample_size` + 2 × S × F records between them. That counts records and not bytes, and a field that's added to the code later has to be added to the count.
-- `new` refuses just the headers that repeat a name. `add` refuses just the records of the wrong width, and then changes nothing.
-- None of the four calls runs forever.
+- With Q questions and F fields, which make S sets of 1 to `max_set_size`, it keeps at most S samples and S × F rejections. Its samples, its opening records and its pairs hold at most (S + 1) × `sample_size` + 2 × (S × F + Q) records between them. Each question also holds at most 3 × `question_limit` packed records and counts. That counts entries and not bytes, and a field that's added to the code later has to be added to the count.
+- `new` refuses just the headers that repeat a name. `with_questions` refuses just those, and the three kinds of bad question. `add` refuses just the records of the wrong width, and then changes nothing.
+- None of the five calls runs forever.
 
 ## What's only tested
 Most of this is tested against a model that keeps every record and tries every pair, on feeds of up to seven fields. Wider feeds are tested by planting a rule in them.
 - That a finding checks as much as it could. The proofs would allow a cautious `:unconfirmed`, so it's only tested that a feed which fits in `sample_size` leaves nothing unconfirmed, that a sample fills up, and that an unseen range ends just before the record that brought its set up.
 - No finding follows from another, no rule is listed twice, and none is past `max_set_size`.
-- A verdict's finding is one of the report's, and how a tie is broken.
+- A verdict's finding is one of the report's findings or answers, and how a tie is broken.
+- That a question and its finding have the same evidence, and the better of the two. That a question past its limit checks all that it has room for, and that a rejected one keeps its pair.
 - The count of repeats, and which values are sampled.
 - The order and wording of a report. That includes that each value can be read back from its text, that no two rules read alike, and that a feed can't put a control character in a report or a failure.
 - That a rejected dependency's text names its values' first difference, just when that's outside ASCII.
-- That the demo hands the finder exactly the rows of its file, and names the line of the first one of the wrong width.
+- That the demo hands the finder exactly the rows of its file and the questions in its arguments, and names the line of the first one of the wrong width.
 - That adding records and asking questions stay quick on a wide feed.
 - That no call panics. Indexes and counts are checked at run time, and the proofs say nothing about a call that panics.
 
