@@ -61,7 +61,7 @@ pub data Report {
   answers: List<Answer> = [],
 }
 
-// The answer to a question about one rule. A finding may be for a smaller rule that implies it.
+// What's known of any one rule, asked or not. A finding may be for a smaller rule that implies it.
 // A rule is untested if nothing settles it and it can't be a candidate, as when it's too large.
 pub type Verdict = confirmed(Finding) | unconfirmed(Finding) | rejected(Rejection) | untested
 

@@ -79,7 +79,7 @@ pub fn Search.counterexample(self, candidate: Candidate) -> Pair? {
   if @rejected.get(candidate) is some(pair) { return pair }
 
   // The pair has to agree on each of the fields, so the one with the fewest pairs will do. A
-  // question may name no fields, and then any pair might.
+  // verdict's rule may name no fields, and then any pair might.
   rarest = candidate.fields.min_by(field => @agreeing[field].size)
     else return try @pairs.last_where(pair => pair.disproves(candidate))
 
