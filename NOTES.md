@@ -1,7 +1,7 @@
 # Notes
 
 ## Open questions
-- The ticket wants answers in the report, and old programs unchanged. So `Report` has a new field, `answers`, with a default. The one thing that this breaks is a pattern that lists all of a `Report`'s fields with no `..`, which no longer compiles. Is that acceptable? The other way is a second type of report.
+- Is it right to refuse a question that comes too late? The ticket wants a late question answered about the whole feed, and rule 10 wants that answer exact. But rule 6 doesn't let a finder keep every record. So a question is refused if the records that it needs are gone, which can be as soon as there are more than `sample_size` (4,096 by default). The first two of the other rules say when. The other way is to accept it, with an answer that stays unconfirmed or says "at least" for good, and rule 10 would need an exception for that.
 
 ## What must always hold
 1. Every rejection comes with two records that I really put in, and they disprove it.
@@ -16,8 +16,13 @@
 10. A question within its limit is always settled: it's confirmed if it's true of my feed, and otherwise rejected with exactly the right number of exceptions.
 11. A count of exceptions is never above the true one, and is marked whenever it may be below.
 12. Rules 1 to 8 hold of the answers to my questions too. No pair anywhere in a report disproves a finding or an answer that survives.
+13. Asking a question that's refused, or that was asked before, changes nothing.
+14. A report has one answer for each different question that was accepted, in the order asked.
 
 ## Other rules
+- A new question is accepted after the start if the finder still has every record, which is while there are at most `sample_size` or while a key is confirmed. It's also accepted if it's one of the report's confirmed findings. Rules 10 to 12 then hold of the whole feed.
+- Any other new question is refused as too late, even if it follows from a confirmed finding or the report rejects it. One that was asked before is never too late, and one that would make starting fail gets that message instead.
+- A late question that's already past its limit is rejected by its own pair if it finds one, and otherwise by the earliest known pair that breaks it.
 - Values are texts, compared byte for byte, and an empty one is a value like any other. So two records with no order number disprove that it's a key.
 - A wide feed is neither refused nor cut down, whatever it costs.
 - The smallest set is one field, so a field that never changes is reported as decided by each other field that isn't a key.
