@@ -46,7 +46,7 @@ pub data Rejection {
   header: Frozen<List<Text>>,
 }
 
-// What the records show about one of the questions that a finder started with.
+// What the records show about one of the questions that a finder has been asked.
 pub type Answer = confirmed(Finding) | unconfirmed(Finding) | rejected(Rejection, Exceptions)
 
 // The answers are in the order asked. Each other list has smaller sets first, and then follows the
@@ -88,6 +88,15 @@ BadQuestion is Shown {
   }
 }
 
+// A question that can't be checked against the whole feed, since records that it needs are gone.
+pub data TooLate { rule: Rule, sample_size: Positive }
+
+TooLate is Shown {
+  fn text(self) -> Text {
+    "a question needs records that are gone, as sample_size is {@sample_size.with_commas()}: {@rule}"
+  }
+}
+
 pub data WrongWidth { expected: Size, found: Size }
 
 WrongWidth is Shown {
@@ -96,12 +105,15 @@ WrongWidth is Shown {
   }
 }
 
+const default_question_limit = 1_000_000
+
 pub type Finder {
   pub readonly fields: List<Text>,
   tracker: Tracker,
-  // The questions and their limit, for the claims to speak of. They take no memory.
+  // The most combinations of values that each question remembers.
+  limit: Positive = default_question_limit,
+  // The questions, for the claims to speak of. They take no memory.
   asked: ProofOnly<List<Rule>> = proof_only([]),
-  limit: ProofOnly<Int> = proof_only(0),
 }
   claim has_questions(@tracker, @fields, @asked, @limit)
   claim are_distinct(@fields)
@@ -131,7 +143,9 @@ pub fn Finder.new(fields: [Text], options: Options = Options {}) -> Finder fails
   claim succeeds == are_distinct(fields)
   claim if succeeds { result.fields == fields and result.feed().is_empty() }
   claim if succeeds {
-    result.options() == options and result.questions().is_empty()
+    result.options() == options
+      and result.questions().is_empty()
+      and result.question_limit() == 1_000_000
   }
 
   for at, name in fields {
@@ -147,7 +161,7 @@ pub fn Finder.with_questions(
   fields: [Text],
   questions: [Rule],
   options: Options = Options {},
-  question_limit: Positive = 1_000_000,
+  question_limit: Positive = default_question_limit,
 ) -> Finder fails DuplicateField | UnknownField | BadQuestion {
   claim terminates
   claim succeeds == (are_distinct(fields) and every rule in questions { rule.can_be_asked(fields) })
@@ -165,12 +179,7 @@ pub fn Finder.with_questions(
     invariant every done in questions[..at] { done.can_be_asked(fields) }
     invariant has_questions(started, fields, without_repeats(questions[..at]), question_limit)
 
-    candidate = numbered(fields, rule)
-    if rule.fields.is_empty() { fail BadQuestion.no_fields(rule) }
-    if rule.target is some(name) and rule.fields.has(name) {
-      fail BadQuestion.target_among_fields(rule)
-    }
-
+    candidate = question_about(fields, rule)
     spec earlier = without_repeats(questions[..at])
     prove every i, each in started.questions {
       (each.candidate() == candidate) == rule.is_same_as(earlier[i])
@@ -184,9 +193,51 @@ pub fn Finder.with_questions(
   Finder {
     fields,
     tracker: started,
+    limit: question_limit,
     asked: proof_only(without_repeats(questions)),
-    limit: proof_only(question_limit),
   }
+}
+
+// Asks one more question, which is answered about the whole feed. It's too late for that once the
+// records that it needs are gone, which is never before there are more than `sample_size`.
+pub fn Finder.ask(edit self, rule: Rule) fails UnknownField | BadQuestion | TooLate {
+  spec is_repeat = any each in (old self).questions() { rule.is_same_as(each) }
+
+  claim terminates
+  claim if succeeds { rule.can_be_asked(@fields) }
+  claim if rule.can_be_asked(@fields) and (is_repeat or @feed().size <= @options().sample_size) {
+    succeeds
+  }
+
+  claim if fails or is_repeat {
+    identical(self, old self)
+  } else {
+    @questions() == (old self).questions() + [rule]
+  }
+
+  claim @fields == old @fields and @feed() == (old self).feed()
+  claim @options() == (old self).options() and @question_limit() == (old self).question_limit()
+
+  if not @tracker.ask(question_about(@fields, rule), @limit) {
+    fail TooLate { rule, sample_size: @tracker.options.sample_size }
+  }
+
+  @asked = proof_only(if is_repeat { @asked } else { @asked + [rule] })
+}
+
+fn question_about(names: [Text], rule: Rule) -> Candidate fails UnknownField | BadQuestion {
+  proved require are_distinct(names)
+
+  claim succeeds == rule.can_be_asked(names)
+  claim if succeeds { rule.means(names, result) and is_rising(result.fields) }
+
+  candidate = numbered(names, rule)
+  if rule.fields.is_empty() { fail BadQuestion.no_fields(rule) }
+  if rule.target is some(name) and rule.fields.has(name) {
+    fail BadQuestion.target_among_fields(rule)
+  }
+
+  candidate
 }
 
 // Takes the next record, as one value for each field. A record that's refused isn't counted.

@@ -7,7 +7,7 @@ pub spec fn Finder.feed(self) -> [Record] { @tracker.feed }
 
 pub spec fn Finder.options(self) -> Options { @tracker.options }
 
-// The questions that it started with, each once, in the order asked.
+// The questions that it has accepted, each once, in the order asked.
 pub spec fn Finder.questions(self) -> [Rule] { @asked }
 
 pub spec fn Finder.question_limit(self) -> Int { @limit }

@@ -60,24 +60,48 @@ fn new_watch(search: Search, fields: [Field], options: Options) -> Watch {
   Watch.new(fields, search.possible_targets(fields), options.sample_size)
 }
 
-// Starts to check a candidate in full, unless it has been asked about already.
-pub fn Tracker.ask(edit self, take candidate: Candidate, limit: Positive) {
-  proved require @feed.is_empty() and @is_settled()
+// Checks a candidate in full, from the first record on, unless it has been asked about already. If
+// that needs records which are gone, it changes nothing and returns false.
+pub fn Tracker.ask(edit self, candidate: Candidate, limit: Positive) -> ignorable Bool {
+  proved require @is_settled()
 
-  spec is_new = every question in old @questions { question.candidate() != old candidate }
+  spec is_new = every question in old @questions { question.candidate() != candidate }
 
-  claim @is_settled() and identical(self, Tracker { ..old self, questions: @questions })
-  claim @questions.size == old @questions.size + Int(is_new)
+  claim @is_settled() and @feed == old @feed and @options == old @options
+  claim @search.field_count == old @search.field_count
+  claim if not is_new or @feed.size <= @options.sample_size { result }
+  claim if is_new and result {
+    @questions.size == old @questions.size + 1
+  } else {
+    identical(self, old self)
+  }
+
   claim every at, question in @questions {
     if at < old @questions.size {
       question.has_come_from((old @questions)[at])
     } else {
-      question.candidate() == old candidate and question.limit() == limit
+      question.candidate() == candidate and question.limit() == limit
     }
   }
 
-  if @questions.any(question => question.candidate() == candidate) { return }
-  @questions.push(Question.new(candidate, limit))
+  if @questions.any(question => question.candidate() == candidate) { return true }
+  if @opening.size < @record_count { return false }
+
+  var question = Question.new(candidate, limit)
+  for kept in @opening { _ = question.check(kept.record) }
+  @admit(question)
+  true
+}
+
+// Adds a question that has caught up with the feed, and lets it and the rest share their pairs.
+fn Tracker.admit(edit self, take question: Question) {
+  rejected_before = @search.rejected.size
+  pairs_before = @search.pairs.size
+  if question.pair is some(pair) { @search.adopt(pair) }
+  heed(edit question, @search, 0, @feed)
+  @questions.push(question)
+  if @search.rejected.size > rejected_before { @update_watches(@opening[@record_count - 1]) }
+  share_pairs(edit @questions, @search, pairs_before, @feed)
 }
 
 // Takes the next record, which has one value for each field.
@@ -172,13 +196,22 @@ fn share_pairs(
         and has_heeded(each, if i < at { search.pairs[..] } else { search.pairs[..start] })
     }
 
-    spec before = question
-    for next in start..search.pairs.size {
-      invariant question.has_come_from(before) and is_in_step(question, search, feed)
-      invariant has_heeded(question, search.pairs[..next])
+    heed(edit question, search, start, feed)
+  }
+}
 
-      question.consider(search.pairs[next])
-    }
+fn heed(edit question: Question, search: Search, start: Size, feed: ProofOnly<List<Record>>) {
+  proved require search.is_from(feed) and start <= search.pairs.size
+  proved require is_in_step(question, search, feed) and has_heeded(question, search.pairs[..start])
+
+  claim question.has_come_from(old question)
+  claim is_in_step(question, search, feed) and has_heeded(question, search.pairs)
+
+  for next in start..search.pairs.size {
+    invariant question.has_come_from(old question) and is_in_step(question, search, feed)
+    invariant has_heeded(question, search.pairs[..next])
+
+    question.consider(search.pairs[next])
   }
 }
 

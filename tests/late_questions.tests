@@ -1,0 +1,147 @@
+// Examples of the questions that are asked after records have been added.
+
+import determinants { Finder, Options, Rule, TooLate }
+
+const zip_decides_city = Rule.dependency(["zip"], "city")
+
+fn Finder.add_lines(edit self, lines: [Str]) {
+  for line in lines { @add(line.split(',').map(value => copy value)) }
+}
+
+fn Finder.answers(self) -> List<Text> { @report().answers.map(answer => "{answer}") }
+
+fn orders(questions: [Rule]) -> Finder {
+  var finder = Finder.with_questions(["order", "line", "zip", "city"], questions)
+  finder.add_lines(["1,1,10115,Berlin", "1,2,10115,Berlin", "2,1,80331,Munich"])
+  finder
+}
+
+test "a late question is in the next report, and goes on being checked" {
+  var finder = orders([])
+  expect not "{finder.report()}".contains("Questions:")
+
+  finder.ask(zip_decides_city)
+  expect "{finder.report()}".contains(
+    "\nQuestions:\n  confirmed: zip decides city (checked 3 records, with 1 repeat)\n\n"
+  )
+
+  finder.add_lines(["3,1,80331,Muinch"])
+  expect finder.answers() == [
+    `rejected: zip decides city (records 3 and 4 both have "80331", but then "Munich" and "Muinch")`
+      + "; 1 exception in 4 records",
+  ]
+}
+
+test "a late question counts the exceptions that came before it" {
+  var finder = Finder.new(["zip", "city"])
+  finder.add_lines(["1,a", "2,x", "2,y", "1,b", "1,b", "1,c"])
+  finder.ask(zip_decides_city)
+  rejected = `rejected: zip decides city (records 2 and 3 both have "2", but then "x" and "y")`
+  expect finder.answers() == ["{rejected}; 3 exceptions in 6 records"]
+
+  finder.add_lines(["1,a", "1,a"])
+  expect finder.answers() == ["{rejected}; 4 exceptions in 8 records"]
+}
+
+test "a question that was asked before keeps its place" {
+  var finder = orders([zip_decides_city])
+  finder.ask(Rule.key(["line", "order"]))
+  finder.ask(zip_decides_city)
+  finder.ask(Rule.key(["order", "line", "order"]))
+  expect "{finder.report()}".contains("""
+
+    Questions:
+      confirmed: zip decides city (checked 3 records, with 1 repeat)
+      confirmed: (order, line) is a key (checked 3 records)
+
+    Keys:
+    """)
+}
+
+// Returns why the question is refused, once it has checked that the report is as it was.
+fn Finder.refusal(edit self, rule: Rule) -> Text? {
+  before = @report()
+  @ask(rule) catch e {
+    expect @report() == before
+    return "{e}"
+  }
+
+  none
+}
+
+test "a question that would make starting fail is refused, and I can go on" {
+  var finder = Finder.new(["zip", "city"])
+  finder.add_lines(["1,a"])
+  expect finder.refusal(Rule.key(["zap"])) == `no field is called "zap"`
+  expect finder.refusal(Rule.key([])) == "a question has no fields: () is a key"
+  expect finder.refusal(Rule.dependency(["zip", "city"], "city"))
+    == "a question has its target among its fields: (zip, city) decides city"
+  expect not "{finder.report()}".contains("Questions:")
+
+  finder.add_lines(["2,a"])
+  finder.ask(Rule.key(["zip"]))
+  expect finder.answers() == ["confirmed: zip is a key (checked 2 records)"]
+}
+
+test "a late question above the size limit settles verdicts" {
+  var finder = Finder.new(["a", "b", "c", "d"], Options { max_set_size: 1 })
+  finder.add_lines(["0,0,0,0", "0,0,1,1", "0,1,0,1", "1,0,0,1"])
+  rule = Rule.dependency(["a", "b", "c"], "d")
+  expect finder.verdict(rule) == :untested
+
+  finder.ask(Rule.key(["a", "b", "c"]))
+  expect "{finder.verdict(rule)}" == "confirmed: (a, b, c) is a key (checked 4 records)"
+  expect "{finder.report()}".contains("\nKeys: none\n")
+}
+
+test "a late question has the limit that was set at the start" {
+  var finder = Finder.with_questions(["id"], [], question_limit: 2)
+  finder.add_lines(["1", "1", "1", "2"])
+  finder.ask(Rule.key(["id"]))
+  rejected = `rejected: id is a key (records 1 and 2 both have "1")`
+  expect finder.answers() == ["{rejected}; 2 exceptions in 4 records"]
+
+  finder.add_lines(["3"])
+  expect finder.answers() == ["{rejected}; at least 2 exceptions in 5 records"]
+}
+
+test "a known pair rejects a late question that had no room for it" {
+  var finder = Finder.with_questions(["id"], [], question_limit: 2)
+  finder.add_lines(["1", "2", "3", "3"])
+  finder.ask(Rule.key(["id"]))
+  expect finder.answers()
+    == [`rejected: id is a key (records 3 and 4 both have "3"); at least 1 exception in 4 records`]
+}
+
+test "the keys in an early report can be settled for a long feed" {
+  var finder = Finder.new(["id", "ref"])
+  for n in 1..=100 { finder.add(["{n}", "{n}"]) }
+  for key in finder.report().keys { finder.ask(key.rule) }
+  for n in 101..=10_000 { finder.add(["{n}", "{if n == 10_000 { 7 } else { n }}"]) }
+
+  confirmed = "confirmed: id is a key (checked 10,000 records)"
+  expect finder.answers() == [
+    confirmed,
+    `rejected: ref is a key (records 7 and 10000 both have "7"); 1 exception in 10,000 records`,
+  ]
+
+  expect finder.report().keys.map(key => "{key}") == [confirmed]
+}
+
+test "a new question is too late once a record that it needs is gone" {
+  var finder = Finder.new(["id", "kind"])
+  for n in 1..=4096 { finder.add(["{n}", "a"]) }
+  finder.ask(Rule.key(["kind"]))
+
+  finder.add(["4097", "a"])
+  expect finder.refusal(Rule.key(["id"]))
+    == "a question needs records that are gone, as sample_size is 4,096: id is a key"
+  expect finder.ask(Rule.key(["id"])) fails TooLate { .. }
+  expect finder.refusal(Rule.key(["zap"])) == `no field is called "zap"`
+
+  finder.add(["4098", "a"])
+  finder.ask(Rule.key(["kind"]))
+  expect finder.answers() == [
+    `rejected: kind is a key (records 1 and 2 both have "a"); 4,097 exceptions in 4,098 records`,
+  ]
+}
