@@ -1,7 +1,7 @@
 // Judges reports by the spec's words, with a model that keeps every record and tries every pair.
 
 import determinants {
-  Answer, Evidence, Finder, Finding, Missed, Options, Rejection, Report, Rule, Span,
+  Answer, Evidence, Finder, Finding, Missed, Options, Rejection, Report, Rule, Span, TooLate,
 }
 import random
 
@@ -242,9 +242,13 @@ test "a feed of any width, whose records differ little" (
   check_feed(width, rows, Options { max_set_size, sample_size, seed })
 }
 
-fn combinations(rule: Rule, rows: [Row]) -> Int {
-  named = if rule.target is some(target) { rule.fields + [target] } else { rule.fields }
-  Set.of(rows.map(row => values_in(row, named))).size
+fn combination(rule: Rule, row: Row) -> List<Text> {
+  values_in(row, if rule.target is some(target) { rule.fields + [target] } else { rule.fields })
+}
+
+// They're in the order that they first came.
+fn combinations(rule: Rule, rows: [Row]) -> List<List<Text>> {
+  Set.of(rows.map(row => combination(rule, row))).keys()
 }
 
 // Of the rows that share the rule's fields, it keeps the most that get along with one of them.
@@ -296,7 +300,8 @@ fn check_survivor(found: Finding, report: Report, rows: [Row], options: Options,
 }
 
 fn check_answer(answer: Answer, rule: Rule, rows: [Row], limit: Int) {
-  is_within = combinations(rule, rows) <= limit
+  all = combinations(rule, rows)
+  is_within = all.size <= limit
   match answer {
     :confirmed(found) => expect found.rule == rule and found.evidence.status == :confirmed
     :unconfirmed(found) =>
@@ -306,6 +311,8 @@ fn check_answer(answer: Answer, rule: Rule, rows: [Row], limit: Int) {
       expect found.rule == rule and exceptions.record_count == rows.size
       expect exceptions.is_lower_bound == not is_within
       expect exceptions.count <= fewest_to_remove(rule, rows)
+      counted = rows.filter(row => all.first_items(limit).has(combination(rule, row)))
+      expect exceptions.count == max(1, fewest_to_remove(rule, counted))
       if is_within {
         expect exceptions.count == fewest_to_remove(rule, rows)
         expect first_pair(rule, rows) == (found.first.number, found.second.number)
@@ -314,15 +321,37 @@ fn check_answer(answer: Answer, rule: Rule, rows: [Row], limit: Int) {
   }
 }
 
-// Asks some rules of any size, each with its fields shuffled and one of them repeated.
+fn check_answers(report: Report, rules: [Rule], rows: [Row], options: Options, limit: Int) {
+  expect report.answers.size == rules.size
+  for at, answer in report.answers { check_answer(answer, rules[at], rows, limit) }
+  for found in surviving_answers(report) { check_survivor(found, report, rows, options, limit) }
+}
+
+fn keeps_pairs(before: Report, after: Report) -> Bool {
+  rejected_answers(before).all(it => rejected_answers(after).has(it))
+}
+
+fn check_all_rules(finder: Finder, rows: [Row], options: Options) {
+  report = finder.report()
+  check_report(report, rows, options)
+  for rule in all_rules(report.fields, 4) { check_verdict(finder, report, rule, rows) }
+  for found in rejected_answers(report) { expect finder.verdict(found.rule) == :rejected(found) }
+}
+
+// Returns the same rule, with its fields shuffled and one of them repeated.
+fn reworded(rule: Rule, edit rng: random.Rng) -> Rule {
+  var fields = rule.fields + [rule.fields[0]]
+  rng.shuffle(edit fields)
+  Rule { ..rule, fields }
+}
+
+// Starts with some rules of any size.
 fn check_questions(rows: [Row], options: Options, limit: SampleSize) {
   var rng = random.new(options.seed), rules = List<Rule>(), asked = List<Rule>()
   possible = all_rules(names[..4], 4)
   for _ in 0..=rng.below(8) {
     rule = possible[rng.below(possible.size)]
-    var fields = rule.fields + [rule.fields[0]]
-    rng.shuffle(edit fields)
-    asked.push(Rule { ..rule, fields })
+    asked.push(reworded(rule, edit rng))
     rules.push_unique(rule)
   }
 
@@ -331,17 +360,11 @@ fn check_questions(rows: [Row], options: Options, limit: SampleSize) {
   for at, row in rows {
     finder.add(row)
     before = replace(edit report, finder.report())
-    expect rejected_answers(before).all(it => rejected_answers(report).has(it))
-    expect report.answers.size == rules.size
-    for i, answer in report.answers { check_answer(answer, rules[i], rows[..=at], limit) }
-    for found in surviving_answers(report) {
-      check_survivor(found, report, rows[..=at], options, limit)
-    }
+    expect keeps_pairs(before, report)
+    check_answers(report, rules, rows[..=at], options, limit)
   }
 
-  check_report(report, rows, options)
-  for rule in possible { check_verdict(finder, report, rule, rows) }
-  for found in rejected_answers(report) { expect finder.verdict(found.rule) == :rejected(found) }
+  check_all_rules(finder, rows, options)
 }
 
 type ShortFeed = List<[Value; 4]> where it.size <= 16
@@ -364,4 +387,56 @@ test "any questions about a quiet feed" (
   seed: u64,
 ) {
   check_questions(quiet_feed(24, seed), Options { max_set_size, sample_size, seed }, limit)
+}
+
+fn is_in_time(report: Report, options: Options) -> Bool {
+  report.record_count <= options.sample_size
+}
+
+// Asks a rule before each record and after the last. Half of them are the report's findings.
+fn check_late_questions(rows: [Row], options: Options, limit: SampleSize) {
+  var rng = random.new(options.seed), rules = List<Rule>()
+  var finder = Finder.with_questions(names[..4], [], options, limit)
+  possible = all_rules(names[..4], 4)
+  for done in 0..=rows.size {
+    before = finder.report()
+    found = (before.keys + before.dependencies).map(finding => finding.rule)
+    choices = if not found.is_empty() and rng.below(2) == 0 { found } else { possible }
+    rule = choices[rng.below(choices.size)]
+
+    is_new = not rules.has(rule)
+    if is_new and not is_in_time(before, options) {
+      expect finder.ask(reworded(rule, edit rng)) fails TooLate { .. }
+      expect finder.report() == before
+    } else {
+      finder.ask(reworded(rule, edit rng))
+      rules.push_unique(rule)
+      expect if is_new { keeps_pairs(before, finder.report()) } else { finder.report() == before }
+    }
+
+    check_answers(finder.report(), rules, rows[..done], options, limit)
+    if rows.get(done) is some(row) { finder.add(row) }
+  }
+
+  check_all_rules(finder, rows, options)
+}
+
+test "any late questions about a short feed" (
+  cells: ShortFeed,
+  max_set_size: SetSize,
+  sample_size: SampleSize,
+  limit: SampleSize,
+  seed: u64,
+) {
+  rows = cells.map(row => row.map(value => "{value}"))
+  check_late_questions(rows, Options { max_set_size, sample_size, seed }, limit)
+}
+
+test "any late questions about a quiet feed" (
+  max_set_size: SetSize,
+  sample_size: SampleSize,
+  limit: SampleSize,
+  seed: u64,
+) {
+  check_late_questions(quiet_feed(24, seed), Options { max_set_size, sample_size, seed }, limit)
 }
