@@ -23,7 +23,10 @@ pub type Question {
   // The records that rejected the candidate.
   pub readonly pair: Pair? = none,
 }
-  claim @firsts.size <= @tally.combination_count()
+  claim @firsts.size <= @tally.combination_count() and @firsts.size <= @tally.record_count
+  claim if @firsts.size == @tally.record_count {
+    every at, packed in @firsts { is_packed(packed, @tally.feed[at]) }
+  }
   claim if @pair is some(pair) {
     pair.is_from(@tally.feed)
       and pair.breaks(@tally.candidate)
@@ -95,6 +98,18 @@ fn unpack(packed: [u8]) -> Record {
 
   (number, values) = bytes.try_decode<(Size, List<Text>)>(packed) else panic("it was packed here")
   Record { number, values }
+}
+
+// Whether each record was the first with its values, as they all are for a key that's confirmed.
+pub fn Question.has_every_record(self) -> Bool { @firsts.size == @tally.record_count }
+
+// Returns the record at this position in the feed.
+pub fn Question.recall(self, at: Size) -> Record {
+  proved require @has_every_record() and at < @feed().size
+
+  claim result == @feed()[at]
+
+  unpack(@firsts[at])
 }
 
 // Takes a pair that was found elsewhere. Past its limit, a question may have missed it.

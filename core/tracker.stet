@@ -85,12 +85,29 @@ pub fn Tracker.ask(edit self, candidate: Candidate, limit: Positive) -> ignorabl
   }
 
   if @questions.any(question => question.candidate() == candidate) { return true }
-  if @opening.size < @record_count { return false }
+  if not @has_every_record() { return false }
 
   var question = Question.new(candidate, limit)
-  for kept in @opening { _ = question.check(kept.record) }
+  for at in 0..@record_count { _ = question.check(Frozen.of(@recall(at))) }
   @admit(question)
   true
+}
+
+fn Tracker.has_every_record(self) -> Bool {
+  @opening.size == @record_count or @questions.any(question => question.has_every_record())
+}
+
+// Returns the record at this position in the feed.
+fn Tracker.recall(self, at: Size) -> Record {
+  proved require @has_every_record() and at < @record_count
+
+  claim result == @feed[at]
+
+  if at < @opening.size { return @opening[at].record.value }
+  holder = @questions.first_where(question => question.has_every_record())
+    else panic("a question has the records that came after the opening")
+
+  holder.recall(at)
 }
 
 // Adds a question that has caught up with the feed, and lets it and the rest share their pairs.
@@ -100,7 +117,10 @@ fn Tracker.admit(edit self, take question: Question) {
   if question.pair is some(pair) { @search.adopt(pair) }
   heed(edit question, @search, 0, @feed)
   @questions.push(question)
-  if @search.rejected.size > rejected_before { @update_watches(@opening[@record_count - 1]) }
+  if @search.rejected.size > rejected_before {
+    @update_watches(HashedRecord.new(@recall(@record_count - 1), @options.seed))
+  }
+
   share_pairs(edit @questions, @search, pairs_before, @feed)
 }
 

@@ -145,3 +145,55 @@ test "a new question is too late once a record that it needs is gone" {
     `rejected: kind is a key (records 1 and 2 both have "a"); 4,097 exceptions in 4,098 records`,
   ]
 }
+
+// The sample of `ref` has no room for the one value that it repeats.
+fn long_feed_with_key() -> Finder {
+  var finder = Finder.with_questions(["id", "ref", "kind"], [Rule.key(["id"])])
+  for n in 1..=10_000 {
+    finder.add(["{n}", "{if n == 9000 { 8 } else { n }}", "{n % 7}"])
+  }
+
+  finder
+}
+
+test "a confirmed key has every record, so nothing is too late until that's rejected" {
+  var finder = long_feed_with_key()
+  finder.ask(Rule.key(["kind"]))
+  expect finder.answers()[1]
+    == `rejected: kind is a key (records 1 and 8 both have "1")`
+      + "; 9,993 exceptions in 10,000 records"
+
+  finder.add(["1", "x", "x"])
+  expect finder.ask(Rule.key(["ref"])) fails TooLate { .. }
+}
+
+test "a late question's pair rejects a finding, and the search moves on to larger sets" {
+  var finder = long_feed_with_key()
+  expect finder.verdict(Rule.key(["ref"])) is :unconfirmed(_)
+
+  finder.ask(Rule.key(["ref"]))
+  expect finder.answers()[1]
+    == `rejected: ref is a key (records 8 and 9000 both have "8"); 1 exception in 10,000 records`
+  expect finder.report().keys.map(key => "{key}") == [
+    "confirmed: id is a key (checked 10,000 records)",
+    "unconfirmed: (ref, kind) is a key (checked 4,096 records; missed 1 outside its sample, and "
+      + "records 4097 to 9999, before it was a candidate)",
+  ]
+}
+
+test "a late question's pair rejects an earlier question that had no room for it" {
+  var finder = Finder.with_questions(
+    ["a", "b", "c", "d"],
+    [Rule.key(["a", "b", "c"])],
+    Options { max_set_size: 1 },
+    question_limit: 2,
+  )
+
+  finder.add_lines(["0,0,0,0", "0,0,1,0", "0,1,0,1", "1,0,0,1", "0,1,0,2"])
+  expect finder.report().answers[0] is :unconfirmed(_)
+
+  finder.ask(Rule.dependency(["a", "b"], "d"))
+  expect finder.report().answers.all(answer => {
+    answer is :rejected(found, _) and (found.first.number, found.second.number) == (3, 5)
+  })
+}

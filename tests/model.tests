@@ -391,6 +391,7 @@ test "any questions about a quiet feed" (
 
 fn is_in_time(report: Report, options: Options) -> Bool {
   report.record_count <= options.sample_size
+    or report.answers.any(it => it is :confirmed(found) and found.evidence.repeats == 0)
 }
 
 // Asks a rule before each record and after the last. Half of them are the report's findings.
