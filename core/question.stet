@@ -2,7 +2,7 @@
 // themselves and not by their hashes, so up to its limit it misses nothing.
 
 import bytes
-import ./records { Candidate, Field, Pair, Positive, Record, agree_on, same_in }
+import ./records { Candidate, Field, Group, Pair, Positive, Record, agree_on, same_in }
 import ./tally { Tally, count_is_fewest, count_within }
 import ./watch { Evidence, Missed, Status, supports }
 
@@ -47,6 +47,22 @@ pub fn Question.new(take candidate: Candidate, limit: Positive) -> Question {
   claim result.feed().is_empty() and result.pair is none
 
   Question { tally: Tally.new(candidate, limit) }
+}
+
+// Starts partway through a feed that the candidate holds in, given all the groups of records that
+// share values in its fields. It keeps as many of the first groups as it has room for.
+pub fn Question.of_groups(
+  candidate: Candidate,
+  limit: Positive,
+  groups: [Group],
+  record_count: Size,
+  feed: ProofOnly<List<Record>>,
+) -> Question {
+  kept = groups.first_items(limit)
+  Question {
+    tally: Tally.of_groups(candidate, limit, kept, record_count, feed),
+    firsts: kept.map(group => pack(group.first.value)),
+  }
 }
 
 pub fn Question.candidate(self) -> read Candidate { @tally.candidate }

@@ -32,6 +32,9 @@ pub fn Candidate.rank(self) -> (Size, List<Field>, Int) {
 // Two records, in the order that they went in. Many samples and rejections may share a record.
 pub data Pair { first: Frozen<Record>, second: Frozen<Record> }
 
+// The first record that had some values in a set of fields, and how many have had them.
+pub data Group { first: Frozen<Record>, count: Positive }
+
 pub fn agree_on(a: Record, b: Record, fields: [Field]) -> Bool {
   claim result == same_in(a, b, fields)
 
@@ -191,4 +194,12 @@ pub spec fn Record.is_from(self, feed: [Record]) -> Bool {
 
 pub spec fn Pair.is_from(self, feed: [Record]) -> Bool {
   @first.value.is_from(feed) and @second.value.is_from(feed)
+}
+
+pub spec fn is_member(record: Record, groups: [Group], fields: [Field]) -> Bool {
+  any group in groups { same_in(group.first.value, record, fields) }
+}
+
+pub spec fn members_of(groups: [Group], fields: [Field], feed: [Record]) -> [Record] {
+  feed.filter(record => is_member(record, groups, fields))
 }

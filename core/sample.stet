@@ -4,17 +4,14 @@
 // the sample has been there since it first appeared, and no record that has it was overlooked. A
 // sample of records chosen by chance would seldom hold both halves of a duplicate.
 
-import ./records { Field, Positive, Record, agree_on, same_in }
-
-// The first record that had a value, and how many have had it.
-data Entry { first: Frozen<Record>, count: Positive }
+import ./records { Field, Group, Record, agree_on, same_in }
 
 pub spec data Offer { record: Record, hash: u64 }
 
 pub type Sample {
   pub readonly fields: List<Field>,
   pub readonly capacity: Size,
-  entries: Map<u64, Entry> = Map(),
+  entries: Map<u64, Group> = Map(),
   // The keys of `entries`, with the highest on top.
   hashes: Heap<u64> = Heap(),
   // The lowest hash that has been dropped. Nothing at or above it can come in.
@@ -49,6 +46,9 @@ pub fn Sample.new(take fields: List<Field>, capacity: Size) -> Sample {
 }
 
 pub fn Sample.value_count(self) -> Size { @entries.size }
+
+// Until a value is dropped, these are in the order that they first came.
+pub fn Sample.groups(self) -> List<Group> { @entries.values() }
 
 // Takes in a record, given the hash of its values in this sample's fields. If the sample has an
 // earlier record with the same values, it returns the first of those.
@@ -96,7 +96,7 @@ pub fn Sample.offer(edit self, record: Frozen<Record>, hash: u64) -> Frozen<Reco
     return entry.first
   }
 
-  @entries[hash] = Entry { first: record, count: 1 }
+  @entries[hash] = Group { first: record, count: 1 }
   @hashes.push(hash, is_higher)
   @covered += 1
   if @entries.size > @capacity { @drop_highest() }
@@ -126,7 +126,7 @@ pub spec fn Sample.first_with(self, hash: u64) -> Record? {
 // Whether the sample has this record's values.
 pub spec fn Sample.covers(self, offer: Offer) -> Bool { offer.is_in(@entries, @fields) }
 
-spec fn Offer.is_in(self, entries: Map<u64, Entry>, fields: [Field]) -> Bool {
+spec fn Offer.is_in(self, entries: Map<u64, Group>, fields: [Field]) -> Bool {
   entries.get(@hash) is some(entry) and same_in(entry.first.value, @record, fields)
 }
 

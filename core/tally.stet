@@ -5,7 +5,9 @@
 
 part proofs/tally, proofs/joining
 
-import ./records { Candidate, Field, Positive, Record, Removal, is_numbered, same_in, same_target }
+import ./records {
+  Candidate, Field, Group, Positive, Record, Removal, is_numbered, members_of, same_in, same_target,
+}
 
 // How a record compares with those that were counted before it.
 pub type Sighting =
@@ -54,6 +56,39 @@ pub fn Tally.new(take candidate: Candidate, limit: Positive) -> Tally {
   claim result.candidate == old candidate and result.limit == limit and result.feed.is_empty()
 
   Tally { candidate, limit }
+}
+
+// Starts partway through a feed that the candidate holds in, so that each of these groups is one
+// combination. There has to be room for them, and any other records are left out.
+pub fn Tally.of_groups(
+  candidate: Candidate,
+  limit: Positive,
+  groups: [Group],
+  record_count: Size,
+  feed: ProofOnly<List<Record>>,
+) -> Tally {
+  var most = Map<List<u8>, Size>(), counts = Map<(List<u8>, Text), Size>(), left_out = record_count
+  for group in groups {
+    values = joined(group.first.value, candidate.fields)
+    if candidate.target is :field(field) {
+      counts[(values, group.first.values[field])] = group.count
+    }
+
+    most[values] = group.count
+    left_out -= group.count
+  }
+
+  spec counted = members_of(groups, candidate.fields, feed)
+  Tally {
+    candidate,
+    limit,
+    most,
+    counts,
+    record_count,
+    left_out,
+    feed,
+    counted: proof_only(counted),
+  }
 }
 
 pub fn Tally.combination_count(self) -> Size {

@@ -85,12 +85,26 @@ pub fn Tracker.ask(edit self, candidate: Candidate, limit: Positive) -> ignorabl
   }
 
   if @questions.any(question => question.candidate() == candidate) { return true }
-  if not @has_every_record() { return false }
-
-  var question = Question.new(candidate, limit)
-  for at in 0..@record_count { _ = question.check(Frozen.of(@recall(at))) }
+  question = @caught_up(candidate, limit) else return false
   @admit(question)
   true
+}
+
+// Returns a new question that has taken in the whole feed, if what's still at hand allows that.
+fn Tracker.caught_up(self, candidate: Candidate, limit: Positive) -> Question? {
+  if @has_every_record() {
+    var question = Question.new(candidate, limit)
+    for at in 0..@record_count { _ = question.check(Frozen.of(@recall(at))) }
+    return question
+  }
+
+  // A sample that confirms the candidate has all that a question would have remembered.
+  standing = try @search.standing.get(candidate.fields)
+  if not standing.has(candidate.target) { return none }
+  watch = @watches.first_where(each => each.fields() == candidate.fields)
+    else panic("each standing candidate has a watch")
+
+  Question.of_groups(candidate, limit, try watch.all_groups(), @record_count, @feed)
 }
 
 fn Tracker.has_every_record(self) -> Bool {

@@ -4,7 +4,7 @@
 part proofs/watch
 
 import ./hashing { HashedRecord, same_values_have_one_hash }
-import ./records { Candidate, Field, Pair, Record, Target, differ_on, same_in, same_target }
+import ./records { Candidate, Field, Group, Pair, Record, Target, differ_on, same_in, same_target }
 import ./sample { Offer, Sample }
 
 // The records with these numbers, including both ends.
@@ -127,6 +127,11 @@ pub fn Watch.evidence(self) -> Evidence {
   }
 
   Evidence { status, checked: @sample.covered, repeats: @sample.covered - @sample.value_count() }
+}
+
+// Returns a group for each of the values in its fields, unless it has missed any record.
+pub fn Watch.all_groups(self) -> List<Group>? {
+  if @evidence().status is :confirmed { @sample.groups() } else { none }
 }
 
 pub spec fn Watch.is_from(self, feed: [Record], seed: u64) -> Bool {

@@ -1,6 +1,6 @@
 // Examples of the questions that are asked after records have been added.
 
-import determinants { Finder, Options, Rule, TooLate }
+import determinants { Finder, Options, Positive, Rule, TooLate }
 
 const zip_decides_city = Rule.dependency(["zip"], "city")
 
@@ -196,4 +196,42 @@ test "a late question's pair rejects an earlier question that had no room for it
   expect finder.report().answers.all(answer => {
     answer is :rejected(found, _) and (found.first.number, found.second.number) == (3, 5)
   })
+}
+
+// It has 50 postal codes, with two for each city.
+fn long_feed_of_places(question_limit: Positive) -> Finder {
+  var finder = Finder.with_questions(["id", "zip", "city"], [], question_limit: question_limit)
+  for n in 0..10_000 { finder.add(["{n}", "{n % 50}", "c{n % 25}"]) }
+  finder
+}
+
+test "a confirmed finding can be asked about, however long the feed is" {
+  var finder = long_feed_of_places(50)
+  expect finder.ask(Rule.key(["id"])) fails TooLate { .. }
+  expect finder.ask(Rule.dependency(["city"], "zip")) fails TooLate { .. }
+  expect finder.ask(Rule.dependency(["id", "zip"], "city")) fails TooLate { .. }
+
+  finder.ask(zip_decides_city)
+  expect finder.answers()
+    == ["confirmed: zip decides city (checked 10,000 records, with 9,950 repeats)"]
+}
+
+test "the records from before it was asked count toward its exceptions" {
+  var finder = long_feed_of_places(51)
+  finder.ask(zip_decides_city)
+  for _ in 0..300 { finder.add_lines(["x,3,new"]) }
+  expect finder.answers() == [
+    `rejected: zip decides city (records 4 and 10001 both have "3", but then "c3" and "new")`
+      + "; 200 exceptions in 10,300 records",
+  ]
+}
+
+test "past its limit, it has the combinations that came first" {
+  var finder = long_feed_of_places(4)
+  finder.ask(zip_decides_city)
+  finder.add_lines(["x,3,new"])
+  expect finder.answers() == [
+    `rejected: zip decides city (records 4 and 10001 both have "3", but then "c3" and "new")`
+      + "; at least 1 exception in 10,001 records",
+  ]
 }

@@ -389,8 +389,9 @@ test "any questions about a quiet feed" (
   check_questions(quiet_feed(24, seed), Options { max_set_size, sample_size, seed }, limit)
 }
 
-fn is_in_time(report: Report, options: Options) -> Bool {
+fn is_in_time(rule: Rule, report: Report, options: Options) -> Bool {
   report.record_count <= options.sample_size
+    or report.dependencies.any(it => it.rule == rule and it.evidence.status == :confirmed)
     or report.answers.any(it => it is :confirmed(found) and found.evidence.repeats == 0)
 }
 
@@ -406,7 +407,7 @@ fn check_late_questions(rows: [Row], options: Options, limit: SampleSize) {
     rule = choices[rng.below(choices.size)]
 
     is_new = not rules.has(rule)
-    if is_new and not is_in_time(before, options) {
+    if is_new and not is_in_time(rule, before, options) {
       expect finder.ask(reworded(rule, edit rng)) fails TooLate { .. }
       expect finder.report() == before
     } else {
