@@ -218,7 +218,14 @@ pub fn Finder.ask(edit self, rule: Rule) fails UnknownField | BadQuestion | TooL
   claim @fields == old @fields and @feed() == (old self).feed()
   claim @options() == (old self).options() and @question_limit() == (old self).question_limit()
 
-  if not @tracker.ask(question_about(@fields, rule), @limit) {
+  candidate = question_about(@fields, rule)
+  prove every i, each in @tracker.questions {
+    (each.candidate() == candidate) == rule.is_same_as(@asked[i])
+  } by {
+    sameness_carries_over(@fields, rule, candidate, @asked[i], each.candidate())
+  }
+
+  if not @tracker.ask(candidate, @limit) {
     fail TooLate { rule, sample_size: @tracker.options.sample_size }
   }
 

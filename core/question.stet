@@ -2,7 +2,9 @@
 // themselves and not by their hashes, so up to its limit it misses nothing.
 
 import bytes
-import ./records { Candidate, Field, Group, Pair, Positive, Record, agree_on, same_in }
+import ./records {
+  Candidate, Field, Group, Pair, Positive, Record, agree_on, are_groups_of, is_numbered, same_in,
+}
 import ./tally { Tally, count_is_fewest, count_within }
 import ./watch { Evidence, Missed, Status, supports }
 
@@ -50,7 +52,7 @@ pub fn Question.new(take candidate: Candidate, limit: Positive) -> Question {
 }
 
 // Starts partway through a feed that the candidate holds in, given all the groups of records that
-// share values in its fields. It keeps as many of the first groups as it has room for.
+// share values in its fields.
 pub fn Question.of_groups(
   candidate: Candidate,
   limit: Positive,
@@ -58,10 +60,15 @@ pub fn Question.of_groups(
   record_count: Size,
   feed: ProofOnly<List<Record>>,
 ) -> Question {
-  kept = groups.first_items(limit)
+  proved require groups.size < feed.size and feed.size == record_count and is_numbered(feed)
+  proved require are_groups_of(groups, candidate.fields, feed) and candidate.holds_in(feed)
+
+  claim result.candidate() == candidate and result.limit() == limit and result.feed() == feed
+  claim result.pair is none
+
   Question {
-    tally: Tally.of_groups(candidate, limit, kept, record_count, feed),
-    firsts: kept.map(group => pack(group.first.value)),
+    tally: Tally.of_groups(candidate, limit, groups, record_count, feed),
+    firsts: groups.first_items(limit).map(group => pack(group.first.value)),
   }
 }
 

@@ -203,3 +203,20 @@ pub spec fn is_member(record: Record, groups: [Group], fields: [Field]) -> Bool 
 pub spec fn members_of(groups: [Group], fields: [Field], feed: [Record]) -> [Record] {
   feed.filter(record => is_member(record, groups, fields))
 }
+
+// Whether these are all of the feed's groups, by its values in the fields, and each is there once.
+pub spec fn are_groups_of(groups: [Group], fields: [Field], feed: [Record]) -> Bool {
+  (every record in feed { is_member(record, groups, fields) })
+    and (every group in groups { group.is_of(fields, feed) })
+    and every j in 0..groups.size {
+      every i in 0..j {
+        not same_in(groups[i].first.value, groups[j].first.value, fields)
+      }
+    }
+}
+
+pub spec fn Group.is_of(self, fields: [Field], feed: [Record]) -> Bool {
+  @first.value.is_from(feed)
+    and @first.value.is_first_in(fields, feed)
+    and @count == feed.count(other => same_in(@first.value, other, fields))
+}

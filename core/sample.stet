@@ -4,7 +4,7 @@
 // the sample has been there since it first appeared, and no record that has it was overlooked. A
 // sample of records chosen by chance would seldom hold both halves of a duplicate.
 
-import ./records { Field, Group, Record, agree_on, same_in }
+import ./records { Field, Group, Record, agree_on, are_groups_of, is_member, same_in }
 
 pub spec data Offer { record: Record, hash: u64 }
 
@@ -48,7 +48,11 @@ pub fn Sample.new(take fields: List<Field>, capacity: Size) -> Sample {
 pub fn Sample.value_count(self) -> Size { @entries.size }
 
 // Until a value is dropped, these are in the order that they first came.
-pub fn Sample.groups(self) -> List<Group> { @entries.values() }
+pub fn Sample.groups(self) -> List<Group> {
+  claim @has_groups(result) and result.size == @value_count()
+
+  @entries.values()
+}
 
 // Takes in a record, given the hash of its values in this sample's fields. If the sample has an
 // earlier record with the same values, it returns the first of those.
@@ -121,6 +125,61 @@ fn is_higher(a: u64, b: u64) -> Bool { a > b }
 
 pub spec fn Sample.first_with(self, hash: u64) -> Record? {
   if @entries.get(hash) is some(entry) { entry.first.value } else { none }
+}
+
+pub spec fn Sample.has_groups(self, groups: [Group]) -> Bool { groups == @entries.values() }
+
+// A sample that has left nothing out has all of the feed's groups.
+pub proof fn sample_has_all_groups(sample: Sample, groups: [Group], feed: [Record]) {
+  require sample.has_groups(groups), sample.left_out == 0
+  require sample.offers.size == feed.size,
+    every at, offer in sample.offers { offer.record == feed[at] }
+  require every a in sample.offers {
+    every b in sample.offers {
+      if same_in(a.record, b.record, sample.fields) { a.hash == b.hash }
+    }
+  }
+
+  require every offer in sample.offers {
+    if sample.first_with(offer.hash) is some(first) {
+      first.is_from(feed) and first.number <= offer.record.number
+    }
+  }
+
+  claim are_groups_of(groups, sample.fields, feed)
+
+  prove every offer in sample.offers { sample.covers(offer) }
+  prove every at, record in feed { is_member(record, groups, sample.fields) } by {
+    prove sample.covers(sample.offers[at])
+  }
+
+  prove every hash, group in sample.entries {
+    any offer in sample.offers { offer.repeats(hash, group.first.value, sample.fields) }
+  }
+
+  prove every hash, group in sample.entries {
+    every at, offer in sample.offers {
+      offer.repeats(hash, group.first.value, sample.fields)
+        == same_in(group.first.value, feed[at], sample.fields)
+    }
+  }
+
+  prove every hash, group in sample.entries { group.is_of(sample.fields, feed) } by {
+    counts_agree(
+      sample.offers,
+      offer => offer.repeats(hash, group.first.value, sample.fields),
+      feed,
+      other => same_in(group.first.value, other, sample.fields),
+    )
+  }
+}
+
+proof fn counts_agree<A: Exact, B: Exact>(xs: [A], f: fn(A) -> Bool, ys: [B], g: fn(B) -> Bool) {
+  require xs.size == ys.size, every i in 0..xs.size { f(xs[i]) == g(ys[i]) }
+
+  claim xs.count(f) == ys.count(g)
+
+  if not xs.is_empty() { counts_agree(xs[..xs.size - 1], f, ys[..ys.size - 1], g) }
 }
 
 // Whether the sample has this record's values.

@@ -3,10 +3,11 @@
 // Of the records that share values in the candidate's fields, only those with the commonest target
 // can stay. So a record is one more exception, unless it makes its target commoner than any was.
 
-part proofs/tally, proofs/joining
+part proofs/tally, proofs/joining, proofs/groups
 
 import ./records {
-  Candidate, Field, Group, Positive, Record, Removal, is_numbered, members_of, same_in, same_target,
+  Candidate, Field, Group, Positive, Record, Removal, are_groups_of, is_member, is_numbered,
+  members_of, same_in, same_target,
 }
 
 // How a record compares with those that were counted before it.
@@ -58,8 +59,8 @@ pub fn Tally.new(take candidate: Candidate, limit: Positive) -> Tally {
   Tally { candidate, limit }
 }
 
-// Starts partway through a feed that the candidate holds in, so that each of these groups is one
-// combination. There has to be room for them, and any other records are left out.
+// Starts partway through a feed that the candidate holds in, so that each group is one combination.
+// It keeps as many of the first groups as it has room for.
 pub fn Tally.of_groups(
   candidate: Candidate,
   limit: Positive,
@@ -67,8 +68,24 @@ pub fn Tally.of_groups(
   record_count: Size,
   feed: ProofOnly<List<Record>>,
 ) -> Tally {
+  proved require feed.size == record_count and is_numbered(feed)
+  proved require are_groups_of(groups, candidate.fields, feed) and candidate.holds_in(feed)
+
+  claim result.candidate == candidate and result.limit == limit and result.feed == feed
+  claim result.combination_count() == min(groups.size, limit)
+  claim every group in groups.first_items(limit) { result.counted.has(group.first.value) }
+
   var most = Map<List<u8>, Size>(), counts = Map<(List<u8>, Text), Size>(), left_out = record_count
-  for group in groups {
+  kept = groups.first_items(limit)
+  for at, group in kept {
+    invariant left_out + members_of(groups[..at], candidate.fields, feed).size == record_count
+    invariant most.size == at and counts.size == if candidate.target is :identity { 0 } else { at }
+    invariant has_each_most(most, candidate, members_of(groups[..at], candidate.fields, feed))
+    invariant if candidate.target is :field(field) {
+      has_each_count(counts, candidate, field, members_of(groups[..at], candidate.fields, feed))
+    }
+
+    proof next_group_is_counted(candidate, groups, at, feed)
     values = joined(group.first.value, candidate.fields)
     if candidate.target is :field(field) {
       counts[(values, group.first.values[field])] = group.count
@@ -78,7 +95,17 @@ pub fn Tally.of_groups(
     left_out -= group.count
   }
 
-  spec counted = members_of(groups, candidate.fields, feed)
+  spec counted = members_of(groups[..kept.size], candidate.fields, feed)
+  proof holding_leaves_no_exceptions(candidate, counted)
+  proof groups_are_combinations(candidate, groups, feed, feed.size)
+  prove candidate.combinations_in(feed) == groups.size
+  proof if kept.size < groups.size {
+    prove not is_member(groups[kept.size].first.value, groups[..kept.size], candidate.fields)
+    prove counted.size < feed.size
+  } else {
+    prove counted == feed
+  }
+
   Tally {
     candidate,
     limit,

@@ -7,7 +7,7 @@ import ./hashing { HashedRecord }
 import ./question { Question }
 import ./records { Candidate, Field, Pair, Positive, Record }
 import ./search { Search, search_is_bounded, set_count, what_is_broken_is_rejected }
-import ./watch { Evidence, Watch, evidence_is_true, supports }
+import ./watch { Evidence, Watch, evidence_is_true, groups_are_true, supports }
 
 pub data Options {
   // The most fields in a key, or on the deciding side of a dependency.
@@ -40,7 +40,9 @@ pub type Tracker {
   claim every question in @questions { is_in_step(question, @search, @feed) }
   claim @questions.all_distinct(question => question.candidate())
   claim @opening.size == min(@record_count, @options.sample_size)
-  claim every kept in @opening { kept.is_from(@feed, @options.seed) }
+  claim every at, kept in @opening {
+    kept.is_from(@feed, @options.seed) and kept.record.number == at + 1
+  }
 
 pub fn Tracker.new(field_count: Size, options: Options) -> Tracker {
   claim result.feed.is_empty() and result.is_settled() and result.questions.is_empty()
@@ -92,9 +94,25 @@ pub fn Tracker.ask(edit self, candidate: Candidate, limit: Positive) -> ignorabl
 
 // Returns a new question that has taken in the whole feed, if what's still at hand allows that.
 fn Tracker.caught_up(self, candidate: Candidate, limit: Positive) -> Question? {
+  proved require @is_settled()
+
+  claim if @feed.size <= @options.sample_size { result is not none }
+  claim if result is some(question) {
+    question.candidate() == candidate
+      and question.limit() == limit
+      and question.feed() == @feed
+      and (question.pair is none or @has_every_record())
+  }
+
   if @has_every_record() {
     var question = Question.new(candidate, limit)
-    for at in 0..@record_count { _ = question.check(Frozen.of(@recall(at))) }
+    for at in 0..@record_count {
+      invariant question.candidate() == candidate and question.limit() == limit
+      invariant question.feed() == @feed[..at]
+
+      _ = question.check(Frozen.of(@recall(at)))
+    }
+
     return question
   }
 
@@ -104,7 +122,9 @@ fn Tracker.caught_up(self, candidate: Candidate, limit: Positive) -> Question? {
   watch = @watches.first_where(each => each.fields() == candidate.fields)
     else panic("each standing candidate has a watch")
 
-  Question.of_groups(candidate, limit, try watch.all_groups(), @record_count, @feed)
+  groups = try watch.all_groups()
+  proof groups_are_true(watch, groups, candidate.target, @feed, @options.seed)
+  Question.of_groups(candidate, limit, groups, @record_count, @feed)
 }
 
 fn Tracker.has_every_record(self) -> Bool {
@@ -126,6 +146,14 @@ fn Tracker.recall(self, at: Size) -> Record {
 
 // Adds a question that has caught up with the feed, and lets it and the rest share their pairs.
 fn Tracker.admit(edit self, take question: Question) {
+  proved require @is_settled() and question.feed() == @feed
+  proved require question.pair is none or @has_every_record()
+  proved require every each in @questions { each.candidate() != question.candidate() }
+
+  claim @is_settled() and @feed == old @feed and @options == old @options
+  claim @search.field_count == old @search.field_count
+  claim are_same_questions(@questions, old @questions + [old question])
+
   rejected_before = @search.rejected.size
   pairs_before = @search.pairs.size
   if question.pair is some(pair) { @search.adopt(pair) }

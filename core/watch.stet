@@ -4,8 +4,10 @@
 part proofs/watch
 
 import ./hashing { HashedRecord, same_values_have_one_hash }
-import ./records { Candidate, Field, Group, Pair, Record, Target, differ_on, same_in, same_target }
-import ./sample { Offer, Sample }
+import ./records {
+  Candidate, Field, Group, Pair, Record, Target, are_groups_of, differ_on, same_in, same_target,
+}
+import ./sample { Offer, Sample, sample_has_all_groups }
 
 // The records with these numbers, including both ends.
 pub data Span { first: Size, last: Size }
@@ -43,6 +45,9 @@ pub type Watch {
     if @sample.first_with(hash) is some(first) {
       any each in @seen { each.record.value == first }
     }
+  }
+  claim every offer in @sample.offers {
+    if @sample.first_with(offer.hash) is some(first) { first.number <= offer.record.number }
   }
   claim @sample.value_count() <= @sample.capacity
   claim @sample.offers.size == @seen.size
@@ -131,7 +136,13 @@ pub fn Watch.evidence(self) -> Evidence {
 
 // Returns a group for each of the values in its fields, unless it has missed any record.
 pub fn Watch.all_groups(self) -> List<Group>? {
+  claim if result is some(groups) { @has_all_groups(groups) and groups.size <= @capacity() }
+
   if @evidence().status is :confirmed { @sample.groups() } else { none }
+}
+
+pub spec fn Watch.has_all_groups(self, groups: [Group]) -> Bool {
+  @sample.has_groups(groups) and @sample.left_out == 0 and @unseen is none
 }
 
 pub spec fn Watch.is_from(self, feed: [Record], seed: u64) -> Bool {

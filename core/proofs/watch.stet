@@ -42,6 +42,36 @@ pub proof fn evidence_is_true(
   )
 }
 
+pub proof fn groups_are_true(
+  watch: Watch,
+  groups: [Group],
+  target: Target,
+  feed: [Record],
+  seed: u64,
+) {
+  require watch.has_all_groups(groups), watch.targets.has(target)
+  require watch.is_from(feed, seed), watch.latest == feed.size
+
+  claim are_groups_of(groups, watch.fields(), feed)
+  claim Candidate { fields: watch.fields(), target }.holds_in(feed)
+
+  evidence = Evidence { status: :confirmed, checked: watch.latest, repeats: 0 }
+  evidence_is_true(watch, evidence, target, feed, seed)
+
+  offers = watch.sample.offers
+  prove every i in 0..offers.size {
+    every j in 0..offers.size {
+      if same_in(offers[i].record, offers[j].record, watch.fields()) {
+        offers[i].hash == offers[j].hash
+      }
+    }
+  } by {
+    same_values_have_one_hash(watch.seen[i], watch.seen[j], watch.fields())
+  }
+
+  sample_has_all_groups(watch.sample, groups, feed)
+}
+
 proof fn count_at_most<A: Exact, B: Exact>(xs: [A], f: fn(A) -> Bool, ys: [B], g: fn(B) -> Bool) {
   require xs.size == ys.size,
     every i in 0..xs.size {
