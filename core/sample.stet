@@ -148,7 +148,6 @@ pub proof fn sample_has_all_groups(sample: Sample, groups: [Group], feed: [Recor
 
   claim are_groups_of(groups, sample.fields, feed)
 
-  prove every offer in sample.offers { sample.covers(offer) }
   prove every at, record in feed { is_member(record, groups, sample.fields) } by {
     prove sample.covers(sample.offers[at])
   }

@@ -269,12 +269,7 @@ fn heed(edit question: Question, search: Search, start: Size, feed: ProofOnly<Li
   claim question.has_come_from(old question)
   claim is_in_step(question, search, feed) and has_heeded(question, search.pairs)
 
-  for next in start..search.pairs.size {
-    invariant question.has_come_from(old question) and is_in_step(question, search, feed)
-    invariant has_heeded(question, search.pairs[..next])
-
-    question.consider(search.pairs[next])
-  }
+  for next in start..search.pairs.size { question.consider(search.pairs[next]) }
 }
 
 // Shows a record to a watch, and passes what it finds to the search. It returns whether there was

@@ -12,11 +12,6 @@ proof fn holding_leaves_no_exceptions(candidate: Candidate, records: [Record]) {
     earlier = records[..records.size - 1]
     holding_leaves_no_exceptions(candidate, earlier)
     whole_group_is_alike(candidate, earlier, last)
-    count_same(
-      earlier,
-      other => are_alike(candidate, last, other),
-      other => same_in(last, other, candidate.fields),
-    )
   }
 }
 
@@ -113,12 +108,8 @@ proof fn next_group_is_counted(candidate: Candidate, groups: [Group], at: Int, f
       } else {
         alike_count(candidate, before, record)
       }
-  } by {
-    one_more_group(candidate, groups[..at], group, feed, record)
   }
 
-  prove groups[..at + 1] == groups[..at] + [group]
-  prove not is_member(group.first.value, groups[..at], fields)
   one_more_group(candidate, groups[..at], group, feed, group.first.value)
   none_is_commoner(candidate, before, group.first.value)
 }
@@ -133,7 +124,6 @@ proof fn groups_are_combinations(candidate: Candidate, groups: [Group], feed: [R
   if end > 0 {
     groups_are_combinations(candidate, groups, feed, end - 1)
     last = feed[end - 1]
-    prove feed[..end][..end - 1] == feed[..end - 1]
     prove is_member(last, groups, candidate.fields)
     if groups.find_where(group => same_in(group.first.value, last, candidate.fields)) is some(at) {
       prove (groups[at].first.number < end)
