@@ -1,6 +1,6 @@
 // Wide feeds on which needless work soon runs past a test's limit on steps.
 
-import determinants { Finder, Options, Rule }
+import determinants { Answer, Finder, Options, Rule }
 import random
 
 fn finder_of(width: Size, options: Options = Options {}) -> Finder {
@@ -24,6 +24,16 @@ test "each of 2,415 keys can be asked about" {
   keys = finder.report().keys
   expect keys.size == 2415
   for key in keys { expect finder.verdict(key.rule) == :confirmed(key) }
+}
+
+test "each of 780 keys can be made a question after the records are in" {
+  var finder = finder_of(40)
+  finder.add(List.filled(40, ""))
+  for field in 0..40 { add_twin(edit finder, [field]) }
+
+  keys = finder.report().keys
+  for key in keys { finder.ask(key.rule) }
+  expect keys.size == 780 and finder.report().answers == keys.map(key => Answer.confirmed(key))
 }
 
 // The feed fits in the first sample size and outgrows the second, so all four verdicts come up.
