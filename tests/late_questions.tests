@@ -113,6 +113,14 @@ test "a known pair rejects a late question that had no room for it" {
     == [`rejected: id is a key (records 3 and 4 both have "3"); at least 1 exception in 4 records`]
 }
 
+test "past its limit, a late question's own pair comes before a known one" {
+  var finder = Finder.with_questions(["id"], [], question_limit: 2)
+  finder.add_lines(["1", "2", "3", "3", "1"])
+  finder.ask(Rule.key(["id"]))
+  expect finder.answers()
+    == [`rejected: id is a key (records 1 and 5 both have "1"); at least 1 exception in 5 records`]
+}
+
 test "the keys in an early report can be settled for a long feed" {
   var finder = Finder.new(["id", "ref"])
   for n in 1..=100 { finder.add(["{n}", "{n}"]) }
