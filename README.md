@@ -31,7 +31,7 @@ demo/main.stet does the same for a CSV file with a header row:
 It stops at the first row of the wrong width, prints no report and exits with 1. Its error gives the line that the row starts on, as in `error: a record has 16 values, not 15, on line 150000`. The header, blank lines and line breaks inside quoted values all count.
 
 ## Asking questions
-The search only samples each set of fields, so on a long feed it leaves rules unconfirmed. To settle the ones that you care about, name them when you start. Each is checked from the first record on, whatever `sample_size` and `max_set_size` are:
+The search only samples each set of fields, so on a long feed it leaves rules unconfirmed. To settle the ones that you care about, name them when you start, or [ask them later](#asking-later). Each is checked from the first record on, whatever `sample_size` and `max_set_size` are:
 
 ```stet
 import local/determinants { Finder, Rule }
@@ -63,12 +63,50 @@ The demo takes any number of questions. Names are written as one CSV row, and a 
 
     tmp/demo --key order,line --dependency postal_code,city < demo/orders.csv
 
+## Asking later
+If you don't know what to ask until you've seen a report, look at one early in the feed, and `ask` then:
+
+```stet
+import local/determinants { Finder }
+
+fn main() {
+  var finder = Finder.new(["order", "line", "zip", "city"])
+  finder.add(["1", "1", "10115", "Berlin"])
+  finder.add(["1", "2", "10115", "Berlin"])
+  finder.add(["2", "1", "80331", "Munich"])
+
+  for finding in finder.report().dependencies {
+    if finding.rule.fields == ["zip"] and finding.rule.target == "city" {
+      Console.print("{finding}")
+      finder.ask(finding.rule)
+    }
+  }
+
+  finder.add(["3", "1", "80331", "Muinch"])
+  for answer in finder.report().answers { Console.print("{answer}") }
+}
+```
+```text
+confirmed: zip decides city (checked 3 records, with 1 repeat)
+rejected: zip decides city (records 3 and 4 both have "80331", but then "Munich" and "Muinch"); 1 exception in 4 records
+```
+
+The answer is about the whole feed, and all that's said above holds of it. It has the `question_limit` that the finder started with. To set one with no questions, write `Finder.with_questions(fields, [], question_limit: 5_000_000)`. Asking a question again changes nothing.
+
+**A question can come too late,** since a finder doesn't keep every record. You can ask:
+- **Anything, while there are at most `sample_size` records,** which is 4,096 by default. So take your first report by then, or raise `sample_size`.
+- **Anything, while an answer confirms a key,** or a dependency with no repeats, since that question has a copy of every record. So a true key that's asked early keeps every other question open for up to `question_limit` records.
+- **A confirmed finding in the report, at any time.** Its sample has all that the question needs.
+
+Any other new question fails with `TooLate`, rather than get an answer that skips part of the feed. That changes nothing, so you can go on adding and asking, and `verdict` still says what's known of the rule.
+
 ## Calls
 | Call | What it does |
 |-|-|
 | `Finder.new(fields, options)` | Starts on a feed. It fails if two fields share a name. |
 | `Finder.with_questions(fields, questions, options, question_limit)` | The same, with rules to check in full. It also fails if one names an unknown field, has no fields, or has its target among its fields. |
 | `finder.add(values)` | Takes a record, as one text for each field. It fails if there are more or fewer. Records are numbered from 1. |
+| `finder.ask(rule)` | Adds a question at any point. It fails on one that `with_questions` would refuse, or that comes too late. |
 | `finder.report()` | Returns the `answers`, `keys`, `dependencies` and `rejections` so far. You can go on adding afterward. |
 | `finder.verdict(rule)` | Judges one rule, which needn't have been a question, as `:confirmed`, `:unconfirmed`, `:rejected` or, if the rule is too large to have been tried, `:untested`. It fails on an unknown field. |
 
@@ -86,7 +124,7 @@ A finding's `evidence` has the number of records that it was `checked` against, 
 - **`unsampled`** counts records whose values didn't fit in the sample. The sample keeps the values with the lowest hashes, and checks every record that has one. So a flaw that touches many values is soon found, however far apart its records are, but a lone duplicate is likely to slip by.
 - **`unseen`** is a range of record numbers. A larger set becomes a candidate only when its subsets have failed. It then catches up on the first `sample_size` records, and misses any between those and the one that brought it up.
 
-**An unconfirmed finding may be false.** To settle one rule, ask it as a question. To settle everything, set `sample_size` to at least the number of records. A dependency on one field only needs it to be at least that field's number of distinct values.
+**An unconfirmed finding may be false.** To settle one rule, ask it as a question, at the start or early in the feed. To settle everything, set `sample_size` to at least the number of records. A dependency on one field only needs it to be at least that field's number of distinct values.
 
 ## Reading a rejection
 Two values can differ and still look alike, as when one has a no-break space. So the text of a rejected dependency looks at the first position where the target's two values differ. If either has a character above U+007F there, it names the position and what each has:
@@ -139,7 +177,7 @@ These hold for any feed and options, and even if hashes collide. They're about t
 - No pair of records in a rejection or an answer breaks a finding, or an answer that isn't rejected. Two records from different pairs may still break an unconfirmed one.
 
 **Of the answers:**
-- There's one for each different question, in the order asked, and it's about that very rule.
+- There's one for each different question that was accepted, in the order asked, and it's about that very rule. All that's said here is of the whole feed, whenever the question was asked.
 - Within its limit, a question is never unconfirmed. So it's confirmed if it's true of the feed, and otherwise rejected, by the first record to break it and the earliest that shares its values.
 - Removing fewer records than a count of exceptions never makes the rule hold. Within the limit, removing that many can. A count is marked as a lower bound just when the question is past its limit.
 
@@ -151,14 +189,16 @@ These hold for any feed and options, and even if hashes collide. They're about t
 **Of a finder:**
 - With Q questions and F fields, which make S sets of 1 to `max_set_size`, it keeps at most S samples and S × F rejections. Its samples, its opening records and its pairs hold at most (S + 1) × `sample_size` + 2 × (S × F + Q) records between them. Each question also holds at most 3 × `question_limit` packed records and counts. That counts entries and not bytes, and a field that's added to the code later has to be added to the count.
 - `new` refuses just the headers that repeat a name. `with_questions` refuses just those, and the three kinds of bad question. `add` refuses just the records of the wrong width, and then changes nothing.
-- None of the five calls runs forever.
+- `ask` refuses those three kinds too. It accepts any other question while there are at most `sample_size` records, and always one that was asked before. A question that's refused or was asked before changes nothing.
+- None of the six calls runs forever.
 
 ## What's only tested
 Most of this is tested against a model that keeps every record and tries every pair, on feeds of up to seven fields. Wider feeds are tested by planting a rule in them.
-- That a finding checks as much as it could. The proofs would allow a cautious `:unconfirmed`, so it's only tested that a feed which fits in `sample_size` leaves nothing unconfirmed, that a sample fills up, and that an unseen range ends just before the record that brought its set up.
+- That a finding checks as much as it could. The proofs would allow a cautious `:unconfirmed`, so it's only tested that a feed which fits in `sample_size` leaves nothing unconfirmed, that a sample fills up, and that an unseen range ends just before the record that brought its set up. If a late question brought it up, that's the latest record at the time.
 - No finding follows from another, no rule is listed twice, and none is past `max_set_size`.
 - A verdict's finding is one of the report's findings or answers, and how a tie is broken.
 - That a question and its finding have the same evidence, and the better of the two. That a question past its limit checks all that it has room for, and that a rejected one keeps its pair.
+- Which new questions are accepted after more than `sample_size` records, and that `ask` refuses a bad one with the same message as starting does.
 - The count of repeats, and which values are sampled.
 - The order and wording of a report. That includes that each value can be read back from its text, that no two rules read alike, and that a feed can't put a control character in a report or a failure.
 - That a rejected dependency's text names its values' first difference, just when that's outside ASCII.

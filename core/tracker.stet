@@ -29,6 +29,7 @@ pub type Tracker {
   // In the order that they were asked.
   pub readonly questions: List<Question> = [],
   // The first records. Most candidates fail early, so their successors can catch up on them all.
+  // So can a question that's asked early.
   opening: List<HashedRecord> = [],
   // Every record so far, for the claims to speak of. It takes no memory.
   pub readonly feed: ProofOnly<List<Record>> = proof_only([]),
