@@ -164,32 +164,37 @@ A question costs memory for each combination that it remembers. Until it's rejec
 | Two keys | At the limit | 2.2 s, 359 MB | 5.1 s, 359 MB |
 
 ## What's proved
-These hold for any feed and options, and even if hashes collide. They're about the values that calls return, and not their text. The claims are in determinants.stet, and terms.stet defines their words.
+These hold for any feed and options, and even if hashes collide. They're about the values that calls return, and not their text. They say nothing of a call that panics, or of how long one takes. The claims are in determinants.stet, and terms.stet defines their words.
 
 **Of each report, answer and verdict:**
 - A rejection's two records are the ones that were added under those numbers, and they break its rule. So a rule that's true of the feed is never rejected.
 - A confirmed rule is broken by no two records in the feed, and its `checked` is the number of records added.
-- An unconfirmed finding has checked fewer than that, and its checked, unsampled and unseen records add up to it. With its unseen range taken out of the feed, at least `checked` records are in no pair that breaks the rule. So if none is unsampled, the rule holds outside that range.
-- An unseen range starts just after the first `sample_size` records, and ends before the latest one.
+- An unconfirmed finding has missed at least one record. Its checked, unsampled and unseen records add up to the number added.
+- Its `checked` isn't overstated: leaving out the unseen records, at least that many conflict with no other. So if none is unsampled, the rule holds outside the unseen range.
+- An unseen range starts just after the first `sample_size` records, and ends before the latest record.
 
 **Of each report:**
-- No idea goes missing. Each key of 1 to `max_set_size` fields, and each dependency of another field on such a set, is rejected or follows from a finding.
+- No idea goes missing. Each key of 1 to `max_set_size` fields, and each dependency of another field on such a set, is rejected or follows from a finding, which may be unconfirmed.
 - No pair of records in a rejection or an answer breaks a finding, or an answer that isn't rejected. Two records from different pairs may still break an unconfirmed one.
 
 **Of the answers:**
 - There's one for each different question that was accepted, in the order asked, and it's about that very rule. All that's said here is of the whole feed, whenever the question was asked.
-- Within its limit, a question is never unconfirmed. So it's confirmed if it's true of the feed, and otherwise rejected, by the first record to break it and the earliest that shares its values.
-- Removing fewer records than a count of exceptions never makes the rule hold. Within the limit, removing that many can. A count is marked as a lower bound just when the question is past its limit.
+- Within `question_limit`, a question is confirmed if it's true of the feed, and otherwise rejected. Its pair is then the first record to break it, and the earliest that shares that record's values in the question's fields.
+- Within the limit, a count of exceptions is exactly the fewest records to remove for the rule to hold. Past it, and only then, the count is marked as a lower bound. It's never too high, but may be far too low.
 
 **Of each verdict:**
-- It fails just when the rule names an unknown field, and it's never `:untested` for one of the ideas above.
+- It fails just when the rule names an unknown field, and it's never `:untested` for a key or a dependency that "No idea goes missing" covers.
 - Its rejection is of the rule that was asked about, and its finding implies that rule.
-- It rejects a rule that a pair in the report breaks, and has a finding for one that follows from the report's findings or surviving answers. None of those that imply the rule was checked against more records than the verdict's.
+- It rejects a rule that a pair in the report breaks.
+- If the rule follows from any of the report's findings or surviving answers, the verdict has a finding that was checked against at least as many records as each of those.
 
 **Of a finder:**
-- With Q questions and F fields, which make S sets of 1 to `max_set_size`, it keeps at most S samples and S × F rejections. Its samples, its opening records and its pairs hold at most (S + 1) × `sample_size` + 2 × (S × F + Q) records between them. Each question also holds at most 3 × `question_limit` packed records and counts. That counts entries and not bytes, and a field that's added to the code later has to be added to the count.
-- `new` refuses just the headers that repeat a name. `with_questions` refuses just those, and the three kinds of bad question. `add` refuses just the records of the wrong width, and then changes nothing.
-- `ask` refuses those three kinds too. It accepts any other question while there are at most `sample_size` records, and always one that was asked before. A question that's refused or was asked before changes nothing.
+- What it keeps has a bound that doesn't depend on the feed's length. The bound is on entries and not bytes, and anything new that the code stores has to be added to it. With Q questions, F fields and S sets of 1 to `max_set_size` fields, it keeps at most:
+  - S samples and S × F rejections.
+  - (S + 1) × `sample_size` + 2 × (S × F + Q) records, in its samples, in its pairs and from the start of the feed.
+  - 3 × `question_limit` more records and counts for each question.
+- `new` refuses just the headers that repeat a name. `with_questions` refuses just those and bad questions, which name an unknown field, have no fields, or have their target among their fields. `add` refuses just the records of the wrong width, and then changes nothing.
+- `ask` refuses bad questions too. It accepts any other question while there are at most `sample_size` records, and always one that was asked before. A question that's refused or was asked before changes nothing.
 - None of the six calls runs forever.
 
 ## What's only tested
@@ -203,7 +208,7 @@ Most of this is tested against a model that keeps every record and tries every p
 - The order and wording of a report. That includes that each value can be read back from its text, that no two rules read alike, and that a feed can't put a control character in a report or a failure.
 - That a rejected dependency's text names its values' first difference, just when that's outside ASCII.
 - That the demo hands the finder exactly the rows of its file and the questions in its arguments, and names the line of the first one of the wrong width.
-- That adding records and asking questions stay quick on a wide feed.
-- That no call panics. Indexes and counts are checked at run time, and the proofs say nothing about a call that panics.
+- That adding records and asking questions stay quick on a few wide feeds. Other feeds can take minutes, as REVIEWS.md shows.
+- That no call panics. Indexes and counts are checked at run time.
 
 The memory in bytes, under Cost, was measured by hand.
