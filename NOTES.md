@@ -1,7 +1,7 @@
 # Notes
 
 ## Open questions
-- Is it right to refuse a question that comes too late? The ticket wants a late question answered about the whole feed, and rule 10 wants that answer exact. But rule 6 doesn't let a finder keep every record. So a question is refused if the records that it needs are gone, which can be as soon as there are more than `sample_size` (4,096 by default). The first two of the other rules say when. The other way is to accept it, with an answer that stays unconfirmed or says "at least" for good, and rule 10 would need an exception for that.
+None.
 
 ## What must always hold
 1. Every rejection comes with two records that I really put in, and they disprove it.
@@ -18,6 +18,7 @@
 12. Rules 1 to 8 hold of the answers to my questions too. No pair anywhere in a report disproves a finding or an answer that survives.
 13. Asking a question that's refused, or that was asked before, changes nothing.
 14. A report has one answer for each different question that was accepted, in the order asked.
+15. No two records in a row break a finding, or an answer that isn't rejected. In a row means that their numbers differ by one.
 
 ## Other rules
 - A new question is accepted after the start if the finder still has every record, which is while there are at most `sample_size` or while an answer is confirmed with no repeats, as a confirmed key is. It's also accepted if it's one of the report's confirmed findings. Rules 10 to 12 then hold of the whole feed.

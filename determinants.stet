@@ -279,6 +279,7 @@ pub fn Finder.report(self) -> Report {
     each.evidence.saw_ends(@options().sample_size, @feed().size)
   }
 
+  claim every each in result.survivors() { each.rule.holds_between_neighbors(@fields, @feed()) }
   claim every each in result.keys { each.rule.target is none }
   claim every each in result.dependencies { each.rule.target is not none }
 
@@ -433,6 +434,10 @@ pub fn Finder.verdict(self, rule: Rule) -> Verdict fails UnknownField {
 
   claim if succeeds and result is :confirmed(each) | :unconfirmed(each) {
     rule.follows_from(each.rule) and each.evidence.saw_ends(@options().sample_size, @feed().size)
+  }
+
+  claim if succeeds and result is :confirmed(each) | :unconfirmed(each) {
+    each.rule.holds_between_neighbors(@fields, @feed())
   }
 
   claim if succeeds and @answers_for(rule) { result is not :untested }

@@ -65,6 +65,11 @@ pub spec fn Rule.holds_in(self, names: [Text], feed: [Record]) -> Bool {
   }
 }
 
+// Whether no two records in a row break the rule.
+pub spec fn Rule.holds_between_neighbors(self, names: [Text], feed: [Record]) -> Bool {
+  every at in 1..feed.size { not @is_broken_by(names, feed[at - 1], feed[at]) }
+}
+
 pub spec fn Rejection.is_proved_by(self, names: [Text], feed: [Record]) -> Bool {
   @header.value == names
     and @first.value.is_from(feed)

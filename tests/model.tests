@@ -29,6 +29,14 @@ fn is_true(rule: Rule, rows: [Row]) -> Bool {
   true
 }
 
+fn holds_between_neighbors(rule: Rule, rows: [Row]) -> Bool {
+  for at in 1..rows.size {
+    if breaks(rule, rows[at - 1], rows[at]) { return false }
+  }
+
+  true
+}
+
 fn all_rules(fields: [Text], max_set_size: Int) -> List<Rule> {
   var sets: List<List<Text>> = [[]], rules = List<Rule>()
   for name in fields { sets = sets + sets.map(set => set + [name]) }
@@ -109,7 +117,7 @@ fn check_report(report: Report, rows: [Row], options: Options) {
 
     expect rules.has(finding.rule)
     expect findings.count(other => implies(other.rule, finding.rule)) == 1
-    expect not is_disproved(finding.rule, report)
+    expect not is_disproved(finding.rule, report) and holds_between_neighbors(finding.rule, rows)
     if rows.size <= options.sample_size { expect finding.evidence.status == :confirmed }
   }
 
@@ -287,7 +295,7 @@ fn own_evidence(rule: Rule, rows: [Row], limit: Int) -> Evidence {
 }
 
 fn check_survivor(found: Finding, report: Report, rows: [Row], options: Options, limit: Int) {
-  expect not is_disproved(found.rule, report)
+  expect not is_disproved(found.rule, report) and holds_between_neighbors(found.rule, rows)
   listed = (report.keys + report.dependencies).first_where(it => it.rule == found.rule)
   if listed is some(finding) { expect finding == found }
 
