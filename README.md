@@ -55,7 +55,7 @@ An `Answer` is `:confirmed(finding)`, `:unconfirmed(finding)` or `:rejected(reje
 
 A question remembers at most `question_limit` different combinations of values in its fields and target. That's 1,000,000 unless you pass another, as in `Finder.with_questions(fields, questions, question_limit: 5_000_000)`.
 - **Up to and including the limit,** the answer is exact. A rejection's pair is the first record to break the rule, with the earliest one that shares its values in the question's fields.
-- **Past it,** the question goes on with the combinations that came first, so it can miss a flaw that only touches later ones. A survivor says what it missed. A rejection has `exceptions.is_lower_bound` set, and reads `; at least 2 exceptions in 1,200,000 records`.
+- **Past it,** the question goes on with the combinations that came first, so it can miss a flaw that only touches later ones, unless [two records in a row](#two-records-in-a-row) show it. A survivor says what it missed. A rejection has `exceptions.is_lower_bound` set, and reads `; at least 2 exceptions in 1,200,000 records`.
 
 Questions and the search share their pairs, so any pair in a report rejects each finding and question that it breaks. A question that's also a finding has the same evidence in both places, whichever was checked against more records. Verdicts draw on the answers too, even above `max_set_size`.
 
@@ -121,10 +121,15 @@ A report lists only the smallest findings. If `order` is a key, it doesn't add t
 ## Reading the evidence
 A finding's `evidence` has the number of records that it was `checked` against, and how many of those were `repeats` of an earlier one's values. Only a repeat tests a dependency, so one with few repeats may hold by chance. Its `status` is `:confirmed` if it was checked against every record. Otherwise it's `:unconfirmed`, with what it missed:
 
-- **`unsampled`** counts records whose values didn't fit in the sample. The sample keeps the values with the lowest hashes, and checks every record that has one. So a flaw that touches many values is soon found, however far apart its records are, but a lone duplicate is likely to slip by.
+- **`unsampled`** counts records whose values didn't fit in the sample. The sample keeps the values with the lowest hashes, and checks every record that has one. So a flaw that touches many values is soon found, however far apart its records are, but one that touches a single value is likely to slip by.
 - **`unseen`** is a range of record numbers. A larger set becomes a candidate only when its subsets have failed. It then catches up on the first `sample_size` records, and misses any between those and the one that brought it up.
 
 **An unconfirmed finding may be false.** To settle one rule, ask it as a question, at the start or early in the feed. To settle everything, set `sample_size` to at least the number of records. A dependency on one field only needs it to be at least that field's number of distinct values.
+
+### Two records in a row
+Each record is also compared with the one before it, so two records in a row never break a finding or a surviving answer. That catches a record that's sent twice, or a source that starts sending a blank id. It's so whatever the sample size, seed and question limit, for questions above `max_set_size`, and for late ones. In a row means that their numbers differ by one, so a refused record doesn't come between them. Such a pair is shared as any other is, and the comparison adds nothing to `checked`.
+
+**A value that's never in two records in a row can still slip by, however often it repeats.** If every other id is blank, and the sample has no room for that value, `id is a key` survives as unconfirmed.
 
 ## Reading a rejection
 Two values can differ and still look alike, as when one has a no-break space. So the text of a rejected dependency looks at the first position where the target's two values differ. If either has a character above U+007F there, it names the position and what each has:

@@ -135,17 +135,19 @@ pub fn Question.recall(self, at: Size) -> Record {
   unpack(@firsts[at])
 }
 
-// Takes a pair that was found elsewhere. Past its limit, a question may have missed it.
-pub fn Question.consider(edit self, pair: Pair) {
+// Takes a pair that was found elsewhere. Past its limit, a question may have missed it. It returns
+// whether that's the pair to reject the candidate.
+pub fn Question.consider(edit self, pair: Pair) -> ignorable Bool {
   proved require pair.is_from(@feed())
 
   claim @has_come_from(old self) and @feed() == (old self).feed()
-  claim @pair == if old @pair is none and pair.breaks(@candidate()) { pair } else { old @pair }
+  claim result == (old @pair is none and pair.breaks(@candidate()))
+  claim @pair == if result { pair } else { old @pair }
 
-  if @pair is none and pair.disproves(@candidate()) {
-    @pair = pair
-    @firsts = []
-  }
+  if @pair is not none or not pair.disproves(@candidate()) { return false }
+  @pair = pair
+  @firsts = []
+  true
 }
 
 // Returns the evidence for a candidate that hasn't been rejected.

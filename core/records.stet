@@ -126,6 +126,11 @@ pub spec fn Candidate.holds_in(self, feed: [Record]) -> Bool {
   }
 }
 
+// Whether no two records in a row break the candidate.
+pub spec fn Candidate.holds_between_neighbors(self, feed: [Record]) -> Bool {
+  every at in 1..feed.size { not @is_broken_by(feed[at - 1], feed[at]) }
+}
+
 // Whether no record in the feed breaks the candidate together with this one.
 pub spec fn Candidate.holds_for(self, record: Record, feed: [Record]) -> Bool {
   every other in feed { not @is_broken_by(record, other) }

@@ -4,6 +4,7 @@
 part proofs/tracker
 
 import ./hashing { HashedRecord }
+import ./neighbors { Neighbors }
 import ./question { Question }
 import ./records { Candidate, Field, Pair, Positive, Record }
 import ./search { Search, search_is_bounded, set_count, what_is_broken_is_rejected }
@@ -31,6 +32,8 @@ pub type Tracker {
   // The first records. Most candidates fail early, so their successors can catch up on them all.
   // So can a question that's asked early.
   opening: List<HashedRecord> = [],
+  // The last record, to compare the next one with.
+  latest: Frozen<Record>? = none,
   // Every record so far, for the claims to speak of. It takes no memory.
   pub readonly feed: ProofOnly<List<Record>> = proof_only([]),
 }
@@ -114,6 +117,14 @@ fn Tracker.caught_up(self, candidate: Candidate, limit: Positive) -> Question? {
       _ = question.check(Frozen.of(@recall(at)))
     }
 
+    // Past its limit it may have missed a pair. One that's known already is left to `admit`.
+    if question.pair is none
+        and question.evidence().status is :unconfirmed(_)
+        and @search.counterexample(candidate) is none
+        and @first_neighbors_against(candidate) is some(pair) {
+      question.consider(pair)
+    }
+
     return question
   }
 
@@ -126,6 +137,24 @@ fn Tracker.caught_up(self, candidate: Candidate, limit: Positive) -> Question? {
   groups = try watch.all_groups()
   proof groups_are_true(watch, groups, candidate.target, @feed, @options.seed)
   Question.of_groups(candidate, limit, groups, @record_count, @feed)
+}
+
+// Returns the first two records in a row that disprove the candidate.
+fn Tracker.first_neighbors_against(self, candidate: Candidate) -> Pair? {
+  proved require @has_every_record()
+
+  claim if result is some(pair) {
+    pair.is_from(@feed) and pair.breaks(candidate)
+  } else {
+    candidate.holds_between_neighbors(@feed)
+  }
+
+  for at in 1..@record_count {
+    pair = Pair { first: Frozen.of(@recall(at - 1)), second: Frozen.of(@recall(at)) }
+    if pair.disproves(candidate) { return pair }
+  }
+
+  none
 }
 
 fn Tracker.has_every_record(self) -> Bool {
@@ -203,7 +232,27 @@ pub fn Tracker.add(edit self, take values: List<Text>) {
 
   if @search.rejected.size > rejected_before { @update_watches(newest) }
 
-  // This comes last, so that a question which can find its own pair has that one.
+  // This comes late, so that a question which can find its own pair has that one.
+  share_pairs(edit @questions, @search, pairs_before, @feed)
+  if replace(edit @latest, newest.record) is some(previous) { @compare(previous, newest) }
+}
+
+// Rejects whatever two records in a row disprove, though no sample or question had room for them.
+fn Tracker.compare(edit self, previous: Frozen<Record>, newest: HashedRecord) {
+  rejected_before = @search.rejected.size
+  pair = Pair { first: previous, second: newest.record }
+  neighbors = Neighbors.new(pair)
+  if @watches.any(watch => watch.is_broken_by(neighbors)) {
+    @search.refute(pair)
+    for edit watch in @watches { watch.consider(pair) }
+  }
+
+  pairs_before = @search.pairs.size
+  for edit question in @questions {
+    if question.consider(pair) { @search.adopt(pair) }
+  }
+
+  if @search.rejected.size > rejected_before { @update_watches(newest) }
   share_pairs(edit @questions, @search, pairs_before, @feed)
 }
 

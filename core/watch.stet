@@ -4,8 +4,10 @@
 part proofs/watch
 
 import ./hashing { HashedRecord, same_values_have_one_hash }
+import ./neighbors { Neighbors, TargetSet }
 import ./records {
-  Candidate, Field, Group, Pair, Record, Target, are_groups_of, differ_on, same_in, same_target,
+  Candidate, Field, Group, Pair, Record, Target, agree_on, are_groups_of, differ_on, same_in,
+  same_target,
 }
 import ./sample { Offer, Sample, sample_has_all_groups }
 
@@ -35,6 +37,7 @@ pub type Watch {
   sample: Sample,
   // The targets that this watch has seen nothing against.
   pub readonly targets: List<Target>,
+  target_set: TargetSet,
   // The number of the last record that was checked or skipped.
   pub readonly latest: Size = 0,
   pub readonly unseen: Span? = none,
@@ -49,6 +52,7 @@ pub type Watch {
   claim every offer in @sample.offers {
     if @sample.first_with(offer.hash) is some(first) { first.number <= offer.record.number }
   }
+  claim every target in @targets { @target_set.has(target) }
   claim @sample.value_count() <= @sample.capacity
   claim @sample.offers.size == @seen.size
   claim every at, each in @seen {
@@ -73,7 +77,7 @@ pub fn Watch.new(take fields: List<Field>, take targets: List<Target>, capacity:
   claim result.fields() == old fields and result.targets == old targets
   claim result.capacity() == capacity
 
-  Watch { sample: Sample.new(fields, capacity), targets }
+  Watch { sample: Sample.new(fields, capacity), target_set: TargetSet.of(targets), targets }
 }
 
 pub fn Watch.fields(self) -> [Field] { @sample.fields }
@@ -98,8 +102,31 @@ pub fn Watch.check(edit self, next: HashedRecord) -> Pair? {
   @seen = proof_only(@seen + [next])
   earlier = try @sample.offer(next.record, next.hash(@sample.fields))
   if not @targets.any(target => differ_on(earlier.value, next.record.value, target)) { return none }
-  @targets.retain(target => not differ_on(earlier.value, next.record.value, target))
-  Pair { first: earlier, second: next.record }
+  pair = Pair { first: earlier, second: next.record }
+  @consider(pair)
+  pair
+}
+
+// Whether two records in a row disprove any of the targets, even if the sample has neither.
+pub fn Watch.is_broken_by(self, neighbors: Neighbors) -> Bool {
+  claim every target in @targets {
+    if neighbors.pair.breaks(Candidate { fields: @fields(), target }) { result }
+  }
+
+  neighbors.disprove_any(@fields(), @target_set)
+}
+
+// Drops the targets that the pair disproves.
+pub fn Watch.consider(edit self, pair: Pair) {
+  claim identical(self, Watch { ..old self, targets: @targets, target_set: @target_set })
+  claim @targets.size <= old @targets.size and every target: Target {
+    @targets.has(target)
+      == ((old @targets).has(target) and not pair.breaks(Candidate { fields: @fields(), target }))
+  }
+
+  if not agree_on(pair.first.value, pair.second.value, @fields()) { return }
+  @targets.retain(target => not differ_on(pair.first.value, pair.second.value, target))
+  @target_set = TargetSet.of(@targets)
 }
 
 // Gives up on the records that come before this number and haven't been checked.

@@ -5,7 +5,9 @@ import determinants { Finder, Options, Rule }
 
 fn catches_blanks(seed: u64) -> Bool {
   var finder = Finder.new(["id", "x"], Options { seed })
-  for n in 1..=150_000 { finder.add([if n <= 100_000 { "{n}" } else { "" }, "a"]) }
+  for n in 1..=150_000 {
+    finder.add([if n <= 100_000 { "{n}" } else { "" }, "a"])
+  }
 
   lines = "{finder.report()}".lines().map(line => copy line.trim())
   is_right = lines.has("Keys: none")
