@@ -32,3 +32,23 @@ test "100,000 orders are joined to 1,000 items" {
     it => it.evidence.status == :confirmed and it.evidence.repeats == 99_000
   )
 }
+
+// Each of these is a way for records to repeat only in part, or only for a while.
+type Twist = sorted_by_item | with_quantity | with_changes | larger_than_sample
+
+test "that's so whatever else is true of the feed" {
+  twist = each(Twist.all)
+  options = Options { sample_size: if twist == :larger_than_sample { 900 } else { 4096 } }
+  var finder = finder_of(attribute_count + 3, options), rng = random.new(1)
+  var items = List.filled_by(1000, item_row)
+  for order in 0..100_000 {
+    item = if twist == :sorted_by_item { order / 100 } else { rng.below(1000) }
+    quantity = if twist == :with_quantity { rng.below(9) } else { 1 }
+    if twist == :with_changes and order % 20_000 == 19_999 { items[item][order / 20_000 + 1] = "" }
+    finder.add(["{order}", "{quantity}"] + items[item])
+  }
+
+  // The last two attributes never change.
+  expect finder.verdict(Rule.dependency(["f49", "f50"], "f2")) is :confirmed(it) | :unconfirmed(it)
+    and it.evidence.checked - it.evidence.repeats == min(1000, options.sample_size)
+}
