@@ -14,9 +14,15 @@ pub type HashedRecord {
 pub fn HashedRecord.new(take record: Record, seed: u64) -> HashedRecord {
   claim result.record.value == old record and result.seed == seed
 
+  HashedRecord.of(Frozen.of(record), seed)
+}
+
+pub fn HashedRecord.of(take record: Frozen<Record>, seed: u64) -> HashedRecord {
+  claim result.record == old record and result.seed == seed
+
   hashes =
     List.filled_by(record.values.size, field => hash_value(seed, field, record.values[field]))
-  HashedRecord { record: Frozen.of(record), seed: proof_only(seed), hashes }
+  HashedRecord { record, seed: proof_only(seed), hashes }
 }
 
 // The position is hashed too, or two fields with the same value would cancel out in `hash`.

@@ -109,6 +109,27 @@ pub fn Sample.offer(edit self, record: Frozen<Record>, hash: u64) -> Frozen<Reco
   none
 }
 
+// Takes in a record with the same values as an earlier one, which is its twin, without looking it
+// up. It's taken to be covered until `count_repeats` says otherwise.
+pub fn Sample.pass(edit self) { @covered += 1 }
+
+// Counts all the records that were passed with this twin.
+pub fn Sample.count_repeats(edit self, twin: Record, hash: u64, count: Size) {
+  if is_below(hash, @cutoff)
+      and edit @entries.get(hash) is some(entry)
+      and agree_on(entry.first.value, twin, @fields) {
+    entry.count += count
+  } else {
+    @covered -= count
+    @left_out += count
+  }
+}
+
+// Returns the record that the sample has under this hash.
+pub fn Sample.first(self, hash: u64) -> Frozen<Record>? {
+  if is_below(hash, @cutoff) { @entries.get(hash)?.first } else { none }
+}
+
 fn Sample.drop_highest(edit self) {
   claim @entries.size == old @entries.size - 1
   claim @fields == old @fields and @capacity == old @capacity and @offers == old @offers
@@ -142,6 +163,6 @@ spec fn Offer.repeats(self, hash: u64, first: Record, fields: [Field]) -> Bool {
   @hash == hash and same_in(first, @record, fields)
 }
 
-spec fn is_below(hash: u64, cutoff: u64?) -> Bool {
+fn is_below(hash: u64, cutoff: u64?) -> Bool {
   if cutoff is some(limit) { hash < limit } else { true }
 }

@@ -8,6 +8,7 @@ import ./neighbors { Neighbors }
 import ./question { Question }
 import ./records { Candidate, Field, Pair, Positive, Record }
 import ./search { Search, search_is_bounded, set_count, what_is_broken_is_rejected }
+import ./teams { Teams }
 import ./watch { Evidence, Watch, evidence_is_true, groups_are_true, supports }
 
 pub data Options {
@@ -27,6 +28,7 @@ pub type Tracker {
   pub readonly record_count: Size = 0,
   pub readonly search: Search,
   watches: List<Watch>,
+  teams: Teams = Teams.new(),
   // In the order that they were asked.
   pub readonly questions: List<Question> = [],
   // The first records. Most candidates fail early, so their successors can catch up on them all.
@@ -131,10 +133,11 @@ fn Tracker.caught_up(self, candidate: Candidate, limit: Positive) -> Question? {
   // A sample that confirms the candidate has all that a question would have remembered.
   standing = try @search.standing.get(candidate.fields)
   if not standing.has(candidate.target) { return none }
-  watch = @watches.first_where(each => each.fields() == candidate.fields)
+  at = @watches.find_where(each => each.fields() == candidate.fields)
     else panic("each standing candidate has a watch")
 
-  groups = try watch.all_groups()
+  watch = @watches[at]
+  groups = try watch.all_groups(@teams.repeats_for(at))
   proof groups_are_true(watch, groups, candidate.target, @feed, @options.seed)
   Question.of_groups(candidate, limit, groups, @record_count, @feed)
 }
@@ -216,6 +219,9 @@ pub fn Tracker.add(edit self, take values: List<Text>) {
   pairs_before = @search.pairs.size
   show_questions(edit @questions, edit @search, newest.record, @feed)
 
+  @teams.pass(edit @watches, newest, @options.sample_size, @options.seed)
+
+  var has_found_pair = false
   spec asked = @search
   for at, edit watch in @watches {
     invariant @search.is_from(@feed) and @search.is_complete() and @search.has_come_from(asked)
@@ -227,9 +233,13 @@ pub fn Tracker.add(edit self, take values: List<Text>) {
         and each.latest == @record_count - Int(i >= at)
     }
 
-    show(edit watch, edit @search, newest, @feed)
+    if watch.latest < @record_count and show(edit watch, edit @search, newest, @feed) {
+      has_found_pair = true
+    }
   }
 
+  // A watch that drops a target has a new scope, and so belongs in another team.
+  if has_found_pair { @teams.disband(edit @watches) }
   if @search.rejected.size > rejected_before { @update_watches(newest) }
 
   // This comes late, so that a question which can find its own pair has that one.
@@ -243,6 +253,7 @@ fn Tracker.compare(edit self, previous: Frozen<Record>, newest: HashedRecord) {
   pair = Pair { first: previous, second: newest.record }
   neighbors = Neighbors.new(pair)
   if @watches.any(watch => watch.is_broken_by(neighbors)) {
+    @teams.disband(edit @watches)
     @search.refute(pair)
     for edit watch in @watches { watch.consider(pair) }
   }
@@ -347,6 +358,8 @@ fn Tracker.update_watches(edit self, newest: HashedRecord) {
   proved require newest.is_from(@feed, @options.seed) and newest.record.number == @record_count
 
   claim @has_right_watches() and @has_come_from(old self)
+
+  @teams.disband(edit @watches)
 
   // A new watch may reject more candidates as it catches up, and their successors need watches too.
   loop {
@@ -536,7 +549,7 @@ pub fn Tracker.survivors_among(self, fields: [Field]) -> List<Survivor> {
 
     if not watch.fields().all(field => fields.has(field)) { continue }
     standing = @search.standing[watch.fields()]
-    evidence = watch.evidence()
+    evidence = watch.evidence(@teams.repeats_for(done))
     spec before = found
     for at, target in watch.targets {
       invariant before.is_prefix_of(found)

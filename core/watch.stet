@@ -9,6 +9,7 @@ import ./records {
   Candidate, Field, Group, Pair, Record, Target, agree_on, are_groups_of, differ_on, same_in,
   same_target,
 }
+import ./repeats { Repeats }
 import ./sample { Offer, Sample, sample_has_all_groups }
 
 // The records with these numbers, including both ends.
@@ -32,6 +33,10 @@ pub data Evidence {
   // repeat puts a dependency to the test, so one with few of them may hold by chance.
   repeats: Size,
 }
+
+// What a watch looks at: its own fields and those that they might decide, in rising order, in all
+// the records but the unseen ones.
+pub data Scope { fields: List<Field>, unseen: Span? }
 
 pub type Watch {
   sample: Sample,
@@ -107,6 +112,43 @@ pub fn Watch.check(edit self, next: HashedRecord) -> Pair? {
   pair
 }
 
+// Returns none if the fields might be a key, since then no record can be passed over.
+pub fn Watch.scope(self) -> Scope? {
+  var fields = copy @fields()
+  for target in @targets {
+    :field(field) = target else return none
+    fields.push(field)
+  }
+
+  Scope { fields: fields.sorted(), unseen: @unseen }
+}
+
+// Returns the record in the sample that has this one's hash.
+pub fn Watch.first_like(self, record: HashedRecord) -> Frozen<Record>? {
+  @sample.first(record.hash(@sample.fields))
+}
+
+// Passes over the next record, given that it has seen a twin with the same values in its scope.
+pub fn Watch.pass(edit self, next: HashedRecord) {
+  require next.record.number == @latest + 1
+
+  @latest += 1
+  @sample.pass()
+}
+
+// Counts the records that it has passed over.
+pub fn Watch.count(edit self, repeats: Repeats) {
+  for _, repeat in repeats.counts {
+    @sample.count_repeats(repeat.twin.record.value, repeat.twin.hash(@sample.fields), repeat.count)
+  }
+}
+
+fn Watch.counted(self, repeats: Repeats) -> Watch {
+  var counted = copy self
+  counted.count(repeats)
+  counted
+}
+
 // Whether two records in a row disprove any of the targets, even if the sample has neither.
 pub fn Watch.is_broken_by(self, neighbors: Neighbors) -> Bool {
   claim every target in @targets {
@@ -148,8 +190,17 @@ pub fn Watch.skip_to(edit self, number: Size) {
   @latest = number - 1
 }
 
-// Returns the evidence for each target that's left.
-pub fn Watch.evidence(self) -> Evidence {
+// Returns the evidence for each target that's left, given any records that it has yet to count.
+pub fn Watch.evidence(self, repeats: read Repeats? = none) -> Evidence {
+  // If the sample has every value, then it covers those records too.
+  if repeats is some(it) and @sample.left_out > 0 {
+    @counted(it).counted_evidence()
+  } else {
+    @counted_evidence()
+  }
+}
+
+fn Watch.counted_evidence(self) -> Evidence {
   claim @has_evidence(result)
 
   status: Status = if @sample.left_out == 0 and @unseen is none {
@@ -162,10 +213,11 @@ pub fn Watch.evidence(self) -> Evidence {
 }
 
 // Returns a group for each of the values in its fields, unless it has missed any record.
-pub fn Watch.all_groups(self) -> List<Group>? {
+pub fn Watch.all_groups(self, repeats: read Repeats?) -> List<Group>? {
   claim if result is some(groups) { @has_all_groups(groups) and groups.size <= @capacity() }
 
-  if @evidence().status is :confirmed { @sample.groups() } else { none }
+  if @sample.left_out > 0 or @unseen is not none { return none }
+  if repeats is some(it) { @counted(it).sample.groups() } else { @sample.groups() }
 }
 
 pub spec fn Watch.has_all_groups(self, groups: [Group]) -> Bool {

@@ -41,6 +41,7 @@ test "that's so whatever else is true of the feed" {
   options = Options { sample_size: if twist == :larger_than_sample { 900 } else { 4096 } }
   var finder = finder_of(attribute_count + 3, options), rng = random.new(1)
   var items = List.filled_by(1000, item_row)
+  rng.shuffle(edit items)
   for order in 0..100_000 {
     item = if twist == :sorted_by_item { order / 100 } else { rng.below(1000) }
     quantity = if twist == :with_quantity { rng.below(9) } else { 1 }

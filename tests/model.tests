@@ -450,3 +450,38 @@ test "any late questions about a quiet feed" (
 ) {
   check_late_questions(quiet_feed(24, seed), Options { max_set_size, sample_size, seed }, limit)
 }
+
+// An order number, an item, and five attributes of which any two decide the item. That's enough
+// sets of fields to form a team. Now and then an attribute is wrong.
+fn joined_feed(length: Size, edit rng: random.Rng) -> List<Row> {
+  item_count = 6 + rng.below(10)
+  List.filled_by(length, order => {
+    item = rng.below(item_count)
+    var numbers = [order, item] + List.filled_by(5, at => (item + at * (item / 5)) % 5)
+    if rng.below(100) == 0 { numbers[2 + rng.below(5)] = rng.below(5) }
+    numbers.map(number => "{number}")
+  })
+}
+
+type TableSampleSize = Int where 1 <= it <= 40
+
+test "a joined table, and late questions about it" (sample_size: TableSampleSize, seed: u64) {
+  options = Options { sample_size, seed }
+  var rng = random.new(seed), finder = Finder.new(names, options)
+  var rows = joined_feed(120, edit rng)
+  for row in rows { finder.add(row) }
+  report = finder.report()
+  check_report(report, rows, options)
+
+  // The exceptions that come later depend on how many records had each value before.
+  confirmed = report.dependencies.filter(it => it.evidence.status == :confirmed).map(it => it.rule)
+  rules = copy confirmed.last_items(3)
+  for rule in rules { finder.ask(rule) }
+  for _ in 0..20 {
+    rows.push(copy rows[0][..5] + ["x", "x"])
+    rows.push(copy rows[0][..2] + ["x", "x", "x"] + rows[0][5..])
+  }
+
+  for row in rows[120..] { finder.add(row) }
+  check_answers(finder.report(), rules, rows, options, 1_000_000)
+}
