@@ -1,0 +1,32 @@
+// Feeds whose fields come into use one by one. Each that does brings up every set of two others
+// again, and showing each of those the whole opening would run past a test's limit on steps.
+
+import determinants { Finder, Options }
+import random
+
+const width = 100
+
+fn finder_of(options: Options = Options {}) -> Finder {
+  Finder.new(List.filled_by(width, field => "f{field}"), options)
+}
+
+// Whether each key and dependency, of one field or two, has been rejected.
+fn rejects_everything(finder: Finder) -> Bool {
+  report = finder.report()
+  report.keys.is_empty()
+    and report.dependencies.is_empty()
+    and report.rejections.size == width * width + width * (width - 1) / 2 * (width - 1)
+}
+
+test "a feed gains a field every 1,000 records" {
+  var finder = finder_of(), rng = random.new(1)
+  is_oldest_first = each(false, true)
+  for at in 0..51_000 {
+    age = if is_oldest_first { at } else { 50_999 - at }
+    finder.add(List.filled_by(width, field => {
+      if age >= (field - width / 2) * 1000 { "{rng.below(30)}" } else { "" }
+    }))
+  }
+
+  expect rejects_everything(finder)
+}
