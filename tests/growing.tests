@@ -30,3 +30,26 @@ test "a feed gains a field every 1,000 records" {
 
   expect rejects_everything(finder)
 }
+
+// How a field that has had one value all along comes to have another.
+type Change = comes_into_use | leaves_its_default | is_flagged_once
+
+test "that's so however its fields change, in any order and at any pace" {
+  change = each(Change.all)
+  var finder = finder_of(Options { sample_size: each(4096, 20_000) }), rng = random.new(1)
+
+  // Half of the fields are in use from the start, and the rest change after the first 5,000
+  // records.
+  var starts = List.filled_by(width, at => if at % 2 == 0 { 0 } else { 5000 + rng.below(10_000) })
+  rng.shuffle(edit starts)
+  for at in 0..20_000 {
+    finder.add(starts.map(start => match change {
+      :is_flagged_once if start > 0 => "{at == start}"
+      :leaves_its_default if at < start => "0"
+      :comes_into_use if at < start => ""
+      else => "{rng.below(20)}"
+    }))
+  }
+
+  expect rejects_everything(finder)
+}
