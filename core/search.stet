@@ -5,6 +5,7 @@
 
 part proofs/search, proofs/counting
 
+import ./comparison { Comparison }
 import ./records {
   Candidate, Field, Pair, Positive, Record, Target, agree_on, differ_on, is_rising, is_small_set,
   is_target_of, targets_of,
@@ -66,8 +67,19 @@ pub fn Search.possible_targets(self, fields: [Field]) -> List<Target> {
     }
   }
 
-  targets_of(fields, @field_count)
-    .filter(target => not @rejected.has(Candidate { fields: copy fields, target }))
+  // On a wide feed, this takes far fewer lookups than asking whether each target is rejected.
+  var targets = Set<Target>()
+  for subset in subsets_of(fields) {
+    if @standing.get(subset) is some(standing) { targets.extend(standing) }
+  }
+
+  targets_of(fields, @field_count).filter(target => targets.has(target))
+}
+
+fn subsets_of(fields: [Field]) -> List<List<Field>> {
+  var subsets: List<List<Field>> = [[]]
+  for field in fields { subsets += subsets.map(subset => subset + [field]) }
+  subsets
 }
 
 // Returns a pair that has already been found and that disproves the candidate.
@@ -83,7 +95,6 @@ pub fn Search.counterexample(self, candidate: Candidate) -> Pair? {
   rarest = candidate.fields.min_by(field => @agreeing[field].size)
     else return try @pairs.last_where(pair => pair.disproves(candidate))
 
-  // A new candidate most often falls to the pair that has just brought down its subset.
   @pairs[try @agreeing[rarest].last_where(at => @pairs[at].disproves(candidate))]
 }
 
@@ -184,8 +195,8 @@ fn Search.reject(
     prove not successors[..at].has(larger)
       and not @stands(larger)
       and not is_waiting(larger, failed)
-    if @counterexample(larger) is some(known) {
-      failed.push((larger, known))
+    if reason.disproves(larger) {
+      failed.push((larger, reason))
     } else {
       @standing.get_or_insert(larger.fields, []).push(larger.target)
     }
@@ -210,6 +221,7 @@ fn Search.withdraw(edit self, pair: Pair) -> List<(Candidate, Pair)> {
     every fields: List<Field> { @standing.has(fields) == (old @standing).has(fields) }
   }
 
+  comparison = Comparison.new(pair)
   var failed = List<(Candidate, Pair)>()
   for fields, edit targets in @standing {
     invariant failed.all_distinct(it => it.0)
@@ -226,7 +238,7 @@ fn Search.withdraw(edit self, pair: Pair) -> List<(Candidate, Pair)> {
       @stands(candidate) == ((old self).stands(candidate) and not is_waiting(candidate, failed))
     }
 
-    if not agree_on(pair.first.value, pair.second.value, fields) { continue }
+    if not comparison.agrees_on(fields) { continue }
     spec before = failed
     for at, target in targets {
       invariant failed.all_distinct(it => it.0)

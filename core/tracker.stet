@@ -4,9 +4,10 @@
 part proofs/tracker
 
 import ./hashing { HashedRecord }
-import ./neighbors { Neighbors }
+import ./comparison { Comparison }
+import ./opening { Digest, Opening }
 import ./question { Question }
-import ./records { Candidate, Field, Pair, Positive, Record }
+import ./records { Candidate, Field, Pair, Positive, Record, differ_on }
 import ./search { Search, search_is_bounded, set_count, what_is_broken_is_rejected }
 import ./teams { Teams }
 import ./watch { Evidence, Watch, evidence_is_true, groups_are_true, supports }
@@ -33,7 +34,7 @@ pub type Tracker {
   pub readonly questions: List<Question> = [],
   // The first records. Most candidates fail early, so their successors can catch up on them all.
   // So can a question that's asked early.
-  opening: List<HashedRecord> = [],
+  opening: Opening,
   // The last record, to compare the next one with.
   latest: Frozen<Record>? = none,
   // Every record so far, for the claims to speak of. It takes no memory.
@@ -45,8 +46,8 @@ pub type Tracker {
     and @search.pairs.size <= @search.rejected.size + rejected_count(@questions)
   claim every question in @questions { is_in_step(question, @search, @feed) }
   claim @questions.all_distinct(question => question.candidate())
-  claim @opening.size == min(@record_count, @options.sample_size)
-  claim every at, kept in @opening {
+  claim @opening.records.size == min(@record_count, @options.sample_size)
+  claim every at, kept in @opening.records {
     kept.is_from(@feed, @options.seed) and kept.record.number == at + 1
   }
 
@@ -56,7 +57,7 @@ pub fn Tracker.new(field_count: Size, options: Options) -> Tracker {
 
   search = Search.new(field_count, options.max_set_size)
   watches = search.standing.map((fields, _) => new_watch(search, fields, options))
-  Tracker { options, search, watches }
+  Tracker { options, search, watches, opening: Opening.new(field_count) }
 }
 
 fn new_watch(search: Search, fields: [Field], options: Options) -> Watch {
@@ -161,7 +162,7 @@ fn Tracker.first_neighbors_against(self, candidate: Candidate) -> Pair? {
 }
 
 fn Tracker.has_every_record(self) -> Bool {
-  @opening.size == @record_count or @questions.any(question => question.has_every_record())
+  @opening.records.size == @record_count or @questions.any(question => question.has_every_record())
 }
 
 // Returns the record at this position in the feed.
@@ -170,7 +171,7 @@ fn Tracker.recall(self, at: Size) -> Record {
 
   claim result == @feed[at]
 
-  if at < @opening.size { return @opening[at].record.value }
+  if at < @opening.records.size { return @opening.records[at].record.value }
   holder = @questions.first_where(question => question.has_every_record())
     else panic("a question has the records that came after the opening")
 
@@ -213,7 +214,7 @@ pub fn Tracker.add(edit self, take values: List<Text>) {
   @record_count += 1
   newest = HashedRecord.new(Record { number: @record_count, values }, @options.seed)
   @feed = proof_only(@feed + [newest.record.value])
-  if @opening.size < @options.sample_size { @opening.push(newest) }
+  if @opening.records.size < @options.sample_size { @opening.push(newest) }
 
   rejected_before = @search.rejected.size
   pairs_before = @search.pairs.size
@@ -251,7 +252,7 @@ pub fn Tracker.add(edit self, take values: List<Text>) {
 fn Tracker.compare(edit self, previous: Frozen<Record>, newest: HashedRecord) {
   rejected_before = @search.rejected.size
   pair = Pair { first: previous, second: newest.record }
-  neighbors = Neighbors.new(pair)
+  neighbors = Comparison.new(pair)
   if @watches.any(watch => watch.is_broken_by(neighbors)) {
     @teams.disband(edit @watches)
     @search.refute(pair)
@@ -389,6 +390,8 @@ fn Tracker.start_watches(edit self, unwatched: [List<Field>], newest: HashedReco
   claim @has_come_from(old self)
   claim @search.rejected.size > old @search.rejected.size or are_all_watched(@watches, @search)
 
+  // Sets that differ only in fields which the opening has one value for can share a digest.
+  var digests = Map<List<Field>, Digest>()
   for at, fields in unwatched {
     invariant @has_come_from(old self)
     invariant every i in at..unwatched.size { not is_watched(unwatched[i], @watches) }
@@ -396,11 +399,16 @@ fn Tracker.start_watches(edit self, unwatched: [List<Field>], newest: HashedReco
       every set, _ in @search.standing { unwatched[at..].has(set) or is_watched(set, @watches) }
     }
 
-    @start_watch(fields, newest)
+    @start_watch(fields, newest, edit digests)
   }
 }
 
-fn Tracker.start_watch(edit self, fields: [Field], newest: HashedRecord) {
+fn Tracker.start_watch(
+  edit self,
+  fields: [Field],
+  newest: HashedRecord,
+  edit digests: Map<List<Field>, Digest>,
+) {
   proved require newest.is_from(@feed, @options.seed) and newest.record.number == @record_count
   proved require not is_watched(fields, @watches)
 
@@ -411,16 +419,38 @@ fn Tracker.start_watch(edit self, fields: [Field], newest: HashedRecord) {
 
   claim is_watched(fields, @watches) or not @search.standing.has(fields)
 
+  try_newest(fields, edit @search, @opening, newest)
+  if not @search.standing.has(fields) { return }
+
   var watch = new_watch(@search, fields, @options)
-  if catch_up(edit watch, edit @search, @opening, newest, @feed) { @watches.push(watch) }
+  digest: read Digest? = if watch.scope() is some(scope) {
+    varying = @opening.varying(scope.fields)
+    digests.get_or_insert_by(varying, () => @opening.digest(varying))
+  } else {
+    none
+  }
+
+  if catch_up(edit watch, edit @search, @opening.records, digest, newest, @feed) {
+    @watches.push(watch)
+  }
 }
 
-// Shows a new watch the records that are still at hand. It stops early and returns false if the
-// watch has no standing candidate left.
+// Most new candidates fall to the record that brought them up, and then need no watch.
+fn try_newest(fields: [Field], edit search: Search, opening: Opening, newest: HashedRecord) {
+  targets = search.standing.get(fields) else return
+  first = opening.first_like(newest, fields) else return
+  if targets.any(target => differ_on(first.value, newest.record.value, target)) {
+    search.refute(Pair { first, second: newest.record })
+  }
+}
+
+// Shows a new watch the records that are still at hand, apart from those that the digest has as
+// repeats. It stops early and returns false if the watch has no standing candidate left.
 fn catch_up(
   edit watch: Watch,
   edit search: Search,
-  opening: [HashedRecord],
+  opening: [Frozen<HashedRecord>],
+  digest: read Digest?,
   newest: HashedRecord,
   feed: ProofOnly<List<Record>>,
 ) -> Bool {
@@ -437,12 +467,16 @@ fn catch_up(
     span.first == opening.size + 1 and span.last == feed.size - 1
   }
 
-  if not search.standing.has(watch.fields()) { return false }
-  for kept in opening {
-    if show(edit watch, edit search, kept, feed) and not search.standing.has(watch.fields()) {
+  for at, kept in opening {
+    if digest is some(it) and it.repeated.has(at) {
+      watch.pass(kept.value)
+    } else if show(edit watch, edit search, kept.value, feed)
+        and not search.standing.has(watch.fields()) {
       return false
     }
   }
+
+  if digest is some(it) { watch.count(it.repeats) }
 
   if watch.latest < newest.record.number {
     watch.skip_to(newest.record.number)
@@ -703,7 +737,7 @@ spec fn is_within_limits(watch: Watch, search: Search, options: Options) -> Bool
 
 // How many records are kept, counting one again for each sample or pair that shares it.
 pub spec fn Tracker.records_held(self) -> Int {
-  @opening.size + @watches.sum(watch => watch.records_held()) + 2 * @search.pairs.size
+  @opening.records.size + @watches.sum(watch => watch.records_held()) + 2 * @search.pairs.size
 }
 
 pub spec fn Tracker.watch_count(self) -> Int { @watches.size }

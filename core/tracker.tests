@@ -40,6 +40,6 @@ test "a candidate that comes up late says which records went by before it" {
 test "what's held doesn't grow with the feed" {
   var tracker = Tracker.new(3, Options { sample_size: 8 })
   for n in 0..2000 { tracker.add(["{n}", "{n / 40}", "{n % 40}"]) }
-  expect tracker.opening.size == 8 and tracker.watches.size == 2
+  expect tracker.opening.records.size == 8 and tracker.watches.size == 2
   for watch in tracker.watches { expect watch.evidence().checked == 8 }
 }

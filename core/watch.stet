@@ -4,7 +4,7 @@
 part proofs/watch
 
 import ./hashing { HashedRecord, same_values_have_one_hash }
-import ./neighbors { Neighbors, TargetSet }
+import ./comparison { Comparison, TargetSet }
 import ./records {
   Candidate, Field, Group, Pair, Record, Target, agree_on, are_groups_of, differ_on, same_in,
   same_target,
@@ -130,7 +130,7 @@ pub fn Watch.first_like(self, record: HashedRecord) -> Frozen<Record>? {
 
 // Passes over the next record, given that it has seen a twin with the same values in its scope.
 pub fn Watch.pass(edit self, next: HashedRecord) {
-  require next.record.number == @latest + 1
+  proved require next.record.number == @latest + 1
 
   @latest += 1
   @sample.pass()
@@ -150,12 +150,12 @@ fn Watch.counted(self, repeats: Repeats) -> Watch {
 }
 
 // Whether two records in a row disprove any of the targets, even if the sample has neither.
-pub fn Watch.is_broken_by(self, neighbors: Neighbors) -> Bool {
+pub fn Watch.is_broken_by(self, neighbors: Comparison) -> Bool {
   claim every target in @targets {
     if neighbors.pair.breaks(Candidate { fields: @fields(), target }) { result }
   }
 
-  neighbors.disprove_any(@fields(), @target_set)
+  neighbors.disproves_any(@fields(), @target_set)
 }
 
 // Drops the targets that the pair disproves.

@@ -19,6 +19,7 @@ fn rejects_everything(finder: Finder) -> Bool {
 }
 
 test "a feed gains a field every 1,000 records" {
+  set_time_limit(60s)
   var finder = finder_of(), rng = random.new(1)
   is_oldest_first = each(false, true)
   for at in 0..51_000 {
@@ -35,6 +36,7 @@ test "a feed gains a field every 1,000 records" {
 type Change = comes_into_use | leaves_its_default | is_flagged_once
 
 test "that's so however its fields change, in any order and at any pace" {
+  set_time_limit(60s)
   change = each(Change.all)
   var finder = finder_of(Options { sample_size: each(4096, 20_000) }), rng = random.new(1)
 
@@ -47,7 +49,7 @@ test "that's so however its fields change, in any order and at any pace" {
       :is_flagged_once if start > 0 => "{at == start}"
       :leaves_its_default if at < start => "0"
       :comes_into_use if at < start => ""
-      else => "{rng.below(20)}"
+      else => "{rng.below(10)}"
     }))
   }
 

@@ -485,3 +485,13 @@ test "a joined table, and late questions about it" (sample_size: TableSampleSize
   for row in rows[120..] { finder.add(row) }
   check_answers(finder.report(), rules, rows, options, 1_000_000)
 }
+
+// Each field is empty until a drawn record, which may be in the opening or after it.
+test "a feed that gains fields" (max_set_size: SetSize, sample_size: TableSampleSize, seed: u64) {
+  var rng = random.new(seed), rows = quiet_feed(60, seed)
+  for field in 0..4 {
+    for edit row in rows[..rng.below(2) * rng.below(60)] { row[field] = "" }
+  }
+
+  check_feed(4, rows, Options { max_set_size, sample_size, seed })
+}

@@ -1,10 +1,10 @@
-// Compares two records in a row. That's done once for all the sets of fields, so that each can tell
-// in a few steps whether the two disprove any of its targets, however many it has.
+// Compares a pair of records once for all the sets of fields, so that each can tell in a few steps
+// whether the pair disproves any of its targets, however many it has.
 
 import bitset { BitSet }
-import ./records { Candidate, Field, Pair, Target }
+import ./records { Candidate, Field, Pair, Target, same_in }
 
-pub type Neighbors {
+pub type Comparison {
   pub readonly pair: Pair,
   // The targets that the two records differ on.
   differences: TargetSet,
@@ -15,7 +15,7 @@ pub type Neighbors {
       == (@pair.first.values.get(field) != @pair.second.values.get(field))
   }
 
-pub fn Neighbors.new(take pair: Pair) -> Neighbors {
+pub fn Comparison.new(take pair: Pair) -> Comparison {
   require pair.first.values.size == pair.second.values.size
 
   claim result.pair == old pair
@@ -25,17 +25,22 @@ pub fn Neighbors.new(take pair: Pair) -> Neighbors {
     if value != pair.second.values[field] { differences.add(:field(field)) }
   }
 
-  Neighbors { pair, differences }
+  Comparison { pair, differences }
+}
+
+pub fn Comparison.agrees_on(self, fields: [Field]) -> Bool {
+  claim result == same_in(@pair.first.value, @pair.second.value, fields)
+
+  fields.all(field => not @differences.has(:field(field)))
 }
 
 // Whether the two records agree on these fields, and differ on any of these targets.
-pub fn Neighbors.disprove_any(self, fields: [Field], targets: TargetSet) -> Bool {
+pub fn Comparison.disproves_any(self, fields: [Field], targets: TargetSet) -> Bool {
   claim every target: Target {
     if targets.has(target) and @pair.breaks(Candidate { fields, target }) { result }
   }
 
-  fields.all(field => not @differences.has(:field(field)))
-    and @differences.bits.has_any(targets.bits)
+  @agrees_on(fields) and @differences.bits.has_any(targets.bits)
 }
 
 pub type TargetSet { bits: BitSet }
