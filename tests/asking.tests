@@ -31,3 +31,20 @@ test "1,200 confirmed dependencies are asked about, with a key asked first or no
     expect "{answers[0]}" == "confirmed: c0 is a key (checked 50,000 records)"
   }
 }
+
+// Each of these leaves a finder with every record.
+type Keeper = large_sample | key | dependency_with_no_repeats
+
+test "that's so whatever has kept every record" {
+  var finder = match each(Keeper.all) {
+    :large_sample => finder_after(50_000, [], Options { sample_size: 50_000 })
+    :key => finder_after(50_000, [Rule.key(["c0", "c1", "c2"])])
+    :dependency_with_no_repeats => finder_after(50_000, [Rule.dependency(["c0"], "c1")])
+  }
+
+  found = finder.report().dependencies
+  for finding in found { finder.ask(finding.rule) }
+  expect found.size >= 1200
+  answers = finder.report().answers
+  expect found.all(finding => answers.has(:confirmed(finding)))
+}
