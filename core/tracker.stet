@@ -111,27 +111,41 @@ fn Tracker.caught_up(self, candidate: Candidate, limit: Positive) -> Question? {
       and (question.pair is none or @has_every_record())
   }
 
-  if @has_every_record() {
-    var question = Question.new(candidate, limit)
-    for at in 0..@record_count {
-      invariant question.candidate() == candidate and question.limit() == limit
-      invariant question.feed() == @feed[..at]
+  // The sample comes first, since it's far quicker than going over every record.
+  if @question_from_sample(candidate, limit) is some(question) { return question }
+  if not @has_every_record() { return none }
 
-      _ = question.check(Frozen.of(@recall(at)))
-    }
+  var question = Question.new(candidate, limit)
+  for at in 0..@record_count {
+    invariant question.candidate() == candidate and question.limit() == limit
+    invariant question.feed() == @feed[..at]
 
-    // Past its limit it may have missed a pair. One that's known already is left to `admit`.
-    if question.pair is none
-        and question.evidence().status is :unconfirmed(_)
-        and @search.counterexample(candidate) is none
-        and @first_neighbors_against(candidate) is some(pair) {
-      question.consider(pair)
-    }
-
-    return question
+    _ = question.check(Frozen.of(@recall(at)))
   }
 
-  // A sample that confirms the candidate has all that a question would have remembered.
+  // Past its limit it may have missed a pair. One that's known already is left to `admit`.
+  if question.pair is none
+      and question.evidence().status is :unconfirmed(_)
+      and @search.counterexample(candidate) is none
+      and @first_neighbors_against(candidate) is some(pair) {
+    question.consider(pair)
+  }
+
+  question
+}
+
+// A sample that confirms the candidate has all that a question would have remembered.
+fn Tracker.question_from_sample(self, candidate: Candidate, limit: Positive) -> Question? {
+  proved require @is_settled()
+
+  claim if result is some(question) {
+    question.candidate() == candidate
+      and question.limit() == limit
+      and question.feed() == @feed
+      and question.pair is none
+      and candidate.holds_in(@feed)
+  }
+
   standing = try @search.standing.get(candidate.fields)
   if not standing.has(candidate.target) { return none }
   at = @watches.find_where(each => each.fields() == candidate.fields)
@@ -139,6 +153,9 @@ fn Tracker.caught_up(self, candidate: Candidate, limit: Positive) -> Question? {
 
   watch = @watches[at]
   groups = try watch.all_groups(@teams.repeats_for(at))
+
+  // With no repeats, the feed fits in the opening and the sample would save nothing.
+  if groups.size >= @record_count { return none }
   proof groups_are_true(watch, groups, candidate.target, @feed, @options.seed)
   Question.of_groups(candidate, limit, groups, @record_count, @feed)
 }
