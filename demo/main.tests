@@ -191,3 +191,20 @@ test "so does any other argument" {
 test "an argument can't add lines to an error" {
   expect complaint(["a\nb"]).starts_with(`error: unknown argument "a\x0ab";`)
 }
+
+fn other_separator(name: Str) -> (u8, Text, List<Text>) {
+  (1, "", ["error: the header has only one name, with {name} in it; only commas separate fields"])
+}
+
+test "a file with another separator is refused" {
+  arguments: List<Text> = each([], ["--key", "id"])
+  expect run_with_log("id;city\n1;a\n1;b\n", arguments) == other_separator("a semicolon")
+  expect run_with_log("id\tcity\n1\ta\n1\tb\n", arguments) == other_separator("a tab")
+  expect run_with_log("id|zip;city\n", arguments) == other_separator("a vertical bar")
+}
+
+test "a semicolon can be in a value, or in one of several names" {
+  expect run("a;b,c\n1;2,x\n").1
+    .contains("a;b is a key (checked 1 record)\n  confirmed: c is a key")
+  expect run("id\n1;a\n1;b\n").1.contains("confirmed: id is a key (checked 2 records)")
+}
