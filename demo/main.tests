@@ -208,3 +208,31 @@ test "a semicolon can be in a value, or in one of several names" {
     .contains("a;b is a key (checked 1 record)\n  confirmed: c is a key")
   expect run("id\n1;a\n1;b\n").1.contains("confirmed: id is a key (checked 2 records)")
 }
+
+table Mark  | text: Str | separator: Str? {
+  letter    | "a"       | none
+  space     | " "       | none
+  colon     | ":"       | none
+  wide      | "；"      | none
+  semicolon | ";"       | "a semicolon"
+  tab       | "\t"      | "a tab"
+  bar       | "|"       | "a vertical bar"
+}
+
+// With one name, the bad row or question would be an error too.
+test "a header is refused just when its only name has a separator, and before anything else" (
+  marks: List<Mark>,
+  is_quoted: Bool,
+) {
+  name = "n" + marks.map(mark => mark.text).join("")
+  header = if is_quoted { "\"{name}\"" } else { name }
+  expect run("{header},other\n1,2\n").0 == 0 and run("other,{header}\n1,2\n").0 == 0
+
+  if marks.filter_map(mark => mark.separator).first() is some(first) {
+    rest = each("", "\n1\n", "\n1,2\n", "\n\"1")
+    arguments: List<Text> = each([], ["--key", "nope"], ["--dependency", "n"])
+    expect run_with_log(header + rest, arguments) == other_separator(first)
+  } else {
+    expect run("{header}\n1\n").0 == 0
+  }
+}
