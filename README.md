@@ -28,7 +28,9 @@ demo/main.stet does the same for a CSV file with a header row:
     stet build demo/main.stet -o tmp/demo
     tmp/demo < demo/orders.csv
 
-It stops at the first row of the wrong width, prints no report and exits with 1. Its error gives the line that the row starts on, as in `error: a record has 16 values, not 15, on line 150000`. The header, blank lines and line breaks inside quoted values all count.
+Only commas separate fields. If the header has just one name, with a semicolon, a tab or a vertical bar in it, the demo takes that for another kind of file. It says so, prints no report and exits with 1. The package itself takes any name.
+
+It also stops at the first row of the wrong width, prints no report and exits with 1. Its error gives the line that the row starts on, as in `error: a record has 16 values, not 15, on line 150000`. The header, blank lines and line breaks inside quoted values all count.
 
 ## Asking questions
 The search only samples each set of fields, so on a long feed it leaves rules unconfirmed. To settle the ones that you care about, name them when you start, or [ask them later](#asking-later). Each is checked from the first record on, whatever `sample_size` and `max_set_size` are:

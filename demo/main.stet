@@ -15,6 +15,21 @@ BadRow is Shown {
   fn text(self) -> Text { "{@problem}, on line {@line}" }
 }
 
+// A file that has one of these between its fields would be taken as a single column.
+table Separator | char: Char | words: Str {
+  semicolon     | ';'        | "a semicolon"
+  tab           | '\t'       | "a tab"
+  vertical_bar  | '|'        | "a vertical bar"
+}
+
+type NotCommas { separator: Separator }
+
+NotCommas is Shown {
+  fn text(self) -> Text {
+    "the header has only one name, with {@separator.words} in it; only commas separate fields"
+  }
+}
+
 fn main() {
   questions = questions_in(Env.args().map(argument => "{argument}"))
   var lines = streams.LineReader.new(system.no_limit)
@@ -63,8 +78,17 @@ fn add_row(edit finder: Finder?, row: [Text], line: Int, questions: [Rule]) {
   if edit finder is some(started) {
     started.add(row) catch problem { fail BadRow { problem, line } }
   } else {
+    if row is [name] and first_separator(name) is some(separator) { fail NotCommas { separator } }
     finder = Finder.with_questions(row, questions)
   }
+}
+
+fn first_separator(name: Str) -> Separator? {
+  for char in name.chars {
+    if Separator.all.first_where(each => each.char == char) is some(found) { return found }
+  }
+
+  none
 }
 
 // The reader skips a blank line, but with one column that's how an empty value is written.
