@@ -36,7 +36,7 @@ pub type Tracker {
   // So can a question that's asked early.
   opening: Opening,
   // The last record, to compare the next one with.
-  latest: Frozen<Record>? = none,
+  latest: HashedRecord? = none,
   // Every record so far, for the claims to speak of. It takes no memory.
   pub readonly feed: ProofOnly<List<Record>> = proof_only([]),
 }
@@ -262,15 +262,18 @@ pub fn Tracker.add(edit self, take values: List<Text>) {
 
   // This comes late, so that a question which can find its own pair has that one.
   share_pairs(edit @questions, @search, pairs_before, @feed)
-  if replace(edit @latest, newest.record) is some(previous) { @compare(previous, newest) }
+  if @latest.take() is some(previous) { @compare(previous, newest) }
+  @latest = newest
 }
 
 // Rejects whatever two records in a row disprove, though no sample or question had room for them.
-fn Tracker.compare(edit self, previous: Frozen<Record>, newest: HashedRecord) {
+fn Tracker.compare(edit self, previous: HashedRecord, newest: HashedRecord) {
+  may_break_watch = @watches.any(watch => watch.may_have_missed(previous, newest))
+  if not may_break_watch and @questions.is_empty() { return }
+
   rejected_before = @search.rejected.size
-  pair = Pair { first: previous, second: newest.record }
-  neighbors = Comparison.new(pair)
-  if @watches.any(watch => watch.is_broken_by(neighbors)) {
+  pair = Pair { first: previous.record, second: newest.record }
+  if may_break_watch and breaks_any(pair, @watches) {
     @teams.disband(edit @watches)
     @search.refute(pair)
     for edit watch in @watches { watch.consider(pair) }
@@ -283,6 +286,11 @@ fn Tracker.compare(edit self, previous: Frozen<Record>, newest: HashedRecord) {
 
   if @search.rejected.size > rejected_before { @update_watches(newest) }
   share_pairs(edit @questions, @search, pairs_before, @feed)
+}
+
+fn breaks_any(pair: Pair, watches: [Watch]) -> Bool {
+  comparison = Comparison.new(pair)
+  watches.any(watch => watch.is_broken_by(comparison))
 }
 
 // Shows a record to each question, and passes what they find to the search.

@@ -149,13 +149,20 @@ fn Watch.counted(self, repeats: Repeats) -> Watch {
   counted
 }
 
-// Whether two records in a row disprove any of the targets, even if the sample has neither.
-pub fn Watch.is_broken_by(self, neighbors: Comparison) -> Bool {
+// Whether two records might share their values in its fields and not have been compared.
+pub fn Watch.may_have_missed(self, a: HashedRecord, b: HashedRecord) -> Bool {
+  @has_missed_any() and a.hash(@sample.fields) == b.hash(@sample.fields)
+}
+
+fn Watch.has_missed_any(self) -> Bool { @sample.left_out > 0 or @unseen is not none }
+
+// Whether a pair disproves any of the targets, even if the sample has neither of its records.
+pub fn Watch.is_broken_by(self, comparison: Comparison) -> Bool {
   claim every target in @targets {
-    if neighbors.pair.breaks(Candidate { fields: @fields(), target }) { result }
+    if comparison.pair.breaks(Candidate { fields: @fields(), target }) { result }
   }
 
-  neighbors.disproves_any(@fields(), @target_set)
+  comparison.disproves_any(@fields(), @target_set)
 }
 
 // Drops the targets that the pair disproves.
@@ -216,7 +223,7 @@ fn Watch.counted_evidence(self) -> Evidence {
 pub fn Watch.all_groups(self, repeats: read Repeats?) -> List<Group>? {
   claim if result is some(groups) { @has_all_groups(groups) and groups.size <= @capacity() }
 
-  if @sample.left_out > 0 or @unseen is not none { return none }
+  if @has_missed_any() { return none }
   if repeats is some(it) { @counted(it).sample.groups() } else { @sample.groups() }
 }
 

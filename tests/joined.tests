@@ -21,6 +21,7 @@ fn finder_of(width: Size, options: Options = Options {}) -> Finder {
 }
 
 test "100,000 orders are joined to 1,000 items" {
+  set_time_limit(40s)
   var finder = finder_of(attribute_count + 2), rng = random.new(1)
   items = List.filled_by(1000, item_row)
   for order in 0..100_000 { finder.add(["{order}"] + items[rng.below(1000)]) }
@@ -37,6 +38,7 @@ test "100,000 orders are joined to 1,000 items" {
 type Twist = sorted_by_item | with_quantity | with_changes | larger_than_sample
 
 test "that's so whatever else is true of the feed" {
+  set_time_limit(40s)
   twist = each(Twist.all)
   options = Options { sample_size: if twist == :larger_than_sample { 900 } else { 4096 } }
   var finder = finder_of(attribute_count + 3, options), rng = random.new(1)
