@@ -129,6 +129,7 @@ pub proof fn memory_is_bounded(finder: Finder) {
 
   claim finder.tracker.watch_count() <= sets and finder.tracker.search.rejected.size <= rules
   claim finder.tracker.records_held() <= (sets + 1) * finder.options().sample_size + 2 * pairs
+  claim finder.tracker.twins_held() <= sets * finder.options().sample_size + 1
   claim finder.tracker.questions.size == finder.questions().size
   claim every each in finder.tracker.questions {
     each.entries_held() <= 3 * finder.question_limit()
@@ -337,6 +338,12 @@ pub fn Finder.report(self) -> Report {
 
   prove every each in report.answered() { not report.disproves(each.rule) } by {
     nothing_disproves_survivor(self, report, each)
+  }
+
+  prove every each in report.survivors() {
+    each.rule.holds_between_neighbors(@fields, @feed())
+  } by {
+    neighbors_carry_over(self, each)
   }
 
   proof nothing_is_missing(self, report)

@@ -3,23 +3,43 @@
 // twin didn't, so all that they need is how many there were.
 
 import ./hashing { HashedRecord }
-import ./records { Positive, Record }
+import ./records { Positive }
 
 pub data Repeat { twin: Frozen<HashedRecord>, count: Positive }
 
 pub type Repeats {
   // By the twin's number.
   pub readonly counts: Map<Size, Repeat> = Map(),
+  // Each record's twin, for the claims to speak of. It takes no memory.
+  pub readonly twins: ProofOnly<List<HashedRecord>> = proof_only([]),
 }
-  claim every number, repeat in @counts { repeat.twin.record.number == number }
+  claim every number, repeat in @counts {
+    repeat.twin.record.number == number
+      and repeat.count == @twins.count(twin => twin.record.number == number)
+  }
+  claim every twin in @twins {
+    @counts.get(twin.record.number) is some(repeat) and repeat.twin.value == twin
+  }
 
-pub fn Repeats.new() -> Repeats { Repeats {} }
+pub fn Repeats.new() -> Repeats {
+  claim result.twins.is_empty() and result.counts.is_empty()
 
-// Counts one more repeat of a record, whose hashes are only asked for if it's the first.
-pub fn Repeats.add(edit self, number: Size, twin: fn() -> Frozen<HashedRecord>) {
-  if edit @counts.get(number) is some(repeat) {
+  Repeats {}
+}
+
+// Counts one more record that has this twin.
+pub fn Repeats.add(edit self, twin: Frozen<HashedRecord>) {
+  proved require if @counts.get(twin.record.number) is some(repeat) { repeat.twin == twin }
+
+  claim @twins == old @twins + [twin.value] and @counts.size <= old @counts.size + 1
+  claim every number, repeat in @counts {
+    repeat.twin == twin or ((old @counts).get(number) is some(it) and it.twin == repeat.twin)
+  }
+
+  @twins = proof_only(@twins + [twin.value])
+  if edit @counts.get(twin.record.number) is some(repeat) {
     repeat.count += 1
   } else {
-    @counts[number] = Repeat { twin: twin(), count: 1 }
+    @counts[twin.record.number] = Repeat { twin, count: 1 }
   }
 }

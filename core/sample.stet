@@ -23,6 +23,8 @@ pub type Sample {
   pub readonly left_out: Size = 0,
   // Every record that was offered, for the claims to speak of. It takes no memory.
   pub readonly offers: ProofOnly<List<Offer>> = proof_only([]),
+  // The twin of each record that was passed and has yet to be counted.
+  pub readonly owed: ProofOnly<List<Offer>> = proof_only([]),
 }
   claim @hashes.size == @entries.size and is_heap(@hashes.items(), is_higher)
   claim every hash: u64 { @hashes.items().count_of(hash) == Int(@entries.has(hash)) }
@@ -33,15 +35,20 @@ pub type Sample {
     @entries.has(offer.hash) or not is_below(offer.hash, @cutoff)
   }
 
+  claim every twin in @owed { @offers.has(twin) }
   claim every hash, entry in @entries {
-    entry.count == @offers.count(offer => offer.repeats(hash, entry.first.value, @fields))
+    entry.count + @owed.count(twin => twin.repeats(hash, entry.first.value, @fields))
+      == @offers.count(offer => offer.repeats(hash, entry.first.value, @fields))
   }
-  claim @covered == @offers.count(offer => offer.is_in(@entries, @fields))
+  claim @covered == @covered_count() + @owed.count(twin => not twin.is_in(@entries, @fields))
+  claim if @left_out == 0 {
+    every offer in @offers { offer.is_in(@entries, @fields) }
+  }
   claim @covered + @left_out == @offers.size
 
 pub fn Sample.new(take fields: List<Field>, capacity: Size) -> Sample {
   claim result.fields == old fields and result.capacity == capacity
-  claim result.offers.is_empty() and result.value_count() == 0
+  claim result.offers.is_empty() and result.owed.is_empty() and result.value_count() == 0
   claim every hash: u64 { result.first_with(hash) is none }
 
   Sample { fields, capacity }
@@ -62,7 +69,7 @@ pub fn Sample.offer(edit self, record: Frozen<Record>, hash: u64) -> Frozen<Reco
   spec newest = Offer { record: record.value, hash }
 
   claim @fields == old @fields and @capacity == old @capacity
-  claim @offers == old @offers + [newest]
+  claim @offers == old @offers + [newest] and @owed == old @owed
   claim if (old self).value_count() <= @capacity { @value_count() <= @capacity }
   claim if result is some(earlier) {
     (old self).first_with(hash) == earlier.value and same_in(earlier.value, record.value, @fields)
@@ -111,10 +118,42 @@ pub fn Sample.offer(edit self, record: Frozen<Record>, hash: u64) -> Frozen<Reco
 
 // Takes in a record with the same values as an earlier one, which is its twin, without looking it
 // up. It's taken to be covered until `count_repeats` says otherwise.
-pub fn Sample.pass(edit self) { @covered += 1 }
+pub fn Sample.pass(edit self, offer: ProofOnly<Offer>, twin: ProofOnly<Offer>) {
+  proved require @offers.has(twin) and twin.repeats(offer.hash, offer.record, @fields)
+
+  claim @offers == old @offers + [offer] and @owed == old @owed + [twin]
+  claim @has_values_of(old self)
+
+  @offers = proof_only(@offers + [offer])
+  @owed = proof_only(@owed + [twin])
+  @covered += 1
+}
 
 // Counts all the records that were passed with this twin.
 pub fn Sample.count_repeats(edit self, twin: Record, hash: u64, count: Size) {
+  spec offer = Offer { record: twin, hash }
+
+  proved require count == @owed.count(each => each.record.number == twin.number) and count > 0
+  proved require every each in @owed {
+    if each.record.number == twin.number { each == offer }
+  }
+
+  claim @owed == (old @owed).filter(each => each.record.number != twin.number)
+  claim @offers == old @offers and @has_values_of(old self)
+  claim @covered_count() == (old self).covered_count()
+
+  spec rest = @owed.filter(each => each.record.number != twin.number)
+  prove every key, entry in @entries {
+    @owed.count(each => each.repeats(key, entry.first.value, @fields))
+      == rest.count(each => each.repeats(key, entry.first.value, @fields))
+        + if offer.repeats(key, entry.first.value, @fields) { count } else { 0 }
+  } by {
+    count_without(@owed, offer, each => each.repeats(key, entry.first.value, @fields))
+  }
+
+  proof count_without(@owed, offer, each => not each.is_in(@entries, @fields))
+
+  @owed = proof_only(rest)
   if is_below(hash, @cutoff)
       and edit @entries.get(hash) is some(entry)
       and agree_on(entry.first.value, twin, @fields) {
@@ -127,12 +166,17 @@ pub fn Sample.count_repeats(edit self, twin: Record, hash: u64, count: Size) {
 
 // Returns the record that the sample has under this hash.
 pub fn Sample.first(self, hash: u64) -> Frozen<Record>? {
+  claim if result is some(first) { @first_with(hash) == first.value }
+
   if is_below(hash, @cutoff) { @entries.get(hash)?.first } else { none }
 }
 
 fn Sample.drop_highest(edit self) {
   claim @entries.size == old @entries.size - 1
-  claim @fields == old @fields and @capacity == old @capacity and @offers == old @offers
+  claim @fields == old @fields
+    and @capacity == old @capacity
+    and @offers == old @offers
+    and @owed == old @owed
   claim every hash: u64 {
     if @first_with(hash) is some(first) { (old self).first_with(hash) == first }
   }
@@ -142,12 +186,40 @@ fn Sample.drop_highest(edit self) {
   @cutoff = highest
   @covered -= entry.count
   @left_out += entry.count
+
+  proof count_splits(
+    @offers,
+    each => each.is_in(old @entries, @fields),
+    each => each.is_in(@entries, @fields),
+    each => each.repeats(highest, entry.first.value, @fields),
+  )
+
+  proof count_splits(
+    @owed,
+    each => not each.is_in(@entries, @fields),
+    each => not each.is_in(old @entries, @fields),
+    each => each.repeats(highest, entry.first.value, @fields),
+  )
 }
 
 fn is_higher(a: u64, b: u64) -> Bool { a > b }
 
 pub spec fn Sample.first_with(self, hash: u64) -> Record? {
   if @entries.get(hash) is some(entry) { entry.first.value } else { none }
+}
+
+// Whether this is the same sample later on, with no value added or dropped.
+pub spec fn Sample.has_values_of(self, earlier: Sample) -> Bool {
+  @fields == earlier.fields
+    and @capacity == earlier.capacity
+    and @value_count() == earlier.value_count()
+    and (@left_out == 0) == (earlier.left_out == 0)
+    and every hash: u64 { @first_with(hash) == earlier.first_with(hash) }
+}
+
+// How many of the records that were offered or passed have a value that the sample has.
+pub spec fn Sample.covered_count(self) -> Int {
+  @offers.count(offer => offer.is_in(@entries, @fields))
 }
 
 pub spec fn Sample.has_groups(self, groups: [Group]) -> Bool { groups == @entries.values() }
@@ -159,7 +231,7 @@ spec fn Offer.is_in(self, entries: Map<u64, Group>, fields: [Field]) -> Bool {
   entries.get(@hash) is some(entry) and same_in(entry.first.value, @record, fields)
 }
 
-spec fn Offer.repeats(self, hash: u64, first: Record, fields: [Field]) -> Bool {
+pub spec fn Offer.repeats(self, hash: u64, first: Record, fields: [Field]) -> Bool {
   @hash == hash and same_in(first, @record, fields)
 }
 

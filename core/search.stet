@@ -60,16 +60,25 @@ pub fn Search.new(field_count: Size, max_set_size: Positive) -> Search {
 
 // Returns what a set of fields might still decide, including what one of its subsets may.
 pub fn Search.possible_targets(self, fields: [Field]) -> List<Target> {
+  proved require @is_complete()
+
   claim result.size <= @field_count + 1
   claim every candidate: Candidate {
     if candidate.fields == fields and @answers_for(candidate) {
       result.has(candidate.target) or @rejected.has(candidate)
     }
+  } by {
+    none_is_lost(self, candidate)
   }
 
   // On a wide feed, this takes far fewer lookups than asking whether each target is rejected.
   var targets = Set<Target>()
-  for subset in subsets_of(fields) {
+  subsets = subsets_of(fields)
+  for at, subset in subsets {
+    invariant every other: Candidate {
+      if @stands(other) and subsets[..at].has(other.fields) { targets.has(other.target) }
+    }
+
     if @standing.get(subset) is some(standing) { targets.extend(standing) }
   }
 
@@ -77,8 +86,16 @@ pub fn Search.possible_targets(self, fields: [Field]) -> List<Target> {
 }
 
 fn subsets_of(fields: [Field]) -> List<List<Field>> {
+  claim if is_rising(fields) { has_subsets(result, fields) }
+
   var subsets: List<List<Field>> = [[]]
-  for field in fields { subsets += subsets.map(subset => subset + [field]) }
+  for at, field in fields {
+    invariant if is_rising(fields) { has_subsets(subsets, fields[..at]) }
+
+    proof if is_rising(fields) { subsets_grow(subsets, fields[..at], field) }
+    subsets += subsets.map(subset => subset + [field])
+  }
+
   subsets
 }
 

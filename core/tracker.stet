@@ -9,8 +9,10 @@ import ./opening { Digest, Opening }
 import ./question { Question }
 import ./records { Candidate, Field, Pair, Positive, Record, differ_on }
 import ./search { Search, search_is_bounded, set_count, what_is_broken_is_rejected }
-import ./teams { Teams }
-import ./watch { Evidence, Watch, evidence_is_true, groups_are_true, supports }
+import ./teams { Teams, teams_are_bounded }
+import ./watch {
+  Evidence, Scope, Watch, evidence_is_true, groups_are_true, none_was_missed, supports,
+}
 
 pub data Options {
   // The most fields in a key, or on the deciding side of a dependency.
@@ -42,14 +44,13 @@ pub type Tracker {
 }
   claim @feed.size == @record_count and every at, record in @feed { record.number == at + 1 }
   claim are_in_step(@watches, @search, @feed, @options)
+  claim @teams.are_of(@watches) and @teams.keep_to(@options.sample_size, @feed, @options.seed)
   claim @search.max_set_size == @options.max_set_size
     and @search.pairs.size <= @search.rejected.size + rejected_count(@questions)
   claim every question in @questions { is_in_step(question, @search, @feed) }
   claim @questions.all_distinct(question => question.candidate())
   claim @opening.records.size == min(@record_count, @options.sample_size)
-  claim every at, kept in @opening.records {
-    kept.is_from(@feed, @options.seed) and kept.record.number == at + 1
-  }
+  claim every kept in @opening.records { kept.value.is_from(@feed, @options.seed) }
 
 pub fn Tracker.new(field_count: Size, options: Options) -> Tracker {
   claim result.feed.is_empty() and result.is_settled() and result.questions.is_empty()
@@ -61,10 +62,13 @@ pub fn Tracker.new(field_count: Size, options: Options) -> Tracker {
 }
 
 fn new_watch(search: Search, fields: [Field], options: Options) -> Watch {
+  proved require search.is_complete()
+
   claim result.fields() == fields
     and keeps_up(result, search)
     and is_within_limits(result, search, options)
   claim result.seen.is_empty() and result.latest == 0 and result.unseen is none
+  claim result.passed.is_empty()
 
   Watch.new(fields, search.possible_targets(fields), options.sample_size)
 }
@@ -109,6 +113,7 @@ fn Tracker.caught_up(self, candidate: Candidate, limit: Positive) -> Question? {
       and question.limit() == limit
       and question.feed() == @feed
       and (question.pair is none or @has_every_record())
+      and (has_compared(question, @feed) or @search.is_disproved(candidate))
   }
 
   // The sample comes first, since it's far quicker than going over every record.
@@ -151,8 +156,9 @@ fn Tracker.question_from_sample(self, candidate: Candidate, limit: Positive) -> 
   at = @watches.find_where(each => each.fields() == candidate.fields)
     else panic("each standing candidate has a watch")
 
-  watch = @watches[at]
-  groups = try watch.all_groups(@teams.repeats_for(at))
+  if @watches[at].has_missed_any() { return none }
+  watch = @watches[at].counted(@teams.repeats_for(at))
+  groups = watch.groups()
 
   // With no repeats, the feed fits in the opening and the sample would save nothing.
   if groups.size >= @record_count { return none }
@@ -199,6 +205,7 @@ fn Tracker.recall(self, at: Size) -> Record {
 fn Tracker.admit(edit self, take question: Question) {
   proved require @is_settled() and question.feed() == @feed
   proved require question.pair is none or @has_every_record()
+  proved require has_compared(question, @feed) or @search.is_disproved(question.candidate())
   proved require every each in @questions { each.candidate() != question.candidate() }
 
   claim @is_settled() and @feed == old @feed and @options == old @options
@@ -237,60 +244,153 @@ pub fn Tracker.add(edit self, take values: List<Text>) {
   pairs_before = @search.pairs.size
   show_questions(edit @questions, edit @search, newest.record, @feed)
 
-  @teams.pass(edit @watches, newest, @options.sample_size, @options.seed)
-
-  var has_found_pair = false
-  spec asked = @search
-  for at, edit watch in @watches {
-    invariant @search.is_from(@feed) and @search.is_complete() and @search.has_come_from(asked)
-    invariant every i, each in @watches {
-      each.has_come_from((old @watches)[i])
-        and each.unseen == (old @watches)[i].unseen
-        and keeps_up(each, @search)
-        and each.is_from(@feed, @options.seed)
-        and each.latest == @record_count - Int(i >= at)
-    }
-
-    if watch.latest < @record_count and show(edit watch, edit @search, newest, @feed) {
-      has_found_pair = true
-    }
-  }
+  @teams.pass(edit @watches, newest, @options.sample_size, @options.seed, @feed)
 
   // A watch that drops a target has a new scope, and so belongs in another team.
-  if has_found_pair { @teams.disband(edit @watches) }
+  if show_watches(edit @watches, edit @search, newest, @feed) { @teams.disband(edit @watches) }
   if @search.rejected.size > rejected_before { @update_watches(newest) }
 
   // This comes late, so that a question which can find its own pair has that one.
   share_pairs(edit @questions, @search, pairs_before, @feed)
   if @latest.take() is some(previous) { @compare(previous, newest) }
   @latest = newest
+  proof comparing_carries_on(old self, self)
+}
+
+// Shows a record to each watch that hasn't passed over it, and returns whether any found a pair.
+fn show_watches(
+  edit watches: List<Watch>,
+  edit search: Search,
+  newest: HashedRecord,
+  feed: ProofOnly<List<Record>>,
+) -> Bool {
+  proved require search.is_from(feed) and search.is_complete()
+  proved require newest.record.value.is_from(feed) and newest.record.number == feed.size
+  proved require every watch in watches {
+    is_sound(watch, search, feed, newest.seed) and feed.size - 1 <= watch.latest <= feed.size
+  }
+
+  claim search.is_from(feed) and search.is_complete() and search.has_come_from(old search)
+  claim watches.size == old watches.size and every at, watch in watches {
+    has_looked(watch, (old watches)[at])
+      and is_sound(watch, search, feed, newest.seed)
+      and watch.latest == feed.size
+  }
+
+  var has_found_pair = false
+  for at, edit watch in watches {
+    invariant search.is_from(feed) and search.is_complete() and search.has_come_from(old search)
+    invariant every i, each in watches {
+      has_looked(each, (old watches)[i])
+        and keeps_up(each, search)
+        and each.is_from(feed, newest.seed)
+        and each.latest == if i < at { feed.size } else { (old watches)[i].latest }
+    }
+
+    if watch.latest < newest.record.number and show(edit watch, edit search, newest, feed) {
+      has_found_pair = true
+    }
+  }
+
+  has_found_pair
 }
 
 // Rejects whatever two records in a row disprove, though no sample or question had room for them.
 fn Tracker.compare(edit self, previous: HashedRecord, newest: HashedRecord) {
+  proved require previous.is_from(@feed, @options.seed) and newest.is_from(@feed, @options.seed)
+  proved require newest.record.number == @record_count and @is_consistent()
+
+  claim @is_consistent() and @feed == old @feed and @options == old @options
+  claim @search.has_grown_from(old @search) and are_same_questions(@questions, old @questions)
+  claim @has_compared(previous.record.value, newest.record.value)
+
   may_break_watch = @watches.any(watch => watch.may_have_missed(previous, newest))
-  if not may_break_watch and @questions.is_empty() { return }
+  spec neighbors = Pair { first: previous.record, second: newest.record }
+  proof if not may_break_watch {
+    prove every watch in @watches { withstands(watch, neighbors) } by {
+      none_was_missed(watch, previous, newest, @feed, @options.seed)
+    }
+  }
+
+  if not may_break_watch and @questions.is_empty() {
+    proof watches_speak_for_search(@watches, @search, neighbors)
+    return
+  }
 
   rejected_before = @search.rejected.size
+  pairs_before = @search.pairs.size
   pair = Pair { first: previous.record, second: newest.record }
+  spec watched = @watches
   if may_break_watch and breaks_any(pair, @watches) {
     @teams.disband(edit @watches)
     @search.refute(pair)
-    for edit watch in @watches { watch.consider(pair) }
+    proof what_is_broken_is_rejected(@search, pair)
+    show_pair(edit @watches, @search, pair)
+  } else {
+    proof watches_speak_for_search(@watches, @search, pair)
   }
 
-  pairs_before = @search.pairs.size
-  for edit question in @questions {
-    if question.consider(pair) { @search.adopt(pair) }
-  }
-
+  prove @watches.size == watched.size
+  prove every at, watch in watched { @watches[at].fields() == watch.fields() }
+  prove every fields, _ in old @search.standing { is_watched(fields, @watches) }
+  offer_pair(edit @questions, edit @search, pair, @feed)
+  prove @search.has_grown_from(old @search)
+  prove if @search.rejected.size == rejected_before { @has_right_watches() }
   if @search.rejected.size > rejected_before { @update_watches(newest) }
   share_pairs(edit @questions, @search, pairs_before, @feed)
 }
 
 fn breaks_any(pair: Pair, watches: [Watch]) -> Bool {
+  claim result or every watch in watches { withstands(watch, pair) }
+
   comparison = Comparison.new(pair)
   watches.any(watch => watch.is_broken_by(comparison))
+}
+
+// Has each watch drop the targets that the search has rejected by this pair.
+fn show_pair(edit watches: List<Watch>, search: Search, pair: Pair) {
+  proved require has_rejected_all(search, pair.first.value, pair.second.value)
+  proved require every watch in watches { keeps_up(watch, search) }
+
+  claim watches.size == old watches.size and every at, watch in watches {
+    has_only_dropped(watch, (old watches)[at]) and keeps_up(watch, search)
+  }
+
+  for edit watch in watches {
+    invariant every i, each in watches {
+      has_only_dropped(each, (old watches)[i]) and keeps_up(each, search)
+    }
+
+    watch.consider(pair)
+  }
+}
+
+// Shows a pair to each question, and passes it to the search if it rejects any.
+fn offer_pair(
+  edit questions: List<Question>,
+  edit search: Search,
+  pair: Pair,
+  feed: ProofOnly<List<Record>>,
+) {
+  proved require search.is_complete() and search.is_from(feed) and pair.is_from(feed)
+  proved require every question in questions { is_in_step(question, search, feed) }
+
+  claim search.is_complete() and search.is_from(feed) and search.has_grown_from(old search)
+  claim are_same_questions(questions, old questions)
+  claim every question in questions {
+    is_in_step(question, search, feed) and has_heeded(question, [pair])
+  }
+
+  claim spare_pairs(search, questions) <= spare_pairs(old search, old questions)
+
+  for at, edit question in questions {
+    invariant search.is_complete() and search.is_from(feed) and search.has_grown_from(old search)
+    invariant every i, each in questions {
+      is_in_step(each, search, feed) and if i < at { has_heeded(each, [pair]) }
+    }
+
+    if question.consider(pair) { search.adopt(pair) }
+  }
 }
 
 // Shows a record to each question, and passes what they find to the search.
@@ -371,8 +471,7 @@ fn show(
   proved require is_sound(watch, search, feed, record.seed)
 
   claim is_sound(watch, search, feed, record.seed) and search.has_come_from(old search)
-  claim watch.has_come_from(old watch) and watch.latest == (old watch).latest + 1
-  claim watch.unseen == (old watch).unseen
+  claim has_looked(watch, old watch) and watch.latest == (old watch).latest + 1
 
   pair = watch.check(record) else return false
   search.refute(pair)
@@ -405,7 +504,7 @@ fn Tracker.update_watches(edit self, newest: HashedRecord) {
 
 fn Tracker.start_watches(edit self, unwatched: [List<Field>], newest: HashedRecord) {
   proved require newest.is_from(@feed, @options.seed) and newest.record.number == @record_count
-  proved require unwatched.all_distinct(fields => fields)
+  proved require @teams.are_disbanded() and unwatched.all_distinct(fields => fields)
   proved require every fields, _ in @search.standing {
     unwatched.has(fields) or is_watched(fields, @watches)
   }
@@ -419,6 +518,7 @@ fn Tracker.start_watches(edit self, unwatched: [List<Field>], newest: HashedReco
   var digests = Map<List<Field>, Digest>()
   for at, fields in unwatched {
     invariant @has_come_from(old self)
+    invariant @opening.has_digests(digests)
     invariant every i in at..unwatched.size { not is_watched(unwatched[i], @watches) }
     invariant if @search.rejected.size == old @search.rejected.size {
       every set, _ in @search.standing { unwatched[at..].has(set) or is_watched(set, @watches) }
@@ -436,15 +536,16 @@ fn Tracker.start_watch(
 ) {
   proved require newest.is_from(@feed, @options.seed) and newest.record.number == @record_count
   proved require not is_watched(fields, @watches)
+  proved require @teams.are_disbanded() and @opening.has_digests(digests)
 
-  claim @has_come_from(old self)
+  claim @has_come_from(old self) and @opening.has_digests(digests)
   claim every set: List<Field> {
     if set != fields { is_watched(set, @watches) == is_watched(set, old @watches) }
   }
 
   claim is_watched(fields, @watches) or not @search.standing.has(fields)
 
-  try_newest(fields, edit @search, @opening, newest)
+  try_newest(fields, edit @search, @opening, newest, @feed)
   if not @search.standing.has(fields) { return }
 
   var watch = new_watch(@search, fields, @options)
@@ -461,7 +562,18 @@ fn Tracker.start_watch(
 }
 
 // Most new candidates fall to the record that brought them up, and then need no watch.
-fn try_newest(fields: [Field], edit search: Search, opening: Opening, newest: HashedRecord) {
+fn try_newest(
+  fields: [Field],
+  edit search: Search,
+  opening: Opening,
+  newest: HashedRecord,
+  feed: ProofOnly<List<Record>>,
+) {
+  proved require search.is_complete() and search.is_from(feed) and newest.record.value.is_from(feed)
+  proved require every kept in opening.records { kept.record.value.is_from(feed) }
+
+  claim search.is_complete() and search.is_from(feed) and search.has_come_from(old search)
+
   targets = search.standing.get(fields) else return
   first = opening.first_like(newest, fields) else return
   if targets.any(target => differ_on(first.value, newest.record.value, target)) {
@@ -482,19 +594,35 @@ fn catch_up(
   proved require is_sound(watch, search, feed, newest.seed)
     and watch.latest == 0
     and watch.unseen is none
+    and watch.passed.is_empty()
   proved require newest.record.value.is_from(feed) and newest.record.number == feed.size
-  proved require every kept in opening { kept.is_from(feed, newest.seed) }
+  proved require every kept in opening { kept.value.is_from(feed, newest.seed) }
+  proved require every at, kept in opening { kept.record.number == at + 1 }
+  proved require if digest is some(it) { is_digest_for(watch, it, opening) }
 
   claim is_sound(watch, search, feed, newest.seed) and search.has_come_from(old search)
   claim watch.has_come_from(old watch)
-  claim if result { watch.latest == feed.size } else { not search.standing.has(watch.fields()) }
+  claim if result {
+    watch.latest == feed.size and watch.passed.is_empty()
+  } else {
+    not search.standing.has(watch.fields())
+  }
+
   claim if watch.unseen is some(span) {
     span.first == opening.size + 1 and span.last == feed.size - 1
   }
 
   for at, kept in opening {
+    invariant is_sound(watch, search, feed, newest.seed) and search.has_come_from(old search)
+    invariant watch.has_come_from(old watch) and watch.latest == at and watch.unseen is none
+    invariant if digest is some(it) {
+      watch.passed == it.twins[..at].filter_map(twin => twin)
+    } else {
+      watch.passed.is_empty()
+    }
+
     if digest is some(it) and it.repeated.has(at) {
-      watch.pass(kept.value)
+      watch.pass(kept.value, proof_only(it.twins[at] else kept.value), feed)
     } else if show(edit watch, edit search, kept.value, feed)
         and not search.standing.has(watch.fields()) {
       return false
@@ -606,12 +734,20 @@ pub fn Tracker.survivors_among(self, fields: [Field]) -> List<Survivor> {
       }
     }
 
+    invariant every survivor in found {
+      survivor.is_honest(@feed) and @vouches_for(survivor) and @has_watch_for(survivor)
+    }
+
     if not watch.fields().all(field => fields.has(field)) { continue }
     standing = @search.standing[watch.fields()]
     evidence = watch.evidence(@teams.repeats_for(done))
     spec before = found
     for at, target in watch.targets {
       invariant before.is_prefix_of(found)
+      invariant every survivor in found {
+        survivor.is_honest(@feed) and @vouches_for(survivor) and @has_watch_for(survivor)
+      }
+
       invariant every done_target in watch.targets[..at] {
         if standing.has(done_target) {
           any survivor in found {
@@ -623,6 +759,7 @@ pub fn Tracker.survivors_among(self, fields: [Field]) -> List<Survivor> {
       if not standing.has(target) { continue }
       candidate = Candidate { fields: watch.fields(), target }
       proof evidence_is_true(watch, evidence, target, @feed, @options.seed)
+      proof survivor_holds_between_neighbors(self, candidate)
       found.push(Survivor { candidate, evidence })
     }
   }
@@ -642,9 +779,11 @@ pub spec fn Survivor.is_of(self, question: Question) -> Bool {
     and (@evidence.status is :confirmed) == question.is_within_limit()
 }
 
-// Whether no known pair breaks the candidate, and the evidence is a watch's or a question's.
+// Whether no known pair breaks the candidate, nor any two records in a row, and the evidence is a
+// watch's or a question's.
 pub spec fn Tracker.vouches_for(self, survivor: Survivor) -> Bool {
   not @search.is_disproved(survivor.candidate)
+    and survivor.candidate.holds_between_neighbors(@feed)
     and survivor.evidence.saw_ends(@options.sample_size, @feed.size)
     and (@has_watch_for(survivor) or any question in @questions { survivor.is_of(question) })
 }
@@ -672,12 +811,70 @@ pub spec fn is_among(chosen: [Field], fields: [Field]) -> Bool {
 }
 
 pub spec fn Tracker.is_settled(self) -> Bool {
+  @is_consistent()
+    and @has_compared_all()
+    and if @latest is some(last) {
+      last.is_from(@feed, @options.seed) and last.record.number == @record_count
+    } else {
+      @record_count == 0
+    }
+}
+
+// Whether each candidate and question that any two records in a row break has been rejected.
+spec fn Tracker.has_compared_all(self) -> Bool {
+  (every at in 1..@feed.size { has_rejected_all(@search, @feed[at - 1], @feed[at]) })
+    and every question in @questions { has_compared(question, @feed) }
+}
+
+spec fn Tracker.has_compared(self, a: Record, b: Record) -> Bool {
+  has_rejected_all(@search, a, b) and every question in @questions {
+    question.pair is not none or not question.candidate().is_broken_by(a, b)
+  }
+}
+
+spec fn Tracker.is_consistent(self) -> Bool {
   @has_right_watches() and every question in @questions { has_heeded(question, @search.pairs) }
 }
 
 // Whether the question is rejected if any of these pairs breaks it.
 spec fn has_heeded(question: Question, pairs: [Pair]) -> Bool {
   question.pair is not none or every pair in pairs { not pair.breaks(question.candidate()) }
+}
+
+// Whether the question is rejected if any two records in a row break it.
+spec fn has_compared(question: Question, feed: [Record]) -> Bool {
+  question.pair is not none or question.candidate().holds_between_neighbors(feed)
+}
+
+// Whether the search has rejected each of its candidates that these two records break.
+spec fn has_rejected_all(search: Search, a: Record, b: Record) -> Bool {
+  every candidate: Candidate {
+    if search.answers_for(candidate) and candidate.is_broken_by(a, b) {
+      search.rejected.has(candidate)
+    }
+  }
+}
+
+spec fn withstands(watch: Watch, pair: Pair) -> Bool {
+  every target in watch.targets {
+    not pair.breaks(Candidate { fields: watch.fields(), target })
+  }
+}
+
+// Whether this is the same watch later on, which has neither skipped records nor passed over any.
+spec fn has_looked(watch: Watch, earlier: Watch) -> Bool {
+  watch.has_come_from(earlier) and watch.unseen == earlier.unseen and watch.passed == earlier.passed
+}
+
+spec fn has_only_dropped(watch: Watch, earlier: Watch) -> Bool {
+  has_looked(watch, earlier) and watch.latest == earlier.latest and watch.seen == earlier.seen
+}
+
+// Whether each record that has a twin in the digest agrees with it on all that the watch looks at.
+spec fn is_digest_for(watch: Watch, digest: Digest, opening: [Frozen<HashedRecord>]) -> Bool {
+  any scope: Scope {
+    watch.is_within(scope) and digest.is_of(opening, scope.fields)
+  }
 }
 
 spec fn is_in_step(question: Question, search: Search, feed: [Record]) -> Bool {
@@ -715,12 +912,15 @@ spec fn is_watched(fields: [Field], watches: [Watch]) -> Bool {
   any watch in watches { watch.fields() == fields }
 }
 
-// Whether this is the same tracker later on, with no record added.
+// Whether this is the same tracker later on, with no record added and its teams disbanded.
 spec fn Tracker.has_come_from(self, earlier: Tracker) -> Bool {
   @feed == earlier.feed
     and @options == earlier.options
     and @search.has_come_from(earlier.search)
     and identical(@questions, earlier.questions)
+    and identical(@opening, earlier.opening)
+    and @latest == earlier.latest
+    and @teams.are_disbanded()
 }
 
 // Whether the watch has only given up on targets that the search has rejected.
@@ -764,5 +964,8 @@ spec fn is_within_limits(watch: Watch, search: Search, options: Options) -> Bool
 pub spec fn Tracker.records_held(self) -> Int {
   @opening.records.size + @watches.sum(watch => watch.records_held()) + 2 * @search.pairs.size
 }
+
+// How many more are kept to pair later records with: the latest, and those that teams count for.
+pub spec fn Tracker.twins_held(self) -> Int { Int(@latest is not none) + @teams.twins_held() }
 
 pub spec fn Tracker.watch_count(self) -> Int { @watches.size }

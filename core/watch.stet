@@ -48,6 +48,8 @@ pub type Watch {
   pub readonly unseen: Span? = none,
   // Every record that was checked, for the claims to speak of. It takes no memory.
   pub readonly seen: ProofOnly<List<HashedRecord>> = proof_only([]),
+  // The twin of each record that it has passed over and has yet to count.
+  pub readonly passed: ProofOnly<List<HashedRecord>> = proof_only([]),
 }
   claim every hash: u64 {
     if @sample.first_with(hash) is some(first) {
@@ -60,9 +62,9 @@ pub type Watch {
   claim every target in @targets { @target_set.has(target) }
   claim @sample.value_count() <= @sample.capacity
   claim @sample.offers.size == @seen.size
-  claim every at, each in @seen {
-    @sample.offers[at] == Offer { record: each.record.value, hash: each.hash_of(@sample.fields) }
-  }
+  claim every at, each in @seen { @sample.offers[at] == offer_of(each, @sample.fields) }
+  claim @sample.owed.size == @passed.size
+  claim every at, twin in @passed { @sample.owed[at] == offer_of(twin, @sample.fields) }
 
   // It has seen each record in turn, except for the unseen ones.
   claim if @unseen is some(span) { 1 <= span.first <= span.last <= @latest }
@@ -80,7 +82,7 @@ pub type Watch {
 pub fn Watch.new(take fields: List<Field>, take targets: List<Target>, capacity: Size) -> Watch {
   claim result.seen.is_empty() and result.latest == 0 and result.unseen is none
   claim result.fields() == old fields and result.targets == old targets
-  claim result.capacity() == capacity
+  claim result.capacity() == capacity and result.passed.is_empty()
 
   Watch { sample: Sample.new(fields, capacity), target_set: TargetSet.of(targets), targets }
 }
@@ -97,7 +99,7 @@ pub fn Watch.check(edit self, next: HashedRecord) -> Pair? {
     pair.second == next.record and any each in old @seen { each.record == pair.first }
   }
 
-  claim @has_come_from(old self)
+  claim @has_come_from(old self) and @passed == old @passed
   claim every target in old @targets {
     @targets.has(target)
       or (result is some(pair) and pair.breaks(Candidate { fields: @fields(), target }))
@@ -107,15 +109,20 @@ pub fn Watch.check(edit self, next: HashedRecord) -> Pair? {
   @seen = proof_only(@seen + [next])
   earlier = try @sample.offer(next.record, next.hash(@sample.fields))
   if not @targets.any(target => differ_on(earlier.value, next.record.value, target)) { return none }
-  pair = Pair { first: earlier, second: next.record }
-  @consider(pair)
-  pair
+  @targets.retain(target => not differ_on(earlier.value, next.record.value, target))
+  @target_set = TargetSet.of(@targets)
+  Pair { first: earlier, second: next.record }
 }
 
 // Returns none if the fields might be a key, since then no record can be passed over.
 pub fn Watch.scope(self) -> Scope? {
+  claim if result is some(scope) { @is_within(scope) }
+
   var fields = copy @fields()
-  for target in @targets {
+  for at, target in @targets {
+    invariant every field in @fields() { fields.has(field) }
+    invariant every done in @targets[..at] { done is :field(field) and fields.has(field) }
+
     :field(field) = target else return none
     fields.push(field)
   }
@@ -125,27 +132,77 @@ pub fn Watch.scope(self) -> Scope? {
 
 // Returns the record in the sample that has this one's hash.
 pub fn Watch.first_like(self, record: HashedRecord) -> Frozen<Record>? {
+  claim if result is some(first) {
+    (any each in @seen { each.record == first }) and is_seen(first.number, @latest, @unseen)
+  }
+
   @sample.first(record.hash(@sample.fields))
 }
 
-// Passes over the next record, given that it has seen a twin with the same values in its scope.
-pub fn Watch.pass(edit self, next: HashedRecord) {
-  proved require next.record.number == @latest + 1
+// Passes over the next record, which is left for `count`. It has to have seen the twin.
+pub fn Watch.pass(
+  edit self,
+  next: HashedRecord,
+  twin: ProofOnly<HashedRecord>,
+  feed: ProofOnly<List<Record>>,
+) {
+  proved require @is_ready_for(next, feed) and twin.is_from(feed, next.seed)
+  proved require is_seen(twin.record.number, @latest, @unseen)
+  proved require same_in(twin.record.value, next.record.value, @fields())
+  proved require every target in @targets {
+    same_target(twin.record.value, next.record.value, target)
+  }
 
+  claim @has_passed(old self, next, twin)
+
+  spec at = twin.record.number
+    - 1
+    - if @unseen is some(span) and span.last < twin.record.number { size_of(@unseen) } else { 0 }
+  prove @seen[at].record == twin.record
+  proof same_values_have_one_hash(@seen[at], twin, @fields())
+  proof same_values_have_one_hash(next, twin, @fields())
+  prove @sample.offers[at] == offer_of(twin, @fields())
+
+  @sample.pass(proof_only(offer_of(next, @fields())), proof_only(offer_of(twin, @fields())))
   @latest += 1
-  @sample.pass()
+  @seen = proof_only(@seen + [next])
+  @passed = proof_only(@passed + [twin])
 }
 
 // Counts the records that it has passed over.
 pub fn Watch.count(edit self, repeats: Repeats) {
+  proved require @passed == repeats.twins
+
+  claim @has_counted(old self)
+
   for _, repeat in repeats.counts {
+    invariant @sample.offers == old @sample.offers and @sample.has_values_of(old @sample)
+    invariant @sample.covered_count() == (old @sample).covered_count()
+    invariant every twin in @sample.owed {
+      _rest.has(twin.record.number)
+        and twin == offer_of(repeats.counts[twin.record.number].twin.value, @sample.fields)
+    }
+
+    invariant every number, each in repeats.counts {
+      if _rest.has(number) {
+        each.count == @sample.owed.count(twin => twin.record.number == number)
+      }
+    }
+
     @sample.count_repeats(repeat.twin.record.value, repeat.twin.hash(@sample.fields), repeat.count)
   }
+
+  @passed = proof_only([])
 }
 
-fn Watch.counted(self, repeats: Repeats) -> Watch {
+// Returns a copy that has counted any records that it has passed over.
+pub fn Watch.counted(self, repeats: read Repeats?) -> Watch {
+  proved require @owes(repeats)
+
+  claim result.has_counted(self)
+
   var counted = copy self
-  counted.count(repeats)
+  if repeats is some(it) { counted.count(it) }
   counted
 }
 
@@ -154,7 +211,7 @@ pub fn Watch.may_have_missed(self, a: HashedRecord, b: HashedRecord) -> Bool {
   @has_missed_any() and a.hash(@sample.fields) == b.hash(@sample.fields)
 }
 
-fn Watch.has_missed_any(self) -> Bool { @sample.left_out > 0 or @unseen is not none }
+pub fn Watch.has_missed_any(self) -> Bool { @sample.left_out > 0 or @unseen is not none }
 
 // Whether a pair disproves any of the targets, even if the sample has neither of its records.
 pub fn Watch.is_broken_by(self, comparison: Comparison) -> Bool {
@@ -190,7 +247,7 @@ pub fn Watch.skip_to(edit self, number: Size) {
       Span { first: old @latest + 1, last: number - 1 }
     }
 
-  claim @has_come_from(old self) and @targets == old @targets
+  claim @has_come_from(old self) and @targets == old @targets and @passed == old @passed
 
   if number == @latest + 1 { return }
   @unseen = Span { first: @latest + 1, last: number - 1 }
@@ -199,36 +256,84 @@ pub fn Watch.skip_to(edit self, number: Size) {
 
 // Returns the evidence for each target that's left, given any records that it has yet to count.
 pub fn Watch.evidence(self, repeats: read Repeats? = none) -> Evidence {
+  proved require @owes(repeats)
+
+  claim @has_evidence(result)
+
   // If the sample has every value, then it covers those records too.
-  if repeats is some(it) and @sample.left_out > 0 {
-    @counted(it).counted_evidence()
-  } else {
-    @counted_evidence()
-  }
+  if repeats is none or @sample.left_out == 0 { return @counted_evidence() }
+  @counted(repeats).counted_evidence()
 }
 
 fn Watch.counted_evidence(self) -> Evidence {
+  proved require @passed.is_empty() or @sample.left_out == 0
+
   claim @has_evidence(result)
 
-  status: Status = if @sample.left_out == 0 and @unseen is none {
-    :confirmed
-  } else {
+  status: Status = if @has_missed_any() {
     :unconfirmed(Missed { unsampled: @sample.left_out, unseen: @unseen })
+  } else {
+    :confirmed
   }
 
   Evidence { status, checked: @sample.covered, repeats: @sample.covered - @sample.value_count() }
 }
 
-// Returns a group for each of the values in its fields, unless it has missed any record.
-pub fn Watch.all_groups(self, repeats: read Repeats?) -> List<Group>? {
-  claim if result is some(groups) { @has_all_groups(groups) and groups.size <= @capacity() }
+// Returns a group for each of the values in its sample.
+pub fn Watch.groups(self) -> List<Group> {
+  claim @has_groups(result) and result.size <= @capacity()
 
-  if @has_missed_any() { return none }
-  if repeats is some(it) { @counted(it).sample.groups() } else { @sample.groups() }
+  @sample.groups()
 }
 
-pub spec fn Watch.has_all_groups(self, groups: [Group]) -> Bool {
-  @sample.has_groups(groups) and @sample.left_out == 0 and @unseen is none
+pub spec fn Watch.has_groups(self, groups: [Group]) -> Bool { @sample.has_groups(groups) }
+
+pub spec fn Watch.owes(self, repeats: read Repeats?) -> Bool {
+  if repeats is some(it) { @passed == it.twins } else { @passed.is_empty() }
+}
+
+pub spec fn Watch.is_within(self, scope: Scope) -> Bool {
+  @unseen == scope.unseen
+    and (every field in @fields() { scope.fields.has(field) })
+    and every target in @targets { target is :field(field) and scope.fields.has(field) }
+}
+
+// Whether a watch within this scope can pass over the second record, for having seen the first.
+pub spec fn Scope.has_twins(self, twin: Record, next: Record) -> Bool {
+  is_seen(twin.number, next.number - 1, @unseen) and same_in(twin, next, @fields)
+}
+
+pub spec fn is_seen(number: Int, latest: Int, unseen: Span?) -> Bool {
+  1 <= number <= latest and if unseen is some(span) { number < span.first or number > span.last }
+}
+
+pub spec fn Watch.is_ready_for(self, next: HashedRecord, feed: [Record]) -> Bool {
+  @is_from(feed, next.seed) and next.record.number == @latest + 1
+}
+
+// Whether this is the same watch later on, with the same targets and the same unseen records.
+pub spec fn Watch.has_kept(self, earlier: Watch) -> Bool {
+  @has_come_from(earlier) and @targets == earlier.targets and @unseen == earlier.unseen
+}
+
+pub spec fn Watch.has_passed(self, earlier: Watch, next: HashedRecord, twin: HashedRecord) -> Bool {
+  @has_kept(earlier)
+    and @latest == earlier.latest + 1
+    and @seen == earlier.seen + [next]
+    and @passed == earlier.passed + [twin]
+}
+
+pub spec fn Watch.has_counted(self, earlier: Watch) -> Bool {
+  @has_kept(earlier)
+    and @latest == earlier.latest
+    and @seen == earlier.seen
+    and @passed.is_empty()
+    and @has_missed_any() == earlier.has_missed_any()
+    and @sample.covered_count() == earlier.sample.covered_count()
+}
+
+spec fn offer_of(record: HashedRecord, fields: [Field]) -> Offer {
+  Offer { record: record.record.value, hash: record.hash_of(fields) }
 }
 
 pub spec fn Watch.is_from(self, feed: [Record], seed: u64) -> Bool {
@@ -244,11 +349,12 @@ pub spec fn Watch.has_come_from(self, earlier: Watch) -> Bool {
   @fields() == earlier.fields()
     and @capacity() == earlier.capacity()
     and @targets.size <= earlier.targets.size
+    and every target in @targets { earlier.targets.has(target) }
 }
 
 pub spec fn Watch.has_evidence(self, evidence: Evidence) -> Bool {
   evidence.accounts_for(@latest)
-    and evidence.checked == @sample.covered
+    and evidence.checked == @sample.covered_count()
     and evidence.unseen() == @unseen
 }
 

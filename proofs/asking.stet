@@ -73,3 +73,15 @@ proof fn nothing_disproves_survivor(finder: Finder, report: Report, found: Findi
     nothing_disproves(finder, report, found.rule, survivor.candidate)
   }
 }
+
+proof fn neighbors_carry_over(finder: Finder, found: Finding) {
+  require finder.has_survivor_for(found)
+
+  claim found.rule.holds_between_neighbors(finder.fields, finder.feed())
+
+  prove every candidate: Candidate {
+    if found.rule.means(finder.fields, candidate) { found.rule.acts_as(finder.fields, candidate) }
+  } by {
+    meaning_decides_breaking(found.rule, finder.fields, candidate)
+  }
+}

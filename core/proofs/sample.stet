@@ -3,7 +3,7 @@
 part of sample
 
 pub proof fn sample_has_all_groups(sample: Sample, groups: [Group], feed: [Record]) {
-  require sample.has_groups(groups), sample.left_out == 0
+  require sample.has_groups(groups), sample.left_out == 0, sample.owed.is_empty()
   require sample.offers.size == feed.size,
     every at, offer in sample.offers { offer.record == feed[at] }
   require every a in sample.offers {
@@ -51,4 +51,30 @@ proof fn counts_agree<A: Exact, B: Exact>(xs: [A], f: fn(A) -> Bool, ys: [B], g:
   claim xs.count(f) == ys.count(g)
 
   if not xs.is_empty() { counts_agree(xs[..xs.size - 1], f, ys[..ys.size - 1], g) }
+}
+
+proof fn count_splits(
+  offers: [Offer],
+  f: fn(Offer) -> Bool,
+  g: fn(Offer) -> Bool,
+  h: fn(Offer) -> Bool,
+) {
+  require every each in offers { Int(f(each)) == Int(g(each)) + Int(h(each)) }
+
+  claim offers.count(f) == offers.count(g) + offers.count(h)
+
+  if not offers.is_empty() { count_splits(offers[..offers.size - 1], f, g, h) }
+}
+
+// Taking out each copy of one twin takes all of them out of a count, or none.
+proof fn count_without(owed: [Offer], twin: Offer, f: fn(Offer) -> Bool) {
+  spec number = twin.record.number
+
+  require every each in owed { each.record.number != number or each == twin }
+
+  claim owed.count(f)
+    == owed.filter(each => each.record.number != number).count(f)
+      + if f(twin) { owed.count(each => each.record.number == number) } else { 0 }
+
+  if not owed.is_empty() { count_without(owed[..owed.size - 1], twin, f) }
 }

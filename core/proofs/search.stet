@@ -18,13 +18,15 @@ spec fn is_waiting(candidate: Candidate, failed: [(Candidate, Pair)]) -> Bool {
   any entry in failed { entry.0 == candidate }
 }
 
-// Whether each of these is listed once, with a pair that disproves it, and is yet to be rejected.
+// Whether each of these is listed once, with the only pair that disproves it, and is yet to be
+// rejected.
 spec fn Search.can_reject(self, failed: [(Candidate, Pair)]) -> Bool {
   failed.all_distinct(it => it.0) and every (candidate, reason) in failed {
     @is_due(candidate)
       and not @rejected.has(candidate)
       and @pairs.has(reason)
       and reason.breaks(candidate)
+      and every pair in @pairs { pair == reason or not pair.breaks(candidate) }
   }
 }
 
@@ -88,5 +90,33 @@ pub proof fn what_is_broken_is_rejected(search: Search, pair: Pair) {
     if search.answers_for(candidate) and pair.breaks(candidate) { search.rejected.has(candidate) }
   } by {
     none_is_lost(search, candidate)
+  }
+}
+
+spec fn has_subsets(subsets: [List<Field>], fields: [Field]) -> Bool {
+  every subset: List<Field> {
+    if is_rising(subset) and every field in subset { fields.has(field) } { subsets.has(subset) }
+  }
+}
+
+// A subset either ends with the last field, or doesn't have it.
+proof fn subsets_grow(subsets: [List<Field>], fields: [Field], last: Field) {
+  require has_subsets(subsets, fields), every field in fields { field < last }
+
+  spec grown = subsets + subsets.map(subset => subset + [last])
+
+  claim has_subsets(grown, fields + [last])
+
+  prove every subset: List<Field> {
+    if is_rising(subset) and every field in subset { (fields + [last]).has(field) } {
+      grown.has(subset)
+    }
+  } by {
+    if subset.last() == last {
+      prove subsets.has(subset[..subset.size - 1])
+      prove subset == subset[..subset.size - 1] + [last]
+    } else {
+      prove subsets.has(subset)
+    }
   }
 }

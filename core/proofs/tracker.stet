@@ -12,9 +12,41 @@ pub proof fn tracker_is_bounded(tracker: Tracker) {
   claim tracker.records_held()
     <= (sets + 1) * tracker.options.sample_size
       + 2 * (sets * search.field_count + tracker.questions.size)
+  claim tracker.twins_held() <= sets * tracker.options.sample_size + 1
 
   search_is_bounded(search)
+  teams_are_bounded(
+    tracker.teams, tracker.watches, tracker.options.sample_size, tracker.feed, tracker.options.seed,
+  )
   pigeonhole(tracker.watches, watch => watch.fields(), search.standing.keys())
   prove tracker.watches.sum(watch => watch.records_held())
     <= tracker.watches.size * tracker.options.sample_size
+}
+
+// Each standing candidate is among its watch's targets, so a pair that no watch minds breaks none.
+proof fn watches_speak_for_search(watches: [Watch], search: Search, pair: Pair) {
+  require search.is_complete(), are_all_watched(watches, search)
+  require every watch in watches { keeps_up(watch, search) and withstands(watch, pair) }
+
+  claim has_rejected_all(search, pair.first.value, pair.second.value)
+
+  what_is_broken_is_rejected(search, pair)
+}
+
+// Nothing that's rejected comes back, so each record only has to be compared with the one before.
+proof fn comparing_carries_on(earlier: Tracker, later: Tracker) {
+  spec count = earlier.feed.size
+
+  require earlier.has_compared_all(), later.search.has_grown_from(earlier.search)
+  require are_same_questions(later.questions, earlier.questions)
+  require later.feed.size == count + 1, earlier.feed.is_prefix_of(later.feed)
+  require count == 0 or later.has_compared(later.feed[count - 1], later.feed[count])
+
+  claim later.has_compared_all()
+}
+
+proof fn survivor_holds_between_neighbors(tracker: Tracker, candidate: Candidate) {
+  require tracker.has_compared_all(), tracker.search.stands(candidate)
+
+  claim candidate.holds_between_neighbors(tracker.feed)
 }

@@ -42,6 +42,27 @@ pub proof fn evidence_is_true(
   )
 }
 
+pub proof fn none_was_missed(
+  watch: Watch,
+  a: HashedRecord,
+  b: HashedRecord,
+  feed: [Record],
+  seed: u64,
+) {
+  require watch.is_from(feed, seed), watch.latest == feed.size
+  require a.is_from(feed, seed), b.is_from(feed, seed), not watch.may_have_missed(a, b)
+
+  claim every target in watch.targets {
+    not Candidate { fields: watch.fields(), target }.is_broken_by(a.record.value, b.record.value)
+  } by {
+    if same_in(a.record.value, b.record.value, watch.fields()) {
+      same_values_have_one_hash(a, b, watch.fields())
+      evidence = Evidence { status: :confirmed, checked: watch.latest, repeats: 0 }
+      evidence_is_true(watch, evidence, target, feed, seed)
+    }
+  }
+}
+
 pub proof fn groups_are_true(
   watch: Watch,
   groups: [Group],
@@ -49,7 +70,8 @@ pub proof fn groups_are_true(
   feed: [Record],
   seed: u64,
 ) {
-  require watch.has_all_groups(groups), watch.targets.has(target)
+  require watch.has_groups(groups), not watch.has_missed_any(), watch.passed.is_empty()
+  require watch.targets.has(target)
   require watch.is_from(feed, seed), watch.latest == feed.size
 
   claim are_groups_of(groups, watch.fields(), feed)
