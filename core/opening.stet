@@ -99,9 +99,7 @@ pub fn Opening.digest(self, fields: [Field]) -> Digest {
       1 <= number <= at and repeat.twin == @records[number - 1]
     }
 
-    invariant repeats.twins == twins.filter_map(twin => twin)
     invariant every i: Int { repeated.has(i) == (0 <= i < at and twins[i] is not none) }
-    invariant twins.size == at and are_twins(twins, @records, fields)
 
     if sample.offer(kept.record, kept.hash(fields)) is some(first) {
       repeated.add(at)

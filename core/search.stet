@@ -90,8 +90,6 @@ fn subsets_of(fields: [Field]) -> List<List<Field>> {
 
   var subsets: List<List<Field>> = [[]]
   for at, field in fields {
-    invariant if is_rising(fields) { has_subsets(subsets, fields[..at]) }
-
     proof if is_rising(fields) { subsets_grow(subsets, fields[..at], field) }
     subsets += subsets.map(subset => subset + [field])
   }
@@ -189,9 +187,6 @@ fn Search.reject(
   @rejected[candidate] = reason
   successors = @successors(candidate)
   prove every larger in successors { not (old self).is_due(larger) }
-  prove every other: Candidate {
-    if @is_due(other) and not (old self).is_due(other) { successors.has(other) }
-  }
 
   for at, larger in successors {
     invariant @can_reject(failed)

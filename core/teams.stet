@@ -247,6 +247,4 @@ pub proof fn teams_are_bounded(
   require teams.are_of(watches), teams.keep_to(capacity, feed, seed)
 
   claim teams.twins_held() <= watches.size * capacity
-
-  prove teams.twins_held() <= teams.teams.size * capacity
 }

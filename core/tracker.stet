@@ -122,7 +122,6 @@ fn Tracker.caught_up(self, candidate: Candidate, limit: Positive) -> Question? {
 
   var question = Question.new(candidate, limit)
   for at in 0..@record_count {
-    invariant question.candidate() == candidate and question.limit() == limit
     invariant question.feed() == @feed[..at]
 
     _ = question.check(Frozen.of(@recall(at)))

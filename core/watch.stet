@@ -119,10 +119,7 @@ pub fn Watch.scope(self) -> Scope? {
   claim if result is some(scope) { @is_within(scope) }
 
   var fields = copy @fields()
-  for at, target in @targets {
-    invariant every field in @fields() { fields.has(field) }
-    invariant every done in @targets[..at] { done is :field(field) and fields.has(field) }
-
+  for target in @targets {
     :field(field) = target else return none
     fields.push(field)
   }

@@ -78,10 +78,4 @@ proof fn neighbors_carry_over(finder: Finder, found: Finding) {
   require finder.has_survivor_for(found)
 
   claim found.rule.holds_between_neighbors(finder.fields, finder.feed())
-
-  prove every candidate: Candidate {
-    if found.rule.means(finder.fields, candidate) { found.rule.acts_as(finder.fields, candidate) }
-  } by {
-    meaning_decides_breaking(found.rule, finder.fields, candidate)
-  }
 }

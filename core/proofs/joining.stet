@@ -19,10 +19,7 @@ proof fn text_has_no_end_mark(text: [u8]) {
 
   claim not text.has(end_mark)
 
-  if not text.is_empty() {
-    utf8_rest(text)
-    text_has_no_end_mark(text[utf8_width(text[0])..])
-  }
+  if not text.is_empty() { text_has_no_end_mark(text[utf8_width(text[0])..]) }
 }
 
 spec fn is_joined(joint: [u8], record: Record, fields: [Field]) -> Bool {

@@ -112,11 +112,6 @@ proof fn subsets_grow(subsets: [List<Field>], fields: [Field], last: Field) {
       grown.has(subset)
     }
   } by {
-    if subset.last() == last {
-      prove subsets.has(subset[..subset.size - 1])
-      prove subset == subset[..subset.size - 1] + [last]
-    } else {
-      prove subsets.has(subset)
-    }
+    if subset.last() == last { prove subsets.has(subset[..subset.size - 1]) }
   }
 }
