@@ -13,6 +13,10 @@ import ./watch { Scope, Watch }
 // the size of the smallest team too.
 const members_per_scout = 8
 
+// Once a sample has left records out, each verdict has to go over what its team has counted. That
+// only pays in a team this large.
+const smallest_past_sample = 64
+
 // Forming teams costs as much as a few records do, so it waits until this many have changed
 // nothing.
 const wait_to_form = 32
@@ -71,6 +75,7 @@ fn Teams.of(watches: [Watch]) -> Teams {
     }
 
     if members.size < members_per_scout { continue }
+    if members.size < smallest_past_sample and watches[members[0]].has_left_any_out() { continue }
     for at in members {
       invariant team_of.size == watches.size and every i, each in team_of {
         if each is some(it) {

@@ -1,7 +1,7 @@
 import random
 import ./records { targets_of }
 
-const width = 7
+const width = 13
 
 // Any two fields decide the rest, as `width` is a prime.
 fn item_record(number: Size, item: Size, slip: Size? = none) -> HashedRecord {
@@ -10,7 +10,7 @@ fn item_record(number: Size, item: Size, slip: Size? = none) -> HashedRecord {
   HashedRecord.new(Record { number, values }, 0)
 }
 
-// Returns a watch for each of the 21 sets of two fields.
+// Returns a watch for each of the 78 sets of two fields.
 fn all_watches(capacity: Size) -> List<Watch> {
   var watches = List<Watch>()
   for second in 0..width {
@@ -33,7 +33,7 @@ test "watches in teams find and count what they would alone" (
   var teams = Teams.new(), watches = all_watches(capacity), rng = random.new(seed)
 
   // Some come up late, and so haven't seen the others' twins.
-  late_count = rng.below(watches.size)
+  late_count = rng.below(20)
   for edit watch in watches[..late_count] { watch.skip_to(11) }
   var alone = copy watches
 

@@ -3,8 +3,8 @@
 
 part proofs/tracker
 
-import ./hashing { HashedRecord }
 import ./comparison { Comparison }
+import ./hashing { HashedRecord }
 import ./opening { Digest, Opening }
 import ./question { Question }
 import ./records { Candidate, Field, Pair, Positive, Record, differ_on }

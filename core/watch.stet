@@ -3,8 +3,8 @@
 
 part proofs/watch
 
-import ./hashing { HashedRecord, same_values_have_one_hash }
 import ./comparison { Comparison, TargetSet }
+import ./hashing { HashedRecord, same_values_have_one_hash }
 import ./records {
   Candidate, Field, Group, Pair, Record, Target, agree_on, are_groups_of, differ_on, same_in,
   same_target,
@@ -208,7 +208,9 @@ pub fn Watch.may_have_missed(self, a: HashedRecord, b: HashedRecord) -> Bool {
   @has_missed_any() and a.hash(@sample.fields) == b.hash(@sample.fields)
 }
 
-pub fn Watch.has_missed_any(self) -> Bool { @sample.left_out > 0 or @unseen is not none }
+pub fn Watch.has_missed_any(self) -> Bool { @has_left_any_out() or @unseen is not none }
+
+pub fn Watch.has_left_any_out(self) -> Bool { @sample.left_out > 0 }
 
 // Whether a pair disproves any of the targets, even if the sample has neither of its records.
 pub fn Watch.is_broken_by(self, comparison: Comparison) -> Bool {
@@ -258,7 +260,7 @@ pub fn Watch.evidence(self, repeats: read Repeats? = none) -> Evidence {
   claim @has_evidence(result)
 
   // If the sample has every value, then it covers those records too.
-  if repeats is none or @sample.left_out == 0 { return @counted_evidence() }
+  if repeats is none or not @has_left_any_out() { return @counted_evidence() }
   @counted(repeats).counted_evidence()
 }
 

@@ -80,3 +80,15 @@ test "that's so wherever the common fields are among the rest" {
   if each(false, true) { rng.shuffle(edit fields) }
   expect key_count(fields[70..], fields[..70]) == 7315
 }
+
+// Twelve fields belong to the order, and there are far more orders than a sample has room for.
+test "verdicts stay cheap when several fields decide each other" {
+  var finder = finder_of(13)
+  for n in 0..60_000 {
+    finder.add(["{n}"] + List.filled_by(12, at => "{at}-{n / 4}"))
+  }
+
+  for at in 0..300_000 {
+    expect finder.verdict(Rule.dependency([finder.fields[2 + at % 11]], "f1")) is :unconfirmed(_)
+  }
+}
