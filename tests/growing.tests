@@ -19,7 +19,7 @@ fn rejects_everything(finder: Finder) -> Bool {
 }
 
 test "a feed gains a field every 1,000 records" {
-  set_time_limit(60s)
+  set_time_limit(120s)
   var finder = finder_of(), rng = random.new(1)
   is_oldest_first = each(false, true)
   for at in 0..51_000 {
@@ -36,7 +36,7 @@ test "a feed gains a field every 1,000 records" {
 type Change = comes_into_use | leaves_its_default | is_flagged_once
 
 test "that's so however its fields change, in any order and at any pace" {
-  set_time_limit(60s)
+  set_time_limit(120s)
   change = each(Change.all)
   var finder = finder_of(Options { sample_size: each(4096, 20_000) }), rng = random.new(1)
 

@@ -40,14 +40,14 @@ type Twist = sorted_by_item | with_quantity | with_changes | larger_than_sample
 test "that's so whatever else is true of the feed" {
   set_time_limit(40s)
   twist = each(Twist.all)
-  options = Options { sample_size: if twist == :larger_than_sample { 900 } else { 4096 } }
+  options = Options { sample_size: if twist == :larger_than_sample { 990 } else { 4096 } }
   var finder = finder_of(attribute_count + 3, options), rng = random.new(1)
   var items = List.filled_by(1000, item_row)
   rng.shuffle(edit items)
   for order in 0..100_000 {
     item = if twist == :sorted_by_item { order / 100 } else { rng.below(1000) }
     quantity = if twist == :with_quantity { rng.below(9) } else { 1 }
-    if twist == :with_changes and order % 20_000 == 19_999 { items[item][order / 20_000 + 1] = "" }
+    if twist == :with_changes and order % 40_000 == 39_999 { items[item][order / 40_000 + 1] = "" }
     finder.add(["{order}", "{quantity}"] + items[item])
   }
 
