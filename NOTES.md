@@ -24,7 +24,7 @@ None.
 - A new question is accepted after the start if the finder still has every record, which is while there are at most `sample_size` or while an answer is confirmed with no repeats, as a confirmed key is. It's also accepted if it's one of the report's confirmed findings. Rules 10 to 12 then hold of the whole feed.
 - Any other new question is refused as too late, even if it follows from a confirmed finding or the report rejects it. One that was asked before is never too late, and one that would make starting fail gets that message instead.
 - A late question that's already past its limit is rejected by its own pair if it finds one, otherwise by the earliest known pair that breaks it, and failing that by the first two records in a row that do.
-- Two records in a row are compared last. If a sample or a question finds a pair at the same record, that's the pair that a rule which it breaks is rejected by.
+- Two records in a row are compared last. So if a sample or a question finds its own pair at the same record, a rule that both pairs break is rejected by that one.
 - Values are texts, compared byte for byte, and an empty one is a value like any other. So two records with no order number disprove that it's a key.
 - A wide feed is neither refused nor cut down, whatever it costs.
 - The smallest set is one field, so a field that never changes is reported as decided by each other field that isn't a key.

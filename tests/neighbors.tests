@@ -68,3 +68,19 @@ test "a question within its limit is still paired with the earliest record" {
   expect finder.report().answers[0] is :rejected(found, _)
     and (found.first.number, found.second.number) == (2, 4)
 }
+
+// Returns the numbers of the pair that rejects "(a, b) is a key", when that's asked at the end.
+fn late_pair(lines: [Str]) -> (Int, Int)? {
+  var finder = Finder.with_questions(["a", "b", "c"], [], Options { max_set_size: 1 }, 1)
+  finder.add_lines(lines)
+  finder.ask(Rule.key(["a", "b"]))
+  :rejected(found, _) = finder.report().answers[0] else return none
+  (found.first.number, found.second.number)
+}
+
+test "a late question takes its own pair, or else a known one, or else the first two in a row" {
+  start = ["0,0,0"[..], "0,1,0", "1,0,0", "1,1,0", "1,1,0", "2,2,0", "2,2,0"]
+  expect late_pair(start) == (4, 5)
+  expect late_pair(start + ["2,2,1"]) == (6, 8)
+  expect late_pair(start + ["2,2,1", "0,0,0"]) == (1, 9)
+}
