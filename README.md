@@ -145,30 +145,39 @@ Characters are the Unicode code points of the value itself, before any escaping,
 Only the first difference is named, so nothing is added if that one is in ASCII, whatever comes after it. Field names that look alike aren't marked.
 
 ## Cost
-Memory has a bound that doesn't depend on the feed's length. It grows with the number of field sets, since each that survives holds up to `sample_size` records, and each rejection is kept. So raise `max_set_size` with care on a wide feed. These are for made-up feeds with the default `sample_size`, on one core:
+Memory has a bound that doesn't depend on the feed's length. It grows with the number of field sets, since each that survives holds up to `sample_size` records, and each rejection is kept. So raise `max_set_size` with care on a wide feed. These are for made-up feeds with the default `sample_size`, on one core. Unless a row says otherwise, a feed has an id, and fields with 2 to 1,000 values each:
 
 | Fields | `max_set_size` | Records | Time | Memory |
 |-:|-:|-:|-:|-:|
-| 20 | 2 | 1,000,000 | 1 s | 25 MB |
-| 20 | 3 | 1,000,000 | 5 s | 150 MB |
-| 50 | 2 | 1,000,000 | 4 s | 170 MB |
-| 100 | 2 | 100,000 | 8 s | 620 MB |
-| 50 | 3 | 20,000 | 45 s | 2 GB |
+| 20 | 2 | 1,000,000 | 1 s | 11 MB |
+| 20 | 3 | 1,000,000 | 1 s | 65 MB |
+| 50 | 2 | 1,000,000 | 2 s | 45 MB |
+| 100 | 2 | 100,000 | 1.5 s | 200 MB |
+| 50, joined to a table of 1,000 items | 2 | 1,000,000 | 9 s | 110 MB |
+| 150, of which 75 come into use one by one | 2 | 100,000 | 28 s | 700 MB |
+| The same, newest first | 2 | 100,000 | 5 s | 620 MB |
+| 50 | 3 | 20,000 | 30 s | 1.6 GB |
 | 100, each with few repeats | 2 | 20,000 | 55 s | 2.4 GB |
-| 300 | 2 | 1,000 | 30 s | 3.7 GB |
+| 300 | 2 | 1,000 | 50 s | 4.7 GB |
 
-The data matters as much as the width. If each field repeats only now and then, every set of two survives and fills a sample. And with `max_set_size` at 2, the number of rejections grows as the cube of the number of fields, to 9 million in the last row. So set it to 1 for several hundred fields.
+The data matters as much as the width. **These kinds of feed are still slow:**
+- **Many fields that each repeat only now and then.** Every set of two survives and fills a sample, and each record is shown to them all.
+- **Several hundred fields.** With `max_set_size` at 2, the number of rejections grows as the cube of the number of fields, to 13 million in the last row. So set it to 1.
+- **A joined table with more items than `sample_size`.** With 10,000 items, the million orders above take 80 s, and a verdict takes longer too. With a `sample_size` of 20,000 they take 15 s, in 1.1 GB.
+- **A wide feed that gains fields, if its fields have many values or `sample_size` is large.** Those above have 30 values. With 100 it takes nearly 3 minutes, and with a `sample_size` of 100,000 it takes nearly 2. It's worse the sooner one new field follows another. If you can, add the newest records first.
 
 A question costs memory for each combination that it remembers. Until it's rejected, that includes a packed copy of the first record with each, so long records cost more. These are for the demo on a made-up feed of 12 fields and 72 bytes a record, at the default limit:
 
 | Questions | Combinations in each | 1,000,000 records | 3,000,000 records |
 |-|-:|-:|-:|
-| None | | 0.9 s, 23 MB | 2.6 s, 23 MB |
-| A dependency on postal code | 20,000 | 1.2 s, 28 MB | 3.2 s, 29 MB |
-| A dependency that's rejected at once | At the limit | 1.3 s, 125 MB | 3.7 s, 126 MB |
-| A key | At the limit | 1.5 s, 191 MB | 3.6 s, 191 MB |
-| A dependency that holds | At the limit | 1.7 s, 295 MB | 3.8 s, 296 MB |
-| Two keys | At the limit | 2.2 s, 359 MB | 5.1 s, 359 MB |
+| None | | 1.1 s, 24 MB | 3.0 s, 24 MB |
+| A dependency on postal code | 20,000 | 1.2 s, 30 MB | 2.9 s, 30 MB |
+| A dependency that's rejected at once | At the limit | 1.0 s, 125 MB | 3.7 s, 126 MB |
+| A key | At the limit | 1.5 s, 192 MB | 3.0 s, 192 MB |
+| A dependency that holds | At the limit | 1.3 s, 297 MB | 3.0 s, 297 MB |
+| Two keys | At the limit | 2.3 s, 359 MB | 5.0 s, 360 MB |
+
+A late question about a confirmed finding starts from that finding's sample, whatever was asked before. So after a million records of 50 fields, asking about 1,200 of them takes 0.03 s in all. Any other late question goes over every record, which takes 0.4 s each on that feed.
 
 ## What's proved
 These hold for any feed and options, and even if hashes collide. They're about the values that calls return, and not their text. They say nothing of a call that panics, or of how long one takes. The claims are in determinants.stet, and terms.stet defines their words.
@@ -176,6 +185,7 @@ These hold for any feed and options, and even if hashes collide. They're about t
 **Of each report, answer and verdict:**
 - A rejection's two records are the ones that were added under those numbers, and they break its rule. So a rule that's true of the feed is never rejected.
 - A confirmed rule is broken by no two records in the feed, and its `checked` is the number of records added.
+- No two records in a row break a finding, or an answer that isn't rejected.
 - An unconfirmed finding has missed at least one record. Its checked, unsampled and unseen records add up to the number added.
 - Its `checked` isn't overstated: leaving out the unseen records, at least that many conflict with no other. So if none is unsampled, the rule holds outside the unseen range.
 - An unseen range starts just after the first `sample_size` records, and ends before the latest record.
@@ -199,6 +209,7 @@ These hold for any feed and options, and even if hashes collide. They're about t
 - What it keeps has a bound that doesn't depend on the feed's length. The bound is on entries and not bytes, and anything new that the code stores has to be added to it. With Q questions, F fields and S sets of 1 to `max_set_size` fields, it keeps at most:
   - S samples and S × F rejections.
   - (S + 1) × `sample_size` + 2 × (S × F + Q) records, in its samples, in its pairs and from the start of the feed.
+  - S × `sample_size` + 1 more records, which are the latest and those whose repeats it's counting for several samples at once.
   - 3 × `question_limit` more records and counts for each question.
 - `new` refuses just the headers that repeat a name. `with_questions` refuses just those and bad questions, which name an unknown field, have no fields, or have their target among their fields. `add` refuses just the records of the wrong width, and then changes nothing.
 - `ask` refuses bad questions too. It accepts any other question while there are at most `sample_size` records, and always one that was asked before. A question that's refused or was asked before changes nothing.
@@ -209,13 +220,13 @@ Most of this is tested against a model that keeps every record and tries every p
 - That a finding checks as much as it could. The proofs would allow a cautious `:unconfirmed`, so it's only tested that a feed which fits in `sample_size` leaves nothing unconfirmed, that a sample fills up, and that an unseen range ends just before the record that brought its set up. If a late question brought it up, that's the latest record at the time.
 - No finding follows from another, no rule is listed twice, and none is past `max_set_size`.
 - A verdict's finding is one of the report's findings or answers, and how a tie is broken.
-- That a question and its finding have the same evidence, and the better of the two. That a question past its limit checks all that it has room for, and that a rejected one keeps its pair.
+- That a question and its finding have the same evidence, and the better of the two. That a question past its limit checks all that it has room for, which pair rejects it, and that a rejected one keeps its pair.
 - Which new questions are accepted after more than `sample_size` records, and that `ask` refuses a bad one with the same message as starting does.
 - The count of repeats, and which values are sampled.
 - The order and wording of a report. That includes that each value can be read back from its text, that no two rules read alike, and that a feed can't put a control character in a report or a failure.
 - That a rejected dependency's text names its values' first difference, just when that's outside ASCII.
-- That the demo hands the finder exactly the rows of its file and the questions in its arguments, and names the line of the first one of the wrong width.
-- That adding records and asking questions stay quick on a few wide feeds. Other feeds can take minutes, as REVIEWS.md shows.
+- That the demo hands the finder exactly the rows of its file and the questions in its arguments, names the line of the first one of the wrong width, and refuses a header whose only name has another separator.
+- That adding records and asking questions stay quick on a few wide, joined and growing feeds. Others can take minutes, as [Cost](#cost) says.
 - That no call panics. Indexes and counts are checked at run time.
 
-The memory in bytes, under Cost, was measured by hand.
+The times and the memory in bytes, under Cost, were measured by hand.
