@@ -92,7 +92,7 @@ pub fn Sample.offer(edit self, record: Frozen<Record>, hash: u64) -> Frozen<Reco
   }
 
   @offers = proof_only(@offers + [newest])
-  if @cutoff is some(cutoff) and hash >= cutoff {
+  if is_cut_off(hash, @cutoff) {
     @left_out += 1
     return none
   }
@@ -154,7 +154,7 @@ pub fn Sample.count_repeats(edit self, twin: Record, hash: u64, count: Size) {
   proof count_without(@owed, offer, each => not each.is_in(@entries, @fields))
 
   @owed = proof_only(rest)
-  if is_below(hash, @cutoff)
+  if not is_cut_off(hash, @cutoff)
       and edit @entries.get(hash) is some(entry)
       and agree_on(entry.first.value, twin, @fields) {
     entry.count += count
@@ -168,7 +168,7 @@ pub fn Sample.count_repeats(edit self, twin: Record, hash: u64, count: Size) {
 pub fn Sample.first(self, hash: u64) -> Frozen<Record>? {
   claim if result is some(first) { @first_with(hash) == first.value }
 
-  if is_below(hash, @cutoff) { @entries.get(hash)?.first } else { none }
+  if is_cut_off(hash, @cutoff) { none } else { @entries.get(hash)?.first }
 }
 
 fn Sample.drop_highest(edit self) {
@@ -201,6 +201,8 @@ fn Sample.drop_highest(edit self) {
     each => each.repeats(highest, entry.first.value, @fields),
   )
 }
+
+fn is_cut_off(hash: u64, cutoff: u64?) -> Bool { cutoff is some(limit) and hash >= limit }
 
 fn is_higher(a: u64, b: u64) -> Bool { a > b }
 
@@ -235,6 +237,6 @@ pub spec fn Offer.repeats(self, hash: u64, first: Record, fields: [Field]) -> Bo
   @hash == hash and same_in(first, @record, fields)
 }
 
-fn is_below(hash: u64, cutoff: u64?) -> Bool {
+spec fn is_below(hash: u64, cutoff: u64?) -> Bool {
   if cutoff is some(limit) { hash < limit } else { true }
 }

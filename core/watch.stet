@@ -152,6 +152,7 @@ pub fn Watch.pass(
 
   claim @has_passed(old self, next, twin)
 
+  // The twin is at this position among the records that were seen, so the sample was offered it.
   spec at = twin.record.number
     - 1
     - if @unseen is some(span) and span.last < twin.record.number { size_of(@unseen) } else { 0 }
