@@ -100,7 +100,7 @@ The answer is about the whole feed, and all that's said above holds of it. It ha
 - **Anything, while an answer confirms a key,** or a dependency with no repeats, since that question has a copy of every record. So a true key that's asked early keeps every other question open for up to `question_limit` records.
 - **A confirmed finding in the report, at any time.** Its sample has all that the question needs.
 
-Any other new question fails with `TooLate`, rather than get an answer that skips part of the feed. That changes nothing, so you can go on adding and asking, and `verdict` still says what's known of the rule.
+Any other new question fails with `TooLate`, rather than get an answer that skips part of the feed. That's so even if it follows from a confirmed finding, or the report rejects it. A refusal changes nothing, so you can go on adding and asking, and `verdict` still says what's known of the rule.
 
 ## Calls
 | Call | What it does |
