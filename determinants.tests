@@ -1,8 +1,12 @@
 import json
 
+fn Finder.add_lines(edit self, lines: [Str]) {
+  for line in lines { @add(line.split(',').map(value => copy value)) }
+}
+
 fn finder_after(lines: [Str], options: Options = Options {}) -> Finder {
   var finder = Finder.new(["order", "postal_code", "city"], options)
-  for line in lines { finder.add(line.split(',').map(value => copy value)) }
+  finder.add_lines(lines)
   finder
 }
 
@@ -122,6 +126,33 @@ test "a rule past the size limit is untested, unless a known pair disproves it" 
   finder = finder_after(["1,a,x", "1,b,x", "2,a,x"], Options { max_set_size: 1 })
   expect finder.verdict(Rule.key(["order", "postal_code"])) == :untested
   expect finder.verdict(Rule.key(["order", "city"])) is :rejected(_)
+}
+
+test "a rule that can't be a candidate is untested until a pair or a finding settles it" {
+  var finder = Finder.new(["zip", "city"])
+  finder.add(["1", "a"])
+  expect finder.verdict(Rule.key([])) == :untested
+
+  finder.add(["1", "b"])
+  expect "{finder.verdict(Rule.key([]))}" == "rejected: () is a key (records 1 and 2 both have ())"
+  expect finder.verdict(Rule.dependency([], "zip")) == :untested
+  expect "{finder.verdict(Rule.dependency(["zip", "city"], "city"))}"
+    == "confirmed: city is a key (checked 2 records)"
+}
+
+test "a set that comes up again after its last candidate failed has to catch up again" {
+  var finder = Finder.new(["a", "b", "c"], Options { sample_size: 4 })
+  finder.add_lines(["0,0,0", "0,1,0", "1,0,0"])
+  expect "{finder.report()}".contains("  confirmed: (a, b) is a key (checked 3 records)\n")
+
+  finder.add(["0", "0", "0"])
+  expect finder.verdict(Rule.key(["a", "b"])) is :rejected(_)
+
+  finder.add_lines(["0,0,0", "0,2,1", "2,0,1"])
+  expect "{finder.report()}".contains(
+    "  unconfirmed: (a, b) decides c (checked 5 records, with 1 repeat; "
+      + "missed records 5 to 6, before it was a candidate)\n"
+  )
 }
 
 test "a question can only name the feed's fields" {

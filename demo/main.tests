@@ -46,6 +46,11 @@ test "a blank line in a file of one column is a record with an empty value" {
   expect printed.contains("rejected: order is a key (records 2 and 4 both have \"\")")
 }
 
+test "that's so even at the end of the file" {
+  expect run("id\n1\n2\n\n").1.contains("  confirmed: id is a key (checked 3 records)\n")
+  expect run("id\n1\n2\n\n\n").1.contains(`rejected: id is a key (records 3 and 4 both have "")`)
+}
+
 table Cell   | value: Str | written: Str {
   empty      | ""         | ""
   quoted     | ""         | `""`
@@ -116,6 +121,10 @@ test "the line that's named is where the first bad row starts" (
 test "the other errors about a file keep their words" {
   expect run_with_log("a,a\n1,2\n") == (1, "", [`error: two fields are called "a"`])
   expect run_with_log("a,b\n1,2\n3,\"") == (1, "", ["error: a quote isn't closed, on line 3"])
+}
+
+test "input with no rows has no header" {
+  expect run_with_log(each("", "\n\n")) == (1, "", ["error: the input has no header row"])
 }
 
 const order_lines = """
@@ -201,6 +210,13 @@ test "a file with another separator is refused" {
   expect run_with_log("id;city\n1;a\n1;b\n", arguments) == other_separator("a semicolon")
   expect run_with_log("id\tcity\n1\ta\n1\tb\n", arguments) == other_separator("a tab")
   expect run_with_log("id|zip;city\n", arguments) == other_separator("a vertical bar")
+}
+
+test "if its names are quoted, it's refused as bad CSV" {
+  expected = "error: there's text after a cell's closing quote, on line 1 "
+    + "(a quote inside a quoted cell has to be doubled)"
+
+  expect run_with_log(`"id";"city"` + each("", "\n")) == (1, "", [expected])
 }
 
 test "a semicolon can be in a value, or in one of several names" {

@@ -234,6 +234,28 @@ test "the records from before it was asked count toward its exceptions" {
   ]
 }
 
+// Any two of the fields decide the rest, so their watches pass over most records as a team.
+test "so do the repeats that were passed over, and asking a copy leaves the original alone" {
+  var finder = Finder.new(List.filled_by(13, field => "f{field}"), Options { sample_size: 100 })
+  for n in 0..260 {
+    item = n % 26
+    finder.add(List.filled_by(13, field => "{if item < 13 { item } else { (item + field) % 13 }}"))
+  }
+
+  rule = Rule.dependency(["f0", "f1"], "f12")
+  var asked = copy finder
+  asked.ask(rule)
+  for _ in 0..15 { asked.add(List.filled(12, "0") + ["x"]) }
+  expect asked.answers() == [
+    `rejected: (f0, f1) decides f12 (records 1 and 261 both have ("0", "0"), but then "0" and "x")`
+      + "; 10 exceptions in 275 records",
+  ]
+
+  expect finder.answers().is_empty()
+  expect "{finder.verdict(rule)}"
+    == "confirmed: (f0, f1) decides f12 (checked 260 records, with 234 repeats)"
+}
+
 test "past its limit, it has the combinations that came first" {
   var finder = long_feed_of_places(4)
   finder.ask(zip_decides_city)

@@ -69,6 +69,32 @@ test "a question within its limit is still paired with the earliest record" {
     and (found.first.number, found.second.number) == (2, 4)
 }
 
+test "past its limit, a question takes a sample's pair before the two records in a row" {
+  var finder = Finder.with_questions(["zip", "city"], [zip_decides_city], question_limit: 1)
+  finder.add_lines(["0,z", "1,a", "1,a", "1,b"])
+
+  rejected = `rejected: zip decides city (records 2 and 4 both have "1", but then "a" and "b")`
+  expect finder.answers() == ["{rejected}; at least 1 exception in 4 records"]
+  expect "{finder.verdict(zip_decides_city)}" == rejected
+}
+
+test "a value that's never in two records in a row can slip by, unless it's asked about" {
+  key = Rule.key(["id"])
+  var plain = Finder.new(["id"]), asked = Finder.with_questions(["id"], [key])
+  for n in 1..=101_000 {
+    id = if n > 100_000 and n % 2 == 1 { "" } else { "{n}" }
+    plain.add([id])
+    asked.add([id])
+  }
+
+  expect plain.report().keys.map(each => "{each}")
+    == ["unconfirmed: id is a key (checked 4,096 records; missed 96,904 outside its sample)"]
+  expect asked.answers() == [
+    `rejected: id is a key (records 100001 and 100003 both have "")`
+      + "; 499 exceptions in 101,000 records",
+  ]
+}
+
 // Returns the numbers of the pair that rejects "(a, b) is a key", when that's asked at the end.
 fn late_pair(lines: [Str]) -> (Int, Int)? {
   var finder = Finder.with_questions(["a", "b", "c"], [], Options { max_set_size: 1 }, 1)

@@ -185,6 +185,18 @@ test "a question has its finding's evidence, if that was checked more" {
   expect finder.keys() == finder.answers()
 }
 
+test "a question that only follows from a finding shows its own evidence" {
+  rule = Rule.dependency(["id", "zip"], "city")
+  var finder = Finder.with_questions(["id", "zip", "city"], [rule], question_limit: 2)
+  finder.add_lines(["1,a,x", "2,a,x", "3,b,y"])
+  expect finder.answers() == [
+    "unconfirmed: (id, zip) decides city (checked 2 records, with 0 repeats; "
+      + "missed 1 outside its sample)",
+  ]
+
+  expect "{finder.verdict(rule)}" == "confirmed: id is a key (checked 3 records)"
+}
+
 test "a question's answer is its verdict" {
   finder = one_late_duplicate()
   expect "{finder.verdict(Rule.key(["id"]))}" == finder.answers()[0]
