@@ -10,19 +10,20 @@ pub module
 
 part wording, terms, proofs/naming, proofs/asking
 
+import ./core/evidence
+import ./core/options
 import ./core/question { Question }
 import ./core/records { Candidate, Field, Pair, Removal, Target, is_rising }
 import ./core/search { none_is_lost, set_count }
 import ./core/tracker { Survivor, Tracker, survivor_of, tracker_is_bounded }
-import ./core/watch
 
-pub type Options = tracker.Options
+pub type Options = options.Options
 pub type Positive = records.Positive
 pub type Record = records.Record
-pub type Evidence = watch.Evidence
-pub type Status = watch.Status
-pub type Missed = watch.Missed
-pub type Span = watch.Span
+pub type Evidence = evidence.Evidence
+pub type Status = evidence.Status
+pub type Missed = evidence.Missed
+pub type Span = evidence.Span
 pub type Exceptions = question.Exceptions
 
 // The idea that records which agree on `fields` also agree on `target`. With no target, it's the

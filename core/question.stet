@@ -2,11 +2,11 @@
 // themselves and not by their hashes, so up to its limit it misses nothing.
 
 import bytes
+import ./evidence { Evidence, Missed, Status, supports }
 import ./records {
   Candidate, Field, Group, Pair, Positive, Record, agree_on, are_groups_of, is_numbered, same_in,
 }
 import ./tally { Tally, count_is_fewest, count_within }
-import ./watch { Evidence, Missed, Status, supports }
 
 // The fewest records that would have to be removed for a rule to hold.
 pub data Exceptions {

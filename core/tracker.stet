@@ -4,25 +4,15 @@
 part proofs/tracker
 
 import ./comparison { Comparison }
+import ./evidence { Evidence, supports }
 import ./hashing { HashedRecord }
 import ./opening { Digest, Opening }
+import ./options { Options }
 import ./question { Question }
 import ./records { Candidate, Field, Pair, Positive, Record, differ_on }
 import ./search { Search, search_is_bounded, set_count, what_is_broken_is_rejected }
 import ./teams { Teams, teams_are_bounded }
-import ./watch {
-  Evidence, Scope, Watch, evidence_is_true, groups_are_true, none_was_missed, supports,
-}
-
-pub data Options {
-  // The most fields in a key, or on the deciding side of a dependency.
-  max_set_size: Positive = 2,
-  // The most values remembered for each set of fields. This many records are also kept from the
-  // start of the feed, for the candidates that come up later.
-  sample_size: Positive = 4096,
-  // Another seed samples other values. The same one always gives the same report.
-  seed: u64 = 0,
-}
+import ./watch { Scope, Watch, evidence_is_true, groups_are_true, none_was_missed }
 
 pub data Survivor { candidate: Candidate, evidence: Evidence }
 

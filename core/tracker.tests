@@ -1,5 +1,5 @@
+import ./evidence { Missed, Span }
 import ./helpers { record }
-import ./watch { Missed, Span }
 
 fn tracker_after(rows: [Str], sample_size: Positive) -> Tracker {
   var tracker = Tracker.new(rows[0].size, Options { sample_size })
