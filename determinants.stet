@@ -131,8 +131,8 @@ pub proof fn memory_is_bounded(finder: Finder) {
   claim finder.tracker.watch_count() <= sets and finder.tracker.search.rejected.size <= rules
   claim finder.tracker.records_held() <= (sets + 1) * finder.options().sample_size + 2 * pairs
   claim finder.tracker.twins_held() <= sets * finder.options().sample_size + 1
-  claim finder.tracker.questions.size == finder.questions().size
-  claim every each in finder.tracker.questions {
+  claim finder.tracker.questions.items.size == finder.questions().size
+  claim every each in finder.tracker.questions.items {
     each.entries_held() <= 3 * finder.question_limit()
   }
 
@@ -183,7 +183,7 @@ pub fn Finder.with_questions(
 
     candidate = question_about(fields, rule)
     spec earlier = without_repeats(questions[..at])
-    prove every i, each in started.questions {
+    prove every i, each in started.questions.items {
       (each.candidate() == candidate) == rule.is_same_as(earlier[i])
     } by {
       sameness_carries_over(fields, rule, candidate, earlier[i], each.candidate())
@@ -221,7 +221,7 @@ pub fn Finder.ask(edit self, rule: Rule) fails UnknownField | BadQuestion | TooL
   claim @options() == (old self).options() and @question_limit() == (old self).question_limit()
 
   candidate = question_about(@fields, rule)
-  prove every i, each in @tracker.questions {
+  prove every i, each in @tracker.questions.items {
     (each.candidate() == candidate) == rule.is_same_as(@asked[i])
   } by {
     sameness_carries_over(@fields, rule, candidate, @asked[i], each.candidate())
@@ -386,9 +386,9 @@ fn Finder.answer_all(self, keys: [Survivor], dependencies: [Survivor]) -> List<A
       and @stands_behind(each)
   }
 
-  answers = @tracker.questions.map(question => @answer(question, keys, dependencies))
+  answers = @tracker.questions.items.map(question => @answer(question, keys, dependencies))
   prove every at, each in answers { each.rule().is_same_as(@questions()[at]) } by {
-    following_carries_over(@fields, @questions()[at], @tracker.questions[at].candidate())
+    following_carries_over(@fields, @questions()[at], @tracker.questions.items[at].candidate())
   }
 
   answers
@@ -396,7 +396,7 @@ fn Finder.answer_all(self, keys: [Survivor], dependencies: [Survivor]) -> List<A
 
 fn Finder.answer(self, question: Question, keys: [Survivor], dependencies: [Survivor]) -> Answer {
   proved require @can_list(keys) and @can_list(dependencies)
-  proved require any each in @tracker.questions { identical(each, question) }
+  proved require any each in @tracker.questions.items { identical(each, question) }
 
   claim result.rule().means(@fields, question.candidate())
   claim result.is_right(@fields, @feed(), @question_limit()) by {

@@ -9,6 +9,7 @@ import ./hashing { HashedRecord }
 import ./opening { Digest, Opening }
 import ./options { Options }
 import ./question { Question }
+import ./question_list { QuestionList, are_same_questions }
 import ./records { Candidate, Field, Pair, Positive, Record, differ_on }
 import ./search { Search, search_is_bounded, set_count, what_is_broken_is_rejected }
 import ./teams { Teams, teams_are_bounded }
@@ -22,8 +23,7 @@ pub type Tracker {
   pub readonly search: Search,
   watches: List<Watch>,
   teams: Teams = Teams.new(),
-  // In the order that they were asked.
-  pub readonly questions: List<Question> = [],
+  pub readonly questions: QuestionList = QuestionList.new(),
   // The first records. Most candidates fail early, so their successors can catch up on them all.
   // So can a question that's asked early.
   opening: Opening,
@@ -35,15 +35,13 @@ pub type Tracker {
   claim @feed.size == @record_count and every at, record in @feed { record.number == at + 1 }
   claim are_in_step(@watches, @search, @feed, @options)
   claim @teams.are_of(@watches) and @teams.keep_to(@options.sample_size, @feed, @options.seed)
-  claim @search.max_set_size == @options.max_set_size
-    and @search.pairs.size <= @search.rejected.size + rejected_count(@questions)
-  claim every question in @questions { is_in_step(question, @search, @feed) }
-  claim @questions.all_distinct(question => question.candidate())
+  claim @search.max_set_size == @options.max_set_size and @questions.spare_pairs(@search) <= 0
+  claim @questions.has_checked(@feed) and @questions.has_reported_to(@search)
   claim @opening.records.size == min(@record_count, @options.sample_size)
   claim every kept in @opening.records { kept.value.is_from(@feed, @options.seed) }
 
 pub fn Tracker.new(field_count: Size, options: Options) -> Tracker {
-  claim result.feed.is_empty() and result.is_settled() and result.questions.is_empty()
+  claim result.feed.is_empty() and result.is_settled() and result.questions.items.is_empty()
   claim result.options == options and result.search.field_count == field_count
 
   search = Search.new(field_count, options.max_set_size)
@@ -68,26 +66,26 @@ fn new_watch(search: Search, fields: [Field], options: Options) -> Watch {
 pub fn Tracker.ask(edit self, candidate: Candidate, limit: Positive) -> ignorable Bool {
   proved require @is_settled()
 
-  spec is_new = every question in old @questions { question.candidate() != candidate }
+  spec is_new = every question in old @questions.items { question.candidate() != candidate }
 
   claim @is_settled() and @feed == old @feed and @options == old @options
   claim @search.field_count == old @search.field_count
   claim if not is_new or @feed.size <= @options.sample_size { result }
   claim if is_new and result {
-    @questions.size == old @questions.size + 1
+    @questions.items.size == old @questions.items.size + 1
   } else {
     identical(self, old self)
   }
 
-  claim every at, question in @questions {
-    if at < old @questions.size {
-      question.has_come_from((old @questions)[at])
+  claim every at, question in @questions.items {
+    if at < old @questions.items.size {
+      question.has_come_from((old @questions.items)[at])
     } else {
       question.candidate() == candidate and question.limit() == limit
     }
   }
 
-  if @questions.any(question => question.candidate() == candidate) { return true }
+  if @questions.about(candidate) is not none { return true }
   question = @caught_up(candidate, limit) else return false
   @admit(question)
   true
@@ -174,7 +172,8 @@ fn Tracker.first_neighbors_against(self, candidate: Candidate) -> Pair? {
 }
 
 fn Tracker.has_every_record(self) -> Bool {
-  @opening.records.size == @record_count or @questions.any(question => question.has_every_record())
+  @opening.records.size == @record_count
+    or @questions.items.any(question => question.has_every_record())
 }
 
 // Returns the record at this position in the feed.
@@ -184,7 +183,7 @@ fn Tracker.recall(self, at: Size) -> Record {
   claim result == @feed[at]
 
   if at < @opening.records.size { return @opening.records[at].record.value }
-  holder = @questions.first_where(question => question.has_every_record())
+  holder = @questions.items.first_where(question => question.has_every_record())
     else panic("a question has the records that came after the opening")
 
   holder.recall(at)
@@ -195,22 +194,19 @@ fn Tracker.admit(edit self, take question: Question) {
   proved require @is_settled() and question.feed() == @feed
   proved require question.pair is none or @has_every_record()
   proved require has_compared(question, @feed) or @search.is_disproved(question.candidate())
-  proved require every each in @questions { each.candidate() != question.candidate() }
+  proved require every each in @questions.items { each.candidate() != question.candidate() }
 
   claim @is_settled() and @feed == old @feed and @options == old @options
   claim @search.field_count == old @search.field_count
-  claim are_same_questions(@questions, old @questions + [old question])
+  claim are_same_questions(@questions.items, old @questions.items + [old question])
 
   rejected_before = @search.rejected.size
-  pairs_before = @search.pairs.size
-  if question.pair is some(pair) { @search.adopt(pair) }
-  heed(edit question, @search, 0, @feed)
-  @questions.push(question)
+  @questions.add(question, edit @search, @feed)
   if @search.rejected.size > rejected_before {
     @update_watches(HashedRecord.new(@recall(@record_count - 1), @options.seed))
   }
 
-  share_pairs(edit @questions, @search, pairs_before, @feed)
+  @questions.follow(@search, @feed)
 }
 
 // Takes the next record, which has one value for each field.
@@ -222,7 +218,7 @@ pub fn Tracker.add(edit self, take values: List<Text>) {
     and @search.field_count == old @search.field_count
   claim @feed.size == old @feed.size + 1 and (old @feed).is_prefix_of(@feed)
   claim @feed[@feed.size - 1].values == old values
-  claim are_same_questions(@questions, old @questions)
+  claim are_same_questions(@questions.items, old @questions.items)
 
   @record_count += 1
   newest = HashedRecord.new(Record { number: @record_count, values }, @options.seed)
@@ -230,8 +226,7 @@ pub fn Tracker.add(edit self, take values: List<Text>) {
   if @opening.records.size < @options.sample_size { @opening.push(newest) }
 
   rejected_before = @search.rejected.size
-  pairs_before = @search.pairs.size
-  show_questions(edit @questions, edit @search, newest.record, @feed)
+  @questions.check(newest.record, edit @search, @feed)
 
   @teams.pass(edit @watches, newest, @options.sample_size, @options.seed, @feed)
 
@@ -240,7 +235,7 @@ pub fn Tracker.add(edit self, take values: List<Text>) {
   if @search.rejected.size > rejected_before { @update_watches(newest) }
 
   // This comes late, so that a question which can find its own pair has that one.
-  share_pairs(edit @questions, @search, pairs_before, @feed)
+  @questions.follow(@search, @feed)
   if @latest.take() is some(previous) { @compare(previous, newest) }
   @latest = newest
   proof comparing_carries_on(old self, self)
@@ -290,7 +285,8 @@ fn Tracker.compare(edit self, previous: HashedRecord, newest: HashedRecord) {
   proved require newest.record.number == @record_count and @is_consistent()
 
   claim @is_consistent() and @feed == old @feed and @options == old @options
-  claim @search.has_grown_from(old @search) and are_same_questions(@questions, old @questions)
+  claim @search.has_grown_from(old @search)
+    and are_same_questions(@questions.items, old @questions.items)
   claim @has_compared(previous.record.value, newest.record.value)
 
   may_break_watch = @watches.any(watch => watch.may_have_missed(previous, newest))
@@ -301,13 +297,12 @@ fn Tracker.compare(edit self, previous: HashedRecord, newest: HashedRecord) {
     }
   }
 
-  if not may_break_watch and @questions.is_empty() {
+  if not may_break_watch and @questions.items.is_empty() {
     proof watches_speak_for_search(@watches, @search, neighbors)
     return
   }
 
   rejected_before = @search.rejected.size
-  pairs_before = @search.pairs.size
   pair = Pair { first: previous.record, second: newest.record }
   spec watched = @watches
   if may_break_watch and breaks_any(pair, @watches) {
@@ -322,11 +317,11 @@ fn Tracker.compare(edit self, previous: HashedRecord, newest: HashedRecord) {
   prove @watches.size == watched.size
   prove every at, watch in watched { @watches[at].fields() == watch.fields() }
   prove every fields, _ in old @search.standing { is_watched(fields, @watches) }
-  offer_pair(edit @questions, edit @search, pair, @feed)
+  @questions.consider(pair, edit @search, @feed)
   prove @search.has_grown_from(old @search)
   prove if @search.rejected.size == rejected_before { @has_right_watches() }
   if @search.rejected.size > rejected_before { @update_watches(newest) }
-  share_pairs(edit @questions, @search, pairs_before, @feed)
+  @questions.follow(@search, @feed)
 }
 
 fn breaks_any(pair: Pair, watches: [Watch]) -> Bool {
@@ -352,100 +347,6 @@ fn show_pair(edit watches: List<Watch>, search: Search, pair: Pair) {
 
     watch.consider(pair)
   }
-}
-
-// Shows a pair to each question, and passes it to the search if it rejects any.
-fn offer_pair(
-  edit questions: List<Question>,
-  edit search: Search,
-  pair: Pair,
-  feed: ProofOnly<List<Record>>,
-) {
-  proved require search.is_complete() and search.is_from(feed) and pair.is_from(feed)
-  proved require every question in questions { is_in_step(question, search, feed) }
-
-  claim search.is_complete() and search.is_from(feed) and search.has_grown_from(old search)
-  claim are_same_questions(questions, old questions)
-  claim every question in questions {
-    is_in_step(question, search, feed) and has_heeded(question, [pair])
-  }
-
-  claim spare_pairs(search, questions) <= spare_pairs(old search, old questions)
-
-  for at, edit question in questions {
-    invariant search.is_complete() and search.is_from(feed) and search.has_grown_from(old search)
-    invariant every i, each in questions {
-      is_in_step(each, search, feed) and if i < at { has_heeded(each, [pair]) }
-    }
-
-    if question.consider(pair) { search.adopt(pair) }
-  }
-}
-
-// Shows a record to each question, and passes what they find to the search.
-fn show_questions(
-  edit questions: List<Question>,
-  edit search: Search,
-  record: Frozen<Record>,
-  feed: ProofOnly<List<Record>>,
-) {
-  proved require search.is_complete() and search.is_from(feed) and record.number == feed.size
-  proved require every question in questions {
-    question.feed() + [record.value] == feed and has_pair_of(search, question)
-  }
-
-  claim search.is_complete() and search.is_from(feed) and search.has_grown_from(old search)
-  claim are_same_questions(questions, old questions)
-  claim every question in questions { is_in_step(question, search, feed) }
-  claim spare_pairs(search, questions) <= spare_pairs(old search, old questions)
-
-  for at, edit question in questions {
-    invariant search.is_complete() and search.is_from(feed) and search.has_grown_from(old search)
-    invariant every i, each in questions {
-      has_pair_of(search, each)
-        and if i < at { each.feed() == feed } else { each.feed() + [record.value] == feed }
-    }
-
-    if question.check(record) is some(pair) { search.adopt(pair) }
-  }
-}
-
-// Shows each question the search's pairs, from this position on.
-fn share_pairs(
-  edit questions: List<Question>,
-  search: Search,
-  start: Size,
-  feed: ProofOnly<List<Record>>,
-) {
-  proved require search.is_from(feed) and start <= search.pairs.size
-  proved require every question in questions {
-    is_in_step(question, search, feed) and has_heeded(question, search.pairs[..start])
-  }
-
-  claim are_same_questions(questions, old questions)
-  claim rejected_count(questions) >= rejected_count(old questions)
-  claim every question in questions {
-    is_in_step(question, search, feed) and has_heeded(question, search.pairs)
-  }
-
-  for at, edit question in questions {
-    invariant every i, each in questions {
-      is_in_step(each, search, feed)
-        and has_heeded(each, if i < at { search.pairs[..] } else { search.pairs[..start] })
-    }
-
-    heed(edit question, search, start, feed)
-  }
-}
-
-fn heed(edit question: Question, search: Search, start: Size, feed: ProofOnly<List<Record>>) {
-  proved require search.is_from(feed) and start <= search.pairs.size
-  proved require is_in_step(question, search, feed) and has_heeded(question, search.pairs[..start])
-
-  claim question.has_come_from(old question)
-  claim is_in_step(question, search, feed) and has_heeded(question, search.pairs)
-
-  for next in start..search.pairs.size { question.consider(search.pairs[next]) }
 }
 
 // Shows a record to a watch, and passes what it finds to the search. It returns whether there was
@@ -635,9 +536,7 @@ pub fn Tracker.counterexample(self, candidate: Candidate) -> Pair? {
   claim if result is some(pair) { @search.pairs.has(pair) and pair.breaks(candidate) }
   claim (result is not none) == @search.is_disproved(candidate)
 
-  if @questions.first_where(question => question.candidate() == candidate) is some(question) {
-    return question.pair
-  }
+  if @questions.about(candidate) is some(question) { return question.pair }
 
   @search.counterexample(candidate)
 }
@@ -676,16 +575,16 @@ pub fn Tracker.asked_survivors(self) -> List<Survivor> {
 
   claim every survivor in result { survivor.is_honest(@feed) and @vouches_for(survivor) }
   claim every survivor in result {
-    any question in @questions { survivor.is_of(question) }
+    any question in @questions.items { survivor.is_of(question) }
   }
 
-  claim every question in @questions {
+  claim every question in @questions.items {
     if question.pair is none {
       any survivor in result { survivor.is_of(question) }
     }
   }
 
-  @questions.filter_map(question => if question.pair is none {
+  @questions.items.filter_map(question => if question.pair is none {
     survivor_of(question)
   } else {
     none
@@ -774,12 +673,12 @@ pub spec fn Tracker.vouches_for(self, survivor: Survivor) -> Bool {
   not @search.is_disproved(survivor.candidate)
     and survivor.candidate.holds_between_neighbors(@feed)
     and survivor.evidence.saw_ends(@options.sample_size, @feed.size)
-    and (@has_watch_for(survivor) or any question in @questions { survivor.is_of(question) })
+    and (@has_watch_for(survivor) or any question in @questions.items { survivor.is_of(question) })
 }
 
 // Whether the survivor is confirmed, if a question on its candidate is.
 pub spec fn Tracker.confirms_if_asked(self, survivor: Survivor) -> Bool {
-  every question in @questions {
+  every question in @questions.items {
     if question.candidate() == survivor.candidate
         and question.pair is none
         and question.is_within_limit() {
@@ -812,22 +711,17 @@ pub spec fn Tracker.is_settled(self) -> Bool {
 // Whether each candidate and question that any two records in a row break has been rejected.
 spec fn Tracker.has_compared_all(self) -> Bool {
   (every at in 1..@feed.size { has_rejected_all(@search, @feed[at - 1], @feed[at]) })
-    and every question in @questions { has_compared(question, @feed) }
+    and every question in @questions.items { has_compared(question, @feed) }
 }
 
 spec fn Tracker.has_compared(self, a: Record, b: Record) -> Bool {
-  has_rejected_all(@search, a, b) and every question in @questions {
+  has_rejected_all(@search, a, b) and every question in @questions.items {
     question.pair is not none or not question.candidate().is_broken_by(a, b)
   }
 }
 
 spec fn Tracker.is_consistent(self) -> Bool {
-  @has_right_watches() and every question in @questions { has_heeded(question, @search.pairs) }
-}
-
-// Whether the question is rejected if any of these pairs breaks it.
-spec fn has_heeded(question: Question, pairs: [Pair]) -> Bool {
-  question.pair is not none or every pair in pairs { not pair.breaks(question.candidate()) }
+  @has_right_watches() and @questions.has_followed(@search)
 }
 
 // Whether the question is rejected if any two records in a row break it.
@@ -864,27 +758,6 @@ spec fn is_digest_for(watch: Watch, digest: Digest, opening: [Frozen<HashedRecor
   any scope: Scope {
     watch.is_within(scope) and digest.is_of(opening, scope.fields)
   }
-}
-
-spec fn is_in_step(question: Question, search: Search, feed: [Record]) -> Bool {
-  question.feed() == feed and has_pair_of(search, question)
-}
-
-spec fn has_pair_of(search: Search, question: Question) -> Bool {
-  if question.pair is some(pair) { search.pairs.has(pair) }
-}
-
-pub spec fn are_same_questions(questions: [Question], earlier: [Question]) -> Bool {
-  questions.size == earlier.size and every at, each in questions { each.has_come_from(earlier[at]) }
-}
-
-spec fn rejected_count(questions: [Question]) -> Int {
-  questions.count(question => question.pair is not none)
-}
-
-// How many more pairs there are than rejections, of candidates and of questions.
-spec fn spare_pairs(search: Search, questions: [Question]) -> Int {
-  search.pairs.size - search.rejected.size - rejected_count(questions)
 }
 
 // Whether the sets of fields that have a watch are just those with a standing candidate.

@@ -3,7 +3,7 @@
 part of determinants
 
 spec fn has_questions(started: Tracker, names: [Text], rules: [Rule], limit: Int) -> Bool {
-  started.questions.size == rules.size and every at, each in started.questions {
+  started.questions.items.size == rules.size and every at, each in started.questions.items {
     rules[at].means(names, each.candidate())
       and is_rising(each.candidate().fields)
       and each.limit() == limit

@@ -11,7 +11,7 @@ pub proof fn tracker_is_bounded(tracker: Tracker) {
   claim tracker.watch_count() <= sets and search.rejected.size <= sets * search.field_count
   claim tracker.records_held()
     <= (sets + 1) * tracker.options.sample_size
-      + 2 * (sets * search.field_count + tracker.questions.size)
+      + 2 * (sets * search.field_count + tracker.questions.items.size)
   claim tracker.twins_held() <= sets * tracker.options.sample_size + 1
 
   search_is_bounded(search)
@@ -38,7 +38,7 @@ proof fn comparing_carries_on(earlier: Tracker, later: Tracker) {
   spec count = earlier.feed.size
 
   require earlier.has_compared_all(), later.search.has_grown_from(earlier.search)
-  require are_same_questions(later.questions, earlier.questions)
+  require are_same_questions(later.questions.items, earlier.questions.items)
   require later.feed.size == count + 1, earlier.feed.is_prefix_of(later.feed)
   require count == 0 or later.has_compared(later.feed[count - 1], later.feed[count])
 
