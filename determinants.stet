@@ -118,7 +118,7 @@ pub type Finder {
 }
   claim has_questions(@tracker, @fields, @asked, @limit)
   claim are_distinct(@fields)
-  claim @tracker.is_settled() and @tracker.search.field_count == @fields.size
+  claim @tracker.is_between_calls() and @tracker.search.field_count == @fields.size
 
 // What a finder keeps has a limit that doesn't depend on how many records it has been given. It has
 // at most one sample for each set of fields, and one rejection for each rule. A question adds one
@@ -176,7 +176,7 @@ pub fn Finder.with_questions(
 
   var started = Finder.new(fields, options).tracker
   for at, rule in questions {
-    invariant started.is_settled() and started.feed.is_empty()
+    invariant started.is_between_calls() and started.feed.is_empty()
     invariant started.options == options and started.search.field_count == fields.size
     invariant every done in questions[..at] { done.can_be_asked(fields) }
     invariant has_questions(started, fields, without_repeats(questions[..at]), question_limit)

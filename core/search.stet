@@ -356,6 +356,13 @@ pub spec fn Search.is_disproved(self, candidate: Candidate) -> Bool {
   any pair in @pairs { pair.breaks(candidate) }
 }
 
+// Whether it has rejected each of its candidates that these two records break.
+pub spec fn Search.has_rejected_all(self, a: Record, b: Record) -> Bool {
+  every candidate: Candidate {
+    if @answers_for(candidate) and candidate.is_broken_by(a, b) { @rejected.has(candidate) }
+  }
+}
+
 // Whether it's time for the candidate, as each set with one field fewer has been rejected.
 pub spec fn Search.is_due(self, candidate: Candidate) -> Bool {
   @answers_for(candidate)

@@ -25,7 +25,7 @@ test "a larger set is rejected in its turn, and its watch is dropped" {
   tracker = tracker_after(["a1", "a2", "b1", "b2", "b2"], 9)
   pair = tracker.search.rejected[Candidate { fields: [0, 1], target: :identity }]
   expect pair.first.number == 4 and pair.second.number == 5
-  expect tracker.watches.is_empty()
+  expect tracker.watches.items.is_empty()
 }
 
 test "a candidate that comes up late says which records went by before it" {
@@ -40,6 +40,6 @@ test "a candidate that comes up late says which records went by before it" {
 test "what's held doesn't grow with the feed" {
   var tracker = Tracker.new(3, Options { sample_size: 8 })
   for n in 0..2000 { tracker.add(["{n}", "{n / 40}", "{n % 40}"]) }
-  expect tracker.opening.records.size == 8 and tracker.watches.size == 2
-  for watch in tracker.watches { expect watch.evidence().checked == 8 }
+  expect tracker.opening.records.size == 8 and tracker.watches.items.size == 2
+  for watch in tracker.watches.items { expect watch.evidence().checked == 8 }
 }

@@ -80,14 +80,16 @@ pub proof fn none_is_lost(search: Search, candidate: Candidate) {
 
 // A pair that breaks a candidate also breaks its subsets, so none of those can be standing in for
 // it.
-pub proof fn what_is_broken_is_rejected(search: Search, pair: Pair) {
+pub proof fn what_is_broken_is_rejected(search: Search, a: Record, b: Record) {
   require search.is_complete()
   require every candidate: Candidate {
-    if search.stands(candidate) { not pair.breaks(candidate) }
+    if search.stands(candidate) { not candidate.is_broken_by(a, b) }
   }
 
   claim every candidate: Candidate {
-    if search.answers_for(candidate) and pair.breaks(candidate) { search.rejected.has(candidate) }
+    if search.answers_for(candidate) and candidate.is_broken_by(a, b) {
+      search.rejected.has(candidate)
+    }
   } by {
     none_is_lost(search, candidate)
   }

@@ -3,7 +3,7 @@
 part of tracker
 
 pub proof fn tracker_is_bounded(tracker: Tracker) {
-  require tracker.is_settled()
+  require tracker.is_between_calls()
 
   spec search = tracker.search
   spec sets = set_count(search.field_count, search.max_set_size)
@@ -15,22 +15,7 @@ pub proof fn tracker_is_bounded(tracker: Tracker) {
   claim tracker.twins_held() <= sets * tracker.options.sample_size + 1
 
   search_is_bounded(search)
-  teams_are_bounded(
-    tracker.teams, tracker.watches, tracker.options.sample_size, tracker.feed, tracker.options.seed,
-  )
-  pigeonhole(tracker.watches, watch => watch.fields(), search.standing.keys())
-  prove tracker.watches.sum(watch => watch.records_held())
-    <= tracker.watches.size * tracker.options.sample_size
-}
-
-// Each standing candidate is among its watch's targets, so a pair that no watch minds breaks none.
-proof fn watches_speak_for_search(watches: [Watch], search: Search, pair: Pair) {
-  require search.is_complete(), are_all_watched(watches, search)
-  require every watch in watches { keeps_up(watch, search) and withstands(watch, pair) }
-
-  claim has_rejected_all(search, pair.first.value, pair.second.value)
-
-  what_is_broken_is_rejected(search, pair)
+  watches_are_bounded(tracker.watches, search, tracker.feed)
 }
 
 // Nothing that's rejected comes back, so each record only has to be compared with the one before.
