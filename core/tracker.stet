@@ -10,7 +10,7 @@
 // A new question catches up by itself and gives the search any pair that it found. Then it's shown
 // the search's pairs from the earliest on, and what's new is spread in the same way.
 
-part proofs/tracker
+part late_questions, survivors, proofs/tracker
 
 import ./evidence { Evidence, supports }
 import ./hashing { HashedRecord }
@@ -22,8 +22,6 @@ import ./records { Candidate, Field, Pair, Positive, Record }
 import ./search { Search, search_is_bounded, set_count }
 import ./watch { evidence_is_true }
 import ./watch_list { WatchList, watches_are_bounded, watches_have_compared }
-
-pub data Survivor { candidate: Candidate, evidence: Evidence }
 
 pub type Tracker {
   pub readonly options: Options,
@@ -81,104 +79,15 @@ pub fn Tracker.ask(edit self, candidate: Candidate, limit: Positive) -> ignorabl
   }
 
   if @questions.about(candidate) is not none { return true }
-  question = @caught_up(candidate, limit) else return false
+  question = @caught_up_question(candidate, limit) else return false
   @admit(question)
   true
-}
-
-// Returns a new question that has taken in the whole feed, if what's still at hand allows that.
-fn Tracker.caught_up(self, candidate: Candidate, limit: Positive) -> Question? {
-  proved require @is_between_calls()
-
-  claim if @feed.size <= @options.sample_size { result is not none }
-  claim if result is some(question) {
-    question.candidate() == candidate
-      and question.limit() == limit
-      and question.feed() == @feed
-      and (has_compared(question, @feed) or @search.is_disproved(candidate))
-  }
-
-  // The sample comes first, since it's far quicker than going over every record.
-  if @question_from_sample(candidate, limit) is some(question) { return question }
-  if not @has_every_record() { return none }
-
-  var question = Question.new(candidate, limit)
-  for at in 0..@record_count {
-    invariant question.feed() == @feed[..at]
-
-    _ = question.check(Frozen.of(@recall(at)))
-  }
-
-  // Past its limit it may have missed a pair. One that's known already is left to `admit`.
-  if question.pair is none
-      and question.evidence().status is :unconfirmed(_)
-      and @search.counterexample(candidate) is none
-      and @first_neighbors_against(candidate) is some(pair) {
-    question.consider(pair)
-  }
-
-  question
-}
-
-// A sample that confirms the candidate has all that a question would have remembered.
-fn Tracker.question_from_sample(self, candidate: Candidate, limit: Positive) -> Question? {
-  proved require @is_between_calls()
-
-  claim if result is some(question) {
-    question.candidate() == candidate
-      and question.limit() == limit
-      and question.feed() == @feed
-      and question.pair is none
-      and candidate.holds_in(@feed)
-  }
-
-  groups = try @watches.groups_confirming(candidate, @search, @feed)
-
-  // With no repeats, the feed fits in the opening and the sample would save nothing.
-  if groups.size >= @record_count { return none }
-  Question.of_groups(candidate, limit, groups, @record_count, @feed)
-}
-
-// Returns the first two records in a row that disprove the candidate.
-fn Tracker.first_neighbors_against(self, candidate: Candidate) -> Pair? {
-  proved require @has_every_record()
-
-  claim if result is some(pair) {
-    pair.is_from(@feed) and pair.breaks(candidate)
-  } else {
-    candidate.holds_between_neighbors(@feed)
-  }
-
-  for at in 1..@record_count {
-    pair = Pair { first: Frozen.of(@recall(at - 1)), second: Frozen.of(@recall(at)) }
-    if pair.disproves(candidate) { return pair }
-  }
-
-  none
-}
-
-fn Tracker.has_every_record(self) -> Bool {
-  @opening.records.size == @record_count
-    or @questions.items.any(question => question.has_every_record())
-}
-
-// Returns the record at this position in the feed.
-fn Tracker.recall(self, at: Size) -> Record {
-  proved require @has_every_record() and at < @record_count
-
-  claim result == @feed[at]
-
-  if at < @opening.records.size { return @opening.records[at].record.value }
-  holder = @questions.items.first_where(question => question.has_every_record())
-    else panic("a question has the records that came after the opening")
-
-  holder.recall(at)
 }
 
 // Adds a question that has caught up with the feed, and lets it and the rest share their pairs.
 fn Tracker.admit(edit self, take question: Question) {
   proved require @is_between_calls() and question.feed() == @feed
-  proved require has_compared(question, @feed) or @search.is_disproved(question.candidate())
+  proved require has_compared_all_for(question, @feed) or @search.is_disproved(question.candidate())
   proved require every each in @questions.items { each.candidate() != question.candidate() }
 
   claim @is_between_calls() and @feed == old @feed and @options == old @options
@@ -258,163 +167,6 @@ pub fn Tracker.counterexample(self, candidate: Candidate) -> Pair? {
   @search.counterexample(candidate)
 }
 
-// Returns each standing candidate with its best evidence, in no particular order.
-pub fn Tracker.survivors(self) -> List<Survivor> {
-  proved require @is_between_calls()
-
-  claim every survivor in result { survivor.is_honest(@feed) and @vouches_for(survivor) }
-  claim every candidate: Candidate {
-    if @search.stands(candidate) {
-      any survivor in result { survivor.candidate == candidate }
-    }
-  }
-
-  claim every survivor in result { @confirms_if_asked(survivor) }
-
-  all_fields: List<Field> = List.filled_by(@search.field_count, field => field)
-  prove every field in 0..@search.field_count {
-    all_fields[field] == field and all_fields.has(field)
-  }
-
-  asked = @asked_survivors()
-  @survivors_among(all_fields).map(survivor => best_of(survivor, asked))
-}
-
-// A question on the same candidate stands in for a watch, unless it was checked less.
-fn best_of(survivor: Survivor, asked: [Survivor]) -> Survivor {
-  same = asked.first_where(each => each.candidate == survivor.candidate) else return survivor
-  if same.evidence.checked >= survivor.evidence.checked { same } else { survivor }
-}
-
-// Returns each question that hasn't been rejected, with its own evidence.
-pub fn Tracker.asked_survivors(self) -> List<Survivor> {
-  proved require @is_between_calls()
-
-  claim every survivor in result { survivor.is_honest(@feed) and @vouches_for(survivor) }
-  claim every survivor in result {
-    any question in @questions.items { survivor.is_of(question) }
-  }
-
-  claim every question in @questions.items {
-    if question.pair is none {
-      any survivor in result { survivor.is_of(question) }
-    }
-  }
-
-  @questions.items.filter_map(question => if question.pair is none {
-    survivor_of(question)
-  } else {
-    none
-  })
-}
-
-pub fn survivor_of(question: Question) -> Survivor {
-  proved require question.pair is none
-
-  claim result.is_of(question) and result.is_honest(question.feed())
-
-  Survivor { candidate: question.candidate(), evidence: question.evidence() }
-}
-
-// Returns the standing candidates that have no fields but these, with their watches' evidence. On a
-// wide feed that's far fewer than all of them.
-pub fn Tracker.survivors_among(self, fields: [Field]) -> List<Survivor> {
-  proved require @is_between_calls()
-
-  claim every survivor in result { survivor.is_honest(@feed) and @vouches_for(survivor) }
-  claim every survivor in result { @has_watch_for(survivor) }
-  claim every candidate: Candidate {
-    if @search.stands(candidate) and is_among(candidate.fields, fields) {
-      any survivor in result { survivor.candidate == candidate }
-    }
-  }
-
-  var found = List<Survivor>()
-  for done, watch in @watches.items {
-    invariant every candidate: Candidate {
-      if @search.stands(candidate)
-          and is_among(candidate.fields, fields)
-          and any i in 0..done { @watches.items[i].fields() == candidate.fields } {
-        any survivor in found { survivor.candidate == candidate }
-      }
-    }
-
-    invariant every survivor in found {
-      survivor.is_honest(@feed) and @vouches_for(survivor) and @has_watch_for(survivor)
-    }
-
-    if not watch.fields().all(field => fields.has(field)) { continue }
-    standing = @search.standing[watch.fields()]
-    evidence = @watches.evidence(done)
-    spec before = found
-    for at, target in watch.targets {
-      invariant before.is_prefix_of(found)
-      invariant every survivor in found {
-        survivor.is_honest(@feed) and @vouches_for(survivor) and @has_watch_for(survivor)
-      }
-
-      invariant every done_target in watch.targets[..at] {
-        if standing.has(done_target) {
-          any survivor in found {
-            survivor.candidate.fields == watch.fields() and survivor.candidate.target == done_target
-          }
-        }
-      }
-
-      if not standing.has(target) { continue }
-      candidate = Candidate { fields: watch.fields(), target }
-      proof evidence_is_true(watch, evidence, target, @feed, @options.seed)
-      proof survivor_holds_between_neighbors(self, candidate)
-      found.push(Survivor { candidate, evidence })
-    }
-  }
-
-  found
-}
-
-pub spec fn Survivor.is_honest(self, feed: [Record]) -> Bool {
-  @evidence.accounts_for(feed.size)
-    and supports(@evidence, @candidate, feed)
-    and if @evidence.status is :confirmed { @candidate.holds_in(feed) }
-}
-
-pub spec fn Survivor.is_of(self, question: Question) -> Bool {
-  @candidate == question.candidate()
-    and question.has_evidence(@evidence)
-    and (@evidence.status is :confirmed) == question.is_within_limit()
-}
-
-// Whether no known pair breaks the candidate, nor any two records in a row, and the evidence is a
-// watch's or a question's.
-pub spec fn Tracker.vouches_for(self, survivor: Survivor) -> Bool {
-  not @search.is_disproved(survivor.candidate)
-    and survivor.candidate.holds_between_neighbors(@feed)
-    and survivor.evidence.saw_ends(@options.sample_size, @feed.size)
-    and (@has_watch_for(survivor) or any question in @questions.items { survivor.is_of(question) })
-}
-
-// Whether the survivor is confirmed, if a question on its candidate is.
-pub spec fn Tracker.confirms_if_asked(self, survivor: Survivor) -> Bool {
-  every question in @questions.items {
-    if question.candidate() == survivor.candidate
-        and question.pair is none
-        and question.is_within_limit() {
-      survivor.evidence.status is :confirmed
-    }
-  }
-}
-
-// Whether the candidate stands, and the evidence is that of the watch on its fields.
-pub spec fn Tracker.has_watch_for(self, survivor: Survivor) -> Bool {
-  @search.stands(survivor.candidate) and any watch in @watches.items {
-    watch.fields() == survivor.candidate.fields and watch.has_evidence(survivor.evidence)
-  }
-}
-
-pub spec fn is_among(chosen: [Field], fields: [Field]) -> Bool {
-  every field in chosen { fields.has(field) }
-}
-
 // Whether it has done all that the records and the questions so far call for.
 pub spec fn Tracker.is_between_calls(self) -> Bool {
   @has_spread_pairs()
@@ -429,7 +181,7 @@ spec fn Tracker.ends_with(self, record: HashedRecord) -> Bool {
 // Whether each candidate and question that any two records in a row break has been rejected.
 spec fn Tracker.has_compared_all(self) -> Bool {
   (every at in 1..@feed.size { @search.has_rejected_all(@feed[at - 1], @feed[at]) })
-    and every question in @questions.items { has_compared(question, @feed) }
+    and every question in @questions.items { has_compared_all_for(question, @feed) }
 }
 
 spec fn Tracker.has_compared(self, a: Record, b: Record) -> Bool {
@@ -452,7 +204,7 @@ spec fn Tracker.has_only_learned(self, earlier: Tracker) -> Bool {
 }
 
 // Whether the question is rejected if any two records in a row break it.
-spec fn has_compared(question: Question, feed: [Record]) -> Bool {
+spec fn has_compared_all_for(question: Question, feed: [Record]) -> Bool {
   question.pair is not none or question.candidate().holds_between_neighbors(feed)
 }
 
