@@ -94,13 +94,13 @@ pub fn Tracker.survivors_among(self, fields: [Field]) -> List<Survivor> {
     standing = @search.standing[watch.fields()]
     evidence = @watches.evidence(done)
     spec before = found
-    for at, target in watch.targets {
+    for at, target in watch.targets() {
       invariant before.is_prefix_of(found)
       invariant every survivor in found {
         survivor.is_honest(@feed) and @vouches_for(survivor) and @has_watch_for(survivor)
       }
 
-      invariant every done_target in watch.targets[..at] {
+      invariant every done_target in watch.targets()[..at] {
         if standing.has(done_target) {
           any survivor in found {
             survivor.candidate.fields == watch.fields() and survivor.candidate.target == done_target

@@ -3,15 +3,15 @@
 
 part proofs/watch
 
-import ./comparison { Comparison, TargetSet }
+import ./comparison { Comparison }
 import ./evidence { Evidence, Missed, Span, Status, size_of, supports }
 import ./hashing { HashedRecord, same_values_have_one_hash }
 import ./records {
-  Candidate, Field, Group, Pair, Record, Target, agree_on, are_groups_of, differ_on, same_in,
-  same_target,
+  Candidate, Field, Group, Pair, Record, Target, agree_on, are_groups_of, same_in, same_target,
 }
 import ./repeats { Repeats }
 import ./sample { Offer, Sample, sample_has_all_groups }
+import ./targets { Targets }
 
 // What a watch looks at: its own fields and those that they might decide, in rising order, in all
 // the records but the unseen ones.
@@ -20,8 +20,7 @@ pub data Scope { fields: List<Field>, unseen: Span? }
 pub type Watch {
   sample: Sample,
   // The targets that this watch has seen nothing against.
-  pub readonly targets: List<Target>,
-  target_set: TargetSet,
+  unbroken: Targets,
   // The number of the last record that was checked or skipped.
   pub readonly latest: Size = 0,
   pub readonly unseen: Span? = none,
@@ -38,7 +37,6 @@ pub type Watch {
   claim every offer in @sample.offers {
     if @sample.first_with(offer.hash) is some(first) { first.number <= offer.record.number }
   }
-  claim every target in @targets { @target_set.has(target) }
   claim @sample.value_count() <= @sample.capacity
   claim @sample.offers.size == @seen.size
   claim every at, each in @seen { @sample.offers[at] == offer_of(each, @sample.fields) }
@@ -54,19 +52,21 @@ pub type Watch {
   claim every offer in @sample.offers {
     if @sample.covers(offer) {
       @sample.first_with(offer.hash) is some(first)
-        and every target in @targets { same_target(first, offer.record, target) }
+        and every target in @targets() { same_target(first, offer.record, target) }
     }
   }
 
 pub fn Watch.new(take fields: List<Field>, take targets: List<Target>, capacity: Size) -> Watch {
   claim result.seen.is_empty() and result.latest == 0 and result.unseen is none
-  claim result.fields() == old fields and result.targets == old targets
+  claim result.fields() == old fields and result.targets() == old targets
   claim result.capacity() == capacity and result.passed.is_empty()
 
-  Watch { sample: Sample.new(fields, capacity), target_set: TargetSet.of(targets), targets }
+  Watch { sample: Sample.new(fields, capacity), unbroken: Targets.of(targets) }
 }
 
 pub fn Watch.fields(self) -> [Field] { @sample.fields }
+
+pub fn Watch.targets(self) -> [Target] { @unbroken.items }
 
 // Checks the next record. If that and an earlier one disprove any of the targets, it drops those
 // targets and returns the two records.
@@ -79,17 +79,15 @@ pub fn Watch.check(edit self, next: HashedRecord) -> Pair? {
   }
 
   claim @has_come_from(old self) and @passed == old @passed
-  claim every target in old @targets {
-    @targets.has(target)
+  claim every target in (old self).targets() {
+    @targets().has(target)
       or (result is some(pair) and pair.breaks(Candidate { fields: @fields(), target }))
   }
 
   @latest += 1
   @seen = proof_only(@seen + [next])
   earlier = try @sample.offer(next.record, next.hash(@sample.fields))
-  if not @targets.any(target => differ_on(earlier.value, next.record.value, target)) { return none }
-  @targets.retain(target => not differ_on(earlier.value, next.record.value, target))
-  @target_set = TargetSet.of(@targets)
+  if not @unbroken.drop_differences(earlier.value, next.record.value) { return none }
   Pair { first: earlier, second: next.record }
 }
 
@@ -98,7 +96,7 @@ pub fn Watch.scope(self) -> Scope? {
   claim if result is some(scope) { @is_within(scope) }
 
   var fields = copy @fields()
-  for target in @targets {
+  for target in @targets() {
     :field(field) = target else return none
     fields.push(field)
   }
@@ -125,7 +123,7 @@ pub fn Watch.pass(
   proved require @is_ready_for(next, feed) and twin.is_from(feed, next.seed)
   proved require is_seen(twin.record.number, @latest, @unseen)
   proved require same_in(twin.record.value, next.record.value, @fields())
-  proved require every target in @targets {
+  proved require every target in @targets() {
     same_target(twin.record.value, next.record.value, target)
   }
 
@@ -194,24 +192,25 @@ pub fn Watch.has_left_any_out(self) -> Bool { @sample.left_out > 0 }
 
 // Whether a pair disproves any of the targets, even if the sample has neither of its records.
 pub fn Watch.is_broken_by(self, comparison: Comparison) -> Bool {
-  claim every target in @targets {
+  claim every target in @targets() {
     if comparison.pair.breaks(Candidate { fields: @fields(), target }) { result }
   }
 
-  comparison.disproves_any(@fields(), @target_set)
+  @unbroken.any_is_disproved(@fields(), comparison)
 }
 
 // Drops the targets that the pair disproves.
 pub fn Watch.consider(edit self, pair: Pair) {
-  claim identical(self, Watch { ..old self, targets: @targets, target_set: @target_set })
-  claim @targets.size <= old @targets.size and every target: Target {
-    @targets.has(target)
-      == ((old @targets).has(target) and not pair.breaks(Candidate { fields: @fields(), target }))
+  claim identical(self, Watch { ..old self, unbroken: @unbroken })
+  claim @targets().size <= (old self).targets().size and every target: Target {
+    @targets().has(target)
+      == ((old self).targets().has(target)
+        and not pair.breaks(Candidate { fields: @fields(), target }))
   }
 
-  if not agree_on(pair.first.value, pair.second.value, @fields()) { return }
-  @targets.retain(target => not differ_on(pair.first.value, pair.second.value, target))
-  @target_set = TargetSet.of(@targets)
+  if agree_on(pair.first.value, pair.second.value, @fields()) {
+    @unbroken.drop_differences(pair.first.value, pair.second.value)
+  }
 }
 
 // Gives up on the records that come before this number and haven't been checked.
@@ -226,7 +225,7 @@ pub fn Watch.skip_to(edit self, number: Size) {
       Span { first: old @latest + 1, last: number - 1 }
     }
 
-  claim @has_come_from(old self) and @targets == old @targets and @passed == old @passed
+  claim @has_come_from(old self) and @targets() == (old self).targets() and @passed == old @passed
 
   if number == @latest + 1 { return }
   @unseen = Span { first: @latest + 1, last: number - 1 }
@@ -274,7 +273,7 @@ pub spec fn Watch.owes(self, repeats: read Repeats?) -> Bool {
 pub spec fn Watch.is_within(self, scope: Scope) -> Bool {
   @unseen == scope.unseen
     and (every field in @fields() { scope.fields.has(field) })
-    and every target in @targets { target is :field(field) and scope.fields.has(field) }
+    and every target in @targets() { target is :field(field) and scope.fields.has(field) }
 }
 
 // Whether a watch within this scope can pass over the second record, for having seen the first.
@@ -292,7 +291,7 @@ pub spec fn Watch.is_ready_for(self, next: HashedRecord, feed: [Record]) -> Bool
 
 // Whether this is the same watch later on, with the same targets and the same unseen records.
 pub spec fn Watch.has_kept(self, earlier: Watch) -> Bool {
-  @has_come_from(earlier) and @targets == earlier.targets and @unseen == earlier.unseen
+  @has_come_from(earlier) and @targets() == earlier.targets() and @unseen == earlier.unseen
 }
 
 pub spec fn Watch.has_passed(self, earlier: Watch, next: HashedRecord, twin: HashedRecord) -> Bool {
@@ -327,8 +326,8 @@ pub spec fn Watch.records_held(self) -> Int { @sample.value_count() }
 pub spec fn Watch.has_come_from(self, earlier: Watch) -> Bool {
   @fields() == earlier.fields()
     and @capacity() == earlier.capacity()
-    and @targets.size <= earlier.targets.size
-    and every target in @targets { earlier.targets.has(target) }
+    and @targets().size <= earlier.targets().size
+    and every target in @targets() { earlier.targets().has(target) }
 }
 
 pub spec fn Watch.has_evidence(self, evidence: Evidence) -> Bool {

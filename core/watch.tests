@@ -13,7 +13,7 @@ test "a pair is returned when it disproves a target that was still standing" {
   expect watch.check(hashed(3, "axq")) is some(pair)
     and pair.first.number == 1
     and pair.second.number == 3
-  expect watch.targets == [:field(1)]
+  expect watch.targets() == [:field(1)]
   expect watch.check(hashed(4, "axr")) is none
   expect watch.evidence() == Evidence { status: :confirmed, checked: 4, repeats: 2 }
 }

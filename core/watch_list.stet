@@ -286,9 +286,9 @@ spec fn is_watched(fields: [Field], watches: [Watch]) -> Bool {
 // Whether the watch has only given up on targets that the search has rejected, and has no more of
 // them than a set of fields can.
 spec fn keeps_up(watch: Watch, search: Search) -> Bool {
-  watch.targets.size <= search.field_count + 1 and every candidate: Candidate {
+  watch.targets().size <= search.field_count + 1 and every candidate: Candidate {
     if candidate.fields == watch.fields() and search.answers_for(candidate) {
-      watch.targets.has(candidate.target) or search.rejected.has(candidate)
+      watch.targets().has(candidate.target) or search.rejected.has(candidate)
     }
   }
 }

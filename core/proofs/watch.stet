@@ -10,7 +10,7 @@ pub proof fn evidence_is_true(
   feed: [Record],
   seed: u64,
 ) {
-  require watch.has_evidence(evidence), watch.targets.has(target)
+  require watch.has_evidence(evidence), watch.targets().has(target)
   require watch.is_from(feed, seed), watch.latest == feed.size
 
   spec candidate = Candidate { fields: watch.fields(), target }
@@ -52,7 +52,7 @@ pub proof fn none_was_missed(
   require watch.is_from(feed, seed), watch.latest == feed.size
   require a.is_from(feed, seed), b.is_from(feed, seed), not watch.may_have_missed(a, b)
 
-  claim every target in watch.targets {
+  claim every target in watch.targets() {
     not Candidate { fields: watch.fields(), target }.is_broken_by(a.record.value, b.record.value)
   } by {
     if same_in(a.record.value, b.record.value, watch.fields()) {
@@ -71,7 +71,7 @@ pub proof fn groups_are_true(
   seed: u64,
 ) {
   require watch.has_groups(groups), not watch.has_missed_any(), watch.passed.is_empty()
-  require watch.targets.has(target)
+  require watch.targets().has(target)
   require watch.is_from(feed, seed), watch.latest == feed.size
 
   claim are_groups_of(groups, watch.fields(), feed)

@@ -34,7 +34,7 @@ pub proof fn watches_have_compared(
 }
 
 spec fn withstands(watch: Watch, a: Record, b: Record) -> Bool {
-  every target in watch.targets {
+  every target in watch.targets() {
     not Candidate { fields: watch.fields(), target }.is_broken_by(a, b)
   }
 }
