@@ -60,7 +60,7 @@ fn start_watch(
     watch.fields() == fields
       and has_taken_in(watch, feed, options)
       and keeps_up(watch, search)
-      and watch.passed.is_empty()
+      and watch.uncounted.is_empty()
   } else {
     not search.standing.has(fields)
   }
@@ -116,7 +116,7 @@ fn catch_up(
   proved require can_report_to(watch, search, feed, newest.seed)
     and watch.latest == 0
     and watch.unseen is none
-    and watch.passed.is_empty()
+    and watch.uncounted.is_empty()
   proved require newest.record.value.is_from(feed) and newest.record.number == feed.size
   proved require every kept in opening { kept.value.is_from(feed, newest.seed) }
   proved require every at, kept in opening { kept.record.number == at + 1 }
@@ -125,7 +125,7 @@ fn catch_up(
   claim can_report_to(watch, search, feed, newest.seed) and search.has_come_from(old search)
   claim watch.has_come_from(old watch)
   claim if result {
-    watch.latest == feed.size and watch.passed.is_empty()
+    watch.latest == feed.size and watch.uncounted.is_empty()
   } else {
     not search.standing.has(watch.fields())
   }
@@ -138,20 +138,20 @@ fn catch_up(
     invariant can_report_to(watch, search, feed, newest.seed) and search.has_come_from(old search)
     invariant watch.has_come_from(old watch) and watch.latest == at and watch.unseen is none
     invariant if digest is some(it) {
-      watch.passed == it.twins[..at].filter_map(twin => twin)
+      watch.uncounted == it.twins[..at].filter_map(twin => twin)
     } else {
-      watch.passed.is_empty()
+      watch.uncounted.is_empty()
     }
 
     if digest is some(it) and it.repeated.has(at) {
-      watch.pass(kept.value, proof_only(it.twins[at] else kept.value), feed)
+      watch.pass_over(kept.value, proof_only(it.twins[at] else kept.value), feed)
     } else if check_and_report(edit watch, edit search, kept.value, feed)
         and not search.standing.has(watch.fields()) {
       return false
     }
   }
 
-  if digest is some(it) { watch.count(it.repeats) }
+  if digest is some(it) { watch.count_repeats(it.repeats) }
 
   if watch.latest < newest.record.number {
     watch.skip_to(newest.record.number)

@@ -24,6 +24,14 @@ pub data Evidence {
   repeats: Size,
 }
 
+// Counts each of the records that wasn't missed as checked. Those have this many different values.
+pub fn Evidence.of(record_count: Size, missed: Missed, value_count: Size) -> Evidence {
+  unseen_count = if missed.unseen is some(span) { span.last - span.first + 1 } else { 0 }
+  checked = record_count - missed.unsampled - unseen_count
+  status: Status = if checked == record_count { :confirmed } else { :unconfirmed(missed) }
+  Evidence { status, checked, repeats: checked - value_count }
+}
+
 pub spec fn Evidence.unseen(self) -> Span? {
   if @status is :unconfirmed(missed) { missed.unseen } else { none }
 }

@@ -28,7 +28,7 @@ pub type Digest {
   // Each record's twin if it has one, for the claims to speak of. It takes no memory.
   pub readonly twins: ProofOnly<List<HashedRecord?>>,
 }
-  claim @repeats.twins == @twins.filter_map(twin => twin)
+  claim @repeats.uncounted == @twins.filter_map(twin => twin)
   claim every at: Size {
     @repeated.has(at) == (at < @twins.size and @twins[at] is not none)
   }

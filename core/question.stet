@@ -2,7 +2,7 @@
 // themselves and not by their hashes, so up to its limit it misses nothing.
 
 import bytes
-import ./evidence { Evidence, Missed, Status, supports }
+import ./evidence { Evidence, Missed, supports }
 import ./records {
   Candidate, Field, Group, Pair, Positive, Record, agree_on, are_groups_of, is_numbered, same_in,
 }
@@ -167,14 +167,8 @@ pub fn Question.evidence(self) -> Evidence {
   claim if result.status is :confirmed { @candidate().holds_in(@feed()) }
   claim (result.status is :confirmed) == @is_within_limit()
 
-  status: Status = if @tally.left_out == 0 {
-    :confirmed
-  } else {
-    :unconfirmed(Missed { unsampled: @tally.left_out, unseen: none })
-  }
-
-  checked = @tally.record_count - @tally.left_out
-  Evidence { status, checked, repeats: checked - @firsts.size }
+  missed = Missed { unsampled: @tally.left_out, unseen: none }
+  Evidence.of(@tally.record_count, missed, @firsts.size)
 }
 
 // Returns the exceptions to a candidate that has been rejected.

@@ -18,13 +18,12 @@ pub type Sample {
   hashes: Heap<u64> = Heap(),
   // The lowest hash that has been dropped. Nothing at or above it can come in.
   cutoff: u64? = none,
-  // Each record that was offered is counted in one of these, by whether its value is here now.
-  pub readonly covered: Size = 0,
+  // How many of the records that it has counted have a value that isn't here now.
   pub readonly left_out: Size = 0,
-  // Every record that was offered, for the claims to speak of. It takes no memory.
+  // Every record that was offered or passed over, for the claims to speak of. It takes no memory.
   pub readonly offers: ProofOnly<List<Offer>> = proof_only([]),
-  // The twin of each record that was passed and has yet to be counted.
-  pub readonly owed: ProofOnly<List<Offer>> = proof_only([]),
+  // The twin of each record that was passed over and has yet to be counted. See passing.stet.
+  pub readonly uncounted: ProofOnly<List<Offer>> = proof_only([]),
 }
   claim @hashes.size == @entries.size and is_heap(@hashes.items(), is_higher)
   claim every hash: u64 { @hashes.items().count_of(hash) == Int(@entries.has(hash)) }
@@ -35,20 +34,20 @@ pub type Sample {
     @entries.has(offer.hash) or not is_below(offer.hash, @cutoff)
   }
 
-  claim every twin in @owed { @offers.has(twin) }
+  claim every twin in @uncounted { @offers.has(twin) }
   claim every hash, entry in @entries {
-    entry.count + @owed.count(twin => twin.repeats(hash, entry.first.value, @fields))
+    entry.count + @uncounted.count(twin => twin.repeats(hash, entry.first.value, @fields))
       == @offers.count(offer => offer.repeats(hash, entry.first.value, @fields))
   }
-  claim @covered == @covered_count() + @owed.count(twin => not twin.is_in(@entries, @fields))
+  claim @covered_count() + @left_out + @uncounted.count(twin => not twin.is_in(@entries, @fields))
+    == @offers.size
   claim if @left_out == 0 {
     every offer in @offers { offer.is_in(@entries, @fields) }
   }
-  claim @covered + @left_out == @offers.size
 
 pub fn Sample.new(take fields: List<Field>, capacity: Size) -> Sample {
   claim result.fields == old fields and result.capacity == capacity
-  claim result.offers.is_empty() and result.owed.is_empty() and result.value_count() == 0
+  claim result.offers.is_empty() and result.uncounted.is_empty() and result.value_count() == 0
   claim every hash: u64 { result.first_with(hash) is none }
 
   Sample { fields, capacity }
@@ -58,6 +57,8 @@ pub fn Sample.value_count(self) -> Size { @entries.size }
 
 // Until a value is dropped, these are in the order that they first came.
 pub fn Sample.groups(self) -> List<Group> {
+  proved require @uncounted.is_empty()
+
   claim @has_groups(result) and result.size == @value_count()
 
   @entries.values()
@@ -69,7 +70,7 @@ pub fn Sample.offer(edit self, record: Frozen<Record>, hash: u64) -> Frozen<Reco
   spec newest = Offer { record: record.value, hash }
 
   claim @fields == old @fields and @capacity == old @capacity
-  claim @offers == old @offers + [newest] and @owed == old @owed
+  claim @offers == old @offers + [newest] and @uncounted == old @uncounted
   claim if (old self).value_count() <= @capacity { @value_count() <= @capacity }
   claim if result is some(earlier) {
     (old self).first_with(hash) == earlier.value and same_in(earlier.value, record.value, @fields)
@@ -105,61 +106,57 @@ pub fn Sample.offer(edit self, record: Frozen<Record>, hash: u64) -> Frozen<Reco
     }
 
     entry.count += 1
-    @covered += 1
     return entry.first
   }
 
   @entries[hash] = Group { first: record, count: 1 }
   @hashes.push(hash, is_higher)
-  @covered += 1
   if @entries.size > @capacity { @drop_highest() }
   none
 }
 
-// Takes in a record with the same values as an earlier one, which is its twin, without looking it
-// up. It's taken to be covered until `count_repeats` says otherwise.
-pub fn Sample.pass(edit self, offer: ProofOnly<Offer>, twin: ProofOnly<Offer>) {
+// Notes, for the claims alone, a record that has the same values as its twin. No count changes
+// until `count_repeats`.
+pub fn Sample.pass_over(edit self, offer: ProofOnly<Offer>, twin: ProofOnly<Offer>) {
   proved require @offers.has(twin) and twin.repeats(offer.hash, offer.record, @fields)
 
-  claim @offers == old @offers + [offer] and @owed == old @owed + [twin]
+  claim @offers == old @offers + [offer] and @uncounted == old @uncounted + [twin]
   claim @has_values_of(old self)
 
   @offers = proof_only(@offers + [offer])
-  @owed = proof_only(@owed + [twin])
-  @covered += 1
+  @uncounted = proof_only(@uncounted + [twin])
 }
 
-// Counts all the records that were passed with this twin.
+// Counts all the records that were passed over with this twin.
 pub fn Sample.count_repeats(edit self, twin: Record, hash: u64, count: Size) {
   spec offer = Offer { record: twin, hash }
 
-  proved require count == @owed.count(each => each.record.number == twin.number) and count > 0
-  proved require every each in @owed {
+  proved require count == @uncounted.count(each => each.record.number == twin.number) and count > 0
+  proved require every each in @uncounted {
     if each.record.number == twin.number { each == offer }
   }
 
-  claim @owed == (old @owed).filter(each => each.record.number != twin.number)
+  claim @uncounted == (old @uncounted).filter(each => each.record.number != twin.number)
   claim @offers == old @offers and @has_values_of(old self)
   claim @covered_count() == (old self).covered_count()
 
-  spec rest = @owed.filter(each => each.record.number != twin.number)
+  spec rest = @uncounted.filter(each => each.record.number != twin.number)
   prove every key, entry in @entries {
-    @owed.count(each => each.repeats(key, entry.first.value, @fields))
+    @uncounted.count(each => each.repeats(key, entry.first.value, @fields))
       == rest.count(each => each.repeats(key, entry.first.value, @fields))
         + if offer.repeats(key, entry.first.value, @fields) { count } else { 0 }
   } by {
-    count_without(@owed, offer, each => each.repeats(key, entry.first.value, @fields))
+    count_without(@uncounted, offer, each => each.repeats(key, entry.first.value, @fields))
   }
 
-  proof count_without(@owed, offer, each => not each.is_in(@entries, @fields))
+  proof count_without(@uncounted, offer, each => not each.is_in(@entries, @fields))
 
-  @owed = proof_only(rest)
+  @uncounted = proof_only(rest)
   if not is_cut_off(hash, @cutoff)
       and edit @entries.get(hash) is some(entry)
       and agree_on(entry.first.value, twin, @fields) {
     entry.count += count
   } else {
-    @covered -= count
     @left_out += count
   }
 }
@@ -176,7 +173,7 @@ fn Sample.drop_highest(edit self) {
   claim @fields == old @fields
     and @capacity == old @capacity
     and @offers == old @offers
-    and @owed == old @owed
+    and @uncounted == old @uncounted
   claim every hash: u64 {
     if @first_with(hash) is some(first) { (old self).first_with(hash) == first }
   }
@@ -184,7 +181,6 @@ fn Sample.drop_highest(edit self) {
   highest = @hashes.pop(is_higher) else panic("an overfull sample has a hash")
   entry = @entries.swap_remove(highest) else panic("each hash has an entry")
   @cutoff = highest
-  @covered -= entry.count
   @left_out += entry.count
 
   proof count_splits(
@@ -195,7 +191,7 @@ fn Sample.drop_highest(edit self) {
   )
 
   proof count_splits(
-    @owed,
+    @uncounted,
     each => not each.is_in(@entries, @fields),
     each => not each.is_in(old @entries, @fields),
     each => each.repeats(highest, entry.first.value, @fields),
@@ -219,7 +215,7 @@ pub spec fn Sample.has_values_of(self, earlier: Sample) -> Bool {
     and every hash: u64 { @first_with(hash) == earlier.first_with(hash) }
 }
 
-// How many of the records that were offered or passed have a value that the sample has.
+// How many of the records that were offered or passed over have a value that the sample has.
 pub spec fn Sample.covered_count(self) -> Int {
   @offers.count(offer => offer.is_in(@entries, @fields))
 }

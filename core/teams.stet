@@ -48,7 +48,7 @@ pub fn Teams.new() -> Teams {
 }
 
 fn Teams.of(watches: [Watch]) -> Teams {
-  proved require every watch in watches { watch.passed.is_empty() }
+  proved require every watch in watches { watch.uncounted.is_empty() }
 
   claim result.are_of(watches) and every team in result.teams { team.repeats.counts.is_empty() }
 
@@ -70,7 +70,7 @@ fn Teams.of(watches: [Watch]) -> Teams {
 
     invariant every team in teams {
       team.repeats.counts.is_empty()
-        and team.repeats.twins.is_empty()
+        and team.repeats.uncounted.is_empty()
         and team.has_scouts_in(watches)
     }
 
@@ -95,7 +95,7 @@ fn Teams.of(watches: [Watch]) -> Teams {
 
 // Has each team that finds a twin of the next record pass over it. The other watches are left to
 // be shown it. No team counts for more than `capacity` twins at a time.
-pub fn Teams.pass(
+pub fn Teams.pass_over(
   edit self,
   edit watches: List<Watch>,
   next: HashedRecord,
@@ -124,14 +124,14 @@ pub fn Teams.pass(
   for at, edit watch in watches {
     invariant every i, each in watches {
       if i < at and @team_of[i] is some(team) and twins[team] is some(twin) {
-        each.has_passed(before[i], next, twin.value)
+        each.has_passed_over(before[i], next, twin.value)
       } else {
         identical(each, before[i])
       }
     }
 
     if @team_of[at] is some(team) and twins[team] is some(twin) {
-      watch.pass(next, proof_only(twin.value), feed)
+      watch.pass_over(next, proof_only(twin.value), feed)
     }
   }
 
@@ -142,7 +142,7 @@ pub fn Teams.pass(
         and each.scouts == earlier[i].scouts
         and each.keeps_to(capacity, feed, seed)
         and if i < at and twins[i] is some(twin) {
-          each.repeats.twins == earlier[i].repeats.twins + [twin.value]
+          each.repeats.uncounted == earlier[i].repeats.uncounted + [twin.value]
         } else {
           identical(each.repeats, earlier[i].repeats)
         }
@@ -180,7 +180,7 @@ fn Team.twin_of(
 
 // Returns the records that the watch at this position has passed over and has yet to count.
 pub fn Teams.repeats_for(self, at: Size) -> read Repeats? {
-  claim @passed_by(at) == if result is some(repeats) { repeats.twins[..] } else { [] }
+  claim @uncounted_by(at) == if result is some(repeats) { repeats.uncounted[..] } else { [] }
 
   @teams[try try @team_of.get(at)].repeats
 }
@@ -197,7 +197,7 @@ pub fn Teams.disband(edit self, edit watches: List<Watch>) {
       if i < at { each.has_counted((old watches)[i]) } else { identical(each, (old watches)[i]) }
     }
 
-    if team is some(it) { watches[at].count(@teams[it].repeats) }
+    if team is some(it) { watches[at].count_repeats(@teams[it].repeats) }
   }
 
   self = Teams.new()
@@ -211,13 +211,13 @@ pub spec fn Teams.are_of(self, watches: [Watch]) -> Bool {
   (@team_of.is_empty() or @team_of.size == watches.size)
     and (every team in @teams { team.has_scouts_in(watches) })
     and every at, watch in watches {
-      watch.passed == @passed_by(at)
+      watch.uncounted == @uncounted_by(at)
         and if @team_at(at) is some(team) { watch.is_within(team.scope) }
     }
 }
 
-pub spec fn Teams.passed_by(self, at: Int) -> [HashedRecord] {
-  if @team_at(at) is some(team) { team.repeats.twins } else { [] }
+pub spec fn Teams.uncounted_by(self, at: Int) -> [HashedRecord] {
+  if @team_at(at) is some(team) { team.repeats.uncounted } else { [] }
 }
 
 spec fn Teams.team_at(self, at: Int) -> Team? {

@@ -40,7 +40,7 @@ test "watches in teams find and count what they would alone" (
   for number in 1..=150 {
     slip: Size? = if rng.below(100) == 0 { rng.below(width) } else { none }
     next = item_record(number, rng.below(item_count), slip)
-    teams.pass(edit watches, next, capacity, 0, proof_only([]))
+    teams.pass_over(edit watches, next, capacity, 0, proof_only([]))
 
     var has_found_pair = false
     for at, edit watch in watches {
@@ -48,7 +48,7 @@ test "watches in teams find and count what they would alone" (
       pair = if watch.latest < number { watch.check(next) } else { none }
       expect pair == alone[at].check(next)
       expect watch.evidence(teams.repeats_for(at)) == alone[at].evidence()
-      expect watch.counted(teams.repeats_for(at)).groups() == alone[at].groups()
+      expect watch.with_repeats_counted(teams.repeats_for(at)).groups() == alone[at].groups()
       if pair is not none { has_found_pair = true }
     }
 
@@ -61,7 +61,7 @@ test "a team counts a repeat once for all its members" {
   var teams = Teams.new(), watches = all_watches(9)
   for number in 1..=100 {
     next = item_record(number, number % 2)
-    teams.pass(edit watches, next, 9, 0, proof_only([]))
+    teams.pass_over(edit watches, next, 9, 0, proof_only([]))
     for edit watch in watches {
       if watch.latest < number { _ = watch.check(next) }
     }

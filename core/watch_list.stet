@@ -39,7 +39,7 @@ fn new_watch(search: Search, fields: [Field], options: Options) -> Watch {
 
   claim result.fields() == fields and keeps_up(result, search) and is_within_limits(result, options)
   claim result.seen.is_empty() and result.latest == 0 and result.unseen is none
-  claim result.passed.is_empty()
+  claim result.uncounted.is_empty()
 
   Watch.new(fields, search.possible_targets(fields), options.sample_size)
 }
@@ -59,7 +59,7 @@ pub fn WatchList.check(
   claim search.is_complete() and search.is_from(feed) and search.has_come_from(old search)
   claim @has_checked(feed) and @has_reported_to(search) and @options == old @options
 
-  @teams.pass(edit @items, newest, @options.sample_size, @options.seed, feed)
+  @teams.pass_over(edit @items, newest, @options.sample_size, @options.seed, feed)
 
   // A watch that drops a target has a new scope, and so belongs in another team.
   if check_each(edit @items, edit search, newest, feed) { @teams.disband(edit @items) }
@@ -228,7 +228,7 @@ pub fn WatchList.groups_confirming(
     else panic("each standing candidate has a watch")
 
   if @items[at].has_missed_any() { return none }
-  watch = @items[at].counted(@teams.repeats_for(at))
+  watch = @items[at].with_repeats_counted(@teams.repeats_for(at))
   groups = watch.groups()
   proof groups_are_true(watch, groups, candidate.target, feed, @options.seed)
   groups
@@ -271,7 +271,7 @@ spec fn are_on_their_own(
   options: Options,
 ) -> Bool {
   watches.all_distinct(watch => watch.fields()) and every watch in watches {
-    has_taken_in(watch, feed, options) and keeps_up(watch, search) and watch.passed.is_empty()
+    has_taken_in(watch, feed, options) and keeps_up(watch, search) and watch.uncounted.is_empty()
   }
 }
 
@@ -310,7 +310,9 @@ spec fn is_within_limits(watch: Watch, options: Options) -> Bool {
 
 // Whether this is the same watch later on, which has neither skipped records nor passed over any.
 spec fn has_looked(watch: Watch, earlier: Watch) -> Bool {
-  watch.has_come_from(earlier) and watch.unseen == earlier.unseen and watch.passed == earlier.passed
+  watch.has_come_from(earlier)
+    and watch.unseen == earlier.unseen
+    and watch.uncounted == earlier.uncounted
 }
 
 spec fn has_only_dropped(watch: Watch, earlier: Watch) -> Bool {

@@ -3,7 +3,7 @@
 part of sample
 
 pub proof fn sample_has_all_groups(sample: Sample, groups: [Group], feed: [Record]) {
-  require sample.has_groups(groups), sample.left_out == 0, sample.owed.is_empty()
+  require sample.has_groups(groups), sample.left_out == 0, sample.uncounted.is_empty()
   require sample.offers.size == feed.size,
     every at, offer in sample.offers { offer.record == feed[at] }
   require every a in sample.offers {
@@ -67,14 +67,14 @@ proof fn count_splits(
 }
 
 // Taking out each copy of one twin takes all of them out of a count, or none.
-proof fn count_without(owed: [Offer], twin: Offer, f: fn(Offer) -> Bool) {
+proof fn count_without(uncounted: [Offer], twin: Offer, f: fn(Offer) -> Bool) {
   spec number = twin.record.number
 
-  require every each in owed { each.record.number != number or each == twin }
+  require every each in uncounted { each.record.number != number or each == twin }
 
-  claim owed.count(f)
-    == owed.filter(each => each.record.number != number).count(f)
-      + if f(twin) { owed.count(each => each.record.number == number) } else { 0 }
+  claim uncounted.count(f)
+    == uncounted.filter(each => each.record.number != number).count(f)
+      + if f(twin) { uncounted.count(each => each.record.number == number) } else { 0 }
 
-  if not owed.is_empty() { count_without(owed[..owed.size - 1], twin, f) }
+  if not uncounted.is_empty() { count_without(uncounted[..uncounted.size - 1], twin, f) }
 }

@@ -70,7 +70,7 @@ pub proof fn groups_are_true(
   feed: [Record],
   seed: u64,
 ) {
-  require watch.has_groups(groups), not watch.has_missed_any(), watch.passed.is_empty()
+  require watch.has_groups(groups), not watch.has_missed_any(), watch.uncounted.is_empty()
   require watch.targets().has(target)
   require watch.is_from(feed, seed), watch.latest == feed.size
 
