@@ -97,7 +97,7 @@ fn try_newest(
   claim search.is_complete() and search.is_from(feed) and search.has_come_from(old search)
 
   targets = search.standing.get(fields) else return
-  first = opening.first_like(newest, fields) else return
+  first = opening.first_with_hash_of(newest, fields) else return
   if targets.any(target => differ_on(first.value, newest.record.value, target)) {
     search.refute(Pair { first, second: newest.record })
   }

@@ -54,7 +54,7 @@ pub fn Opening.push(edit self, take next: HashedRecord) {
 }
 
 // Returns the first of the records that has this one's hash in these fields.
-pub fn Opening.first_like(self, record: HashedRecord, fields: [Field]) -> Frozen<Record>? {
+pub fn Opening.first_with_hash_of(self, record: HashedRecord, fields: [Field]) -> Frozen<Record>? {
   claim if result is some(first) {
     any kept in @records { kept.record == first }
   }

@@ -13,8 +13,8 @@ test "a field varies once any record differs from the first" {
 
 test "a record is paired with the first that has its values" {
   opening = opening_of(["axp", "bxp", "bxq"])
-  expect opening.first_like(hashed(9, "bxr"), [0, 1])?.number == 2
-  expect opening.first_like(hashed(9, each("cxp", "byp")), [0, 1]) is none
+  expect opening.first_with_hash_of(hashed(9, "bxr"), [0, 1])?.number == 2
+  expect opening.first_with_hash_of(hashed(9, each("cxp", "byp")), [0, 1]) is none
 }
 
 test "a digest counts each repeat toward the first record with its values" {

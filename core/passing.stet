@@ -31,7 +31,7 @@ pub fn Watch.scope(self) -> Scope? {
 }
 
 // Returns the record in the sample that has this one's hash.
-pub fn Watch.first_like(self, record: HashedRecord) -> Frozen<Record>? {
+pub fn Watch.first_with_hash_of(self, record: HashedRecord) -> Frozen<Record>? {
   claim if result is some(first) {
     (any each in @seen { each.record == first }) and is_seen(first.number, @latest, @unseen)
   }

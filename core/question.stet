@@ -86,7 +86,7 @@ pub fn Question.check(edit self, next: Frozen<Record>) -> Pair? {
   match sighting {
     :first => @firsts.push(pack(next.value))
     :clash => {
-      first = first_like(next.value, @tally.candidate.fields, @firsts)
+      first = first_with_values_of(next.value, @tally.candidate.fields, @firsts)
       @pair = Pair { first: Frozen.of(first), second: next }
       @firsts = []
     }
@@ -97,7 +97,7 @@ pub fn Question.check(edit self, next: Frozen<Record>) -> Pair? {
 }
 
 // A question is only rejected once, so this search is cheaper than keeping an index.
-fn first_like(record: Record, fields: [Field], firsts: [List<u8>]) -> Record {
+fn first_with_values_of(record: Record, fields: [Field], firsts: [List<u8>]) -> Record {
   claim same_in(result, record, fields) and any packed in firsts { unpacks_to(packed, result) }
 
   for packed in firsts {

@@ -169,7 +169,7 @@ fn Team.twin_of(
   }
 
   for at in @scouts {
-    first = watches[at].first_like(next) else continue
+    first = watches[at].first_with_hash_of(next) else continue
     if not agree_on(first.value, next.record.value, @scope.fields) { return none }
     if @repeats.counts.get(first.number) is some(repeat) { return repeat.twin }
     return Frozen.of(HashedRecord.of(first, seed))
