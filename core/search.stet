@@ -128,13 +128,13 @@ pub fn Search.refute(edit self, pair: Pair) {
   if failed.is_empty() { return }
   keep(pair, edit @pairs, edit @agreeing)
 
-  while failed.pop() is some((candidate, reason)) {
+  while failed.pop() is some(candidate) {
     decreases @room_left()
-    invariant @is_complete_but_for(failed)
+    invariant @is_complete_but_for(failed, pair)
     invariant every earlier, _ in old @rejected { @rejected.has(earlier) }
     invariant @rejected.size >= old @rejected.size + Int(failed.is_empty())
 
-    @reject(candidate, reason, edit failed)
+    @reject(candidate, pair, edit failed)
     proof search_is_bounded(self)
   }
 }
@@ -166,16 +166,12 @@ fn keep(pair: Pair, edit pairs: List<Pair>, edit agreeing: List<List<Size>>) {
   pairs.push(pair)
 }
 
-// Records a candidate's failure. Each of its successors then stands, or has failed in its turn.
-fn Search.reject(
-  edit self,
-  candidate: Candidate,
-  reason: Pair,
-  edit failed: List<(Candidate, Pair)>,
-) {
-  proved require @is_complete_but_for(failed + [(candidate, reason)])
+// Records a candidate's failure. Each of its successors then stands, unless the same pair disproves
+// it. No earlier pair can, since that would have disproved this candidate too.
+fn Search.reject(edit self, candidate: Candidate, pair: Pair, edit failed: List<Candidate>) {
+  proved require @is_complete_but_for(failed + [candidate], pair)
 
-  claim @is_complete_but_for(failed)
+  claim @is_complete_but_for(failed, pair)
   claim @pairs == old @pairs
     and @agreeing == old @agreeing
     and @field_count == old @field_count
@@ -183,13 +179,13 @@ fn Search.reject(
   claim @rejected.size == old @rejected.size + 1
   claim every earlier, _ in old @rejected { @rejected.has(earlier) }
 
-  prove every (waiting, _) in failed { waiting != candidate }
-  @rejected[candidate] = reason
+  prove not failed.has(candidate)
+  @rejected[candidate] = pair
   successors = @successors(candidate)
   prove every larger in successors { not (old self).is_due(larger) }
 
   for at, larger in successors {
-    invariant @can_reject(failed)
+    invariant @can_reject(failed, pair)
     invariant every other: Candidate {
       @stands(other)
         == ((old self).stands(other) or (successors[..at].has(other) and not @is_disproved(other)))
@@ -200,28 +196,24 @@ fn Search.reject(
     }
 
     invariant every other: Candidate {
-      is_waiting(other, failed)
-        == (is_waiting(other, old failed) or (successors[..at].has(other) and @is_disproved(other)))
+      failed.has(other)
+        == ((old failed).has(other) or (successors[..at].has(other) and @is_disproved(other)))
     }
 
-    prove not successors[..at].has(larger)
-      and not @stands(larger)
-      and not is_waiting(larger, failed)
-    if reason.disproves(larger) {
-      failed.push((larger, reason))
+    prove not successors[..at].has(larger) and not @stands(larger) and not failed.has(larger)
+    if pair.disproves(larger) {
+      failed.push(larger)
     } else {
       @standing.get_or_insert(larger.fields, []).push(larger.target)
     }
   }
 }
 
-// Removes the standing candidates that the pair disproves, and returns each of them with the pair.
-fn Search.withdraw(edit self, pair: Pair) -> List<(Candidate, Pair)> {
-  claim every (candidate, reason) in result { reason == pair and pair.breaks(candidate) }
-
-  claim result.all_distinct(it => it.0)
+// Removes the standing candidates that the pair disproves, and returns them.
+fn Search.withdraw(edit self, pair: Pair) -> List<Candidate> {
+  claim result.all_distinct(each => each)
   claim every candidate: Candidate {
-    is_waiting(candidate, result) == ((old self).stands(candidate) and pair.breaks(candidate))
+    result.has(candidate) == ((old self).stands(candidate) and pair.breaks(candidate))
   }
 
   claim every candidate: Candidate {
@@ -234,12 +226,11 @@ fn Search.withdraw(edit self, pair: Pair) -> List<(Candidate, Pair)> {
   }
 
   comparison = Comparison.new(pair)
-  var failed = List<(Candidate, Pair)>()
+  var failed = List<Candidate>()
   for fields, edit targets in @standing {
-    invariant failed.all_distinct(it => it.0)
-    invariant every (_, reason) in failed { reason == pair }
+    invariant failed.all_distinct(each => each)
     invariant every candidate: Candidate {
-      is_waiting(candidate, failed)
+      failed.has(candidate)
         == (not _rest.has(candidate.fields)
           and (old self).stands(candidate)
           and pair.breaks(candidate))
@@ -247,25 +238,24 @@ fn Search.withdraw(edit self, pair: Pair) -> List<(Candidate, Pair)> {
 
     invariant every _, kept in @standing { kept.all_distinct(target => target) }
     invariant every candidate: Candidate {
-      @stands(candidate) == ((old self).stands(candidate) and not is_waiting(candidate, failed))
+      @stands(candidate) == ((old self).stands(candidate) and not failed.has(candidate))
     }
 
     if not comparison.agrees_on(fields) { continue }
     spec before = failed
     for at, target in targets {
-      invariant failed.all_distinct(it => it.0)
-      invariant every (_, reason) in failed { reason == pair }
+      invariant failed.all_distinct(each => each)
       invariant every candidate: Candidate {
-        is_waiting(candidate, failed)
-          == (is_waiting(candidate, before)
+        failed.has(candidate)
+          == (before.has(candidate)
             or (candidate.fields == fields
               and targets[..at].has(candidate.target)
               and pair.breaks(candidate)))
       }
 
-      prove not is_waiting(Candidate { fields, target }, failed)
+      prove not failed.has(Candidate { fields, target })
       if differ_on(pair.first.value, pair.second.value, target) {
-        failed.push((Candidate { fields, target }, pair))
+        failed.push(Candidate { fields, target })
       }
     }
 

@@ -18,7 +18,7 @@ test "a larger set waits until all its subsets have failed" {
   expect search.standing_keys() == [[0, 1], [2]]
 }
 
-test "a new candidate falls at once to a pair that was found earlier" {
+test "the pair that brings up a larger set rejects that too, if it breaks it" {
   var search = Search.new(3, 3)
   search.refute(pair("abc", "abx"))
   expect search.standing_keys() == [[2]]

@@ -14,26 +14,20 @@ spec fn is_one_larger(larger: Candidate, candidate: Candidate) -> Bool {
   any at in 0..larger.fields.size { smaller(larger, at) == candidate }
 }
 
-spec fn is_waiting(candidate: Candidate, failed: [(Candidate, Pair)]) -> Bool {
-  any entry in failed { entry.0 == candidate }
-}
-
-// Whether each of these is listed once, with the only pair that disproves it, and is yet to be
-// rejected.
-spec fn Search.can_reject(self, failed: [(Candidate, Pair)]) -> Bool {
-  failed.all_distinct(it => it.0) and every (candidate, reason) in failed {
+// Whether each of these is listed once and is yet to be rejected, and only this pair disproves it.
+spec fn Search.can_reject(self, failed: [Candidate], pair: Pair) -> Bool {
+  @pairs.has(pair) and failed.all_distinct(each => each) and every candidate in failed {
     @is_due(candidate)
       and not @rejected.has(candidate)
-      and @pairs.has(reason)
-      and reason.breaks(candidate)
-      and every pair in @pairs { pair == reason or not pair.breaks(candidate) }
+      and pair.breaks(candidate)
+      and every other in @pairs { other == pair or not other.breaks(candidate) }
   }
 }
 
-spec fn Search.is_complete_but_for(self, failed: [(Candidate, Pair)]) -> Bool {
-  @can_reject(failed) and every candidate: Candidate {
+spec fn Search.is_complete_but_for(self, failed: [Candidate], pair: Pair) -> Bool {
+  @can_reject(failed, pair) and every candidate: Candidate {
     if @is_due(candidate) {
-      @rejected.has(candidate) or @stands(candidate) or is_waiting(candidate, failed)
+      @rejected.has(candidate) or @stands(candidate) or failed.has(candidate)
     }
   }
 }
