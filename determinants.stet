@@ -174,30 +174,21 @@ pub fn Finder.with_questions(
 
   claim if succeeds { result.questions() == without_repeats(questions) }
 
-  var started = Finder.new(fields, options).tracker
+  var finder = Finder { ..Finder.new(fields, options), limit: question_limit }
   for at, rule in questions {
-    invariant started.is_between_calls() and started.feed.is_empty()
-    invariant started.options == options and started.search.field_count == fields.size
+    invariant finder.fields == fields and finder.feed().is_empty()
+    invariant finder.options() == options and finder.question_limit() == question_limit
     invariant every done in questions[..at] { done.can_be_asked(fields) }
-    invariant has_questions(started, fields, without_repeats(questions[..at]), question_limit)
+    invariant finder.questions() == without_repeats(questions[..at])
 
-    candidate = question_about(fields, rule)
-    spec earlier = without_repeats(questions[..at])
-    prove every i, each in started.questions.items {
-      (each.candidate() == candidate) == rule.is_same_as(earlier[i])
-    } by {
-      sameness_carries_over(fields, rule, candidate, earlier[i], each.candidate())
+    finder.ask(rule) catch TooLate(_) {
+      // With no records, none can be gone.
+      prove false
+      never
     }
-
-    started.ask(candidate, question_limit)
   }
 
-  Finder {
-    fields,
-    tracker: started,
-    limit: question_limit,
-    asked: proof_only(without_repeats(questions)),
-  }
+  finder
 }
 
 // Asks one more question, which is answered about the whole feed. It's too late for that once the

@@ -56,7 +56,7 @@ pub fn Tracker.new(field_count: Size, options: Options) -> Tracker {
 
 // Checks a candidate in full, from the first record on, unless it has been asked about already. If
 // that needs records which are gone, it changes nothing and returns false.
-pub fn Tracker.ask(edit self, candidate: Candidate, limit: Positive) -> ignorable Bool {
+pub fn Tracker.ask(edit self, candidate: Candidate, limit: Positive) -> Bool {
   proved require @is_between_calls()
 
   spec is_new = every question in old @questions.items { question.candidate() != candidate }
