@@ -120,17 +120,24 @@ pub type Finder {
   claim are_distinct(@fields)
   claim @tracker.is_between_calls() and @tracker.search.field_count == @fields.size
 
-// What a finder keeps has a limit that doesn't depend on how many records it has been given. It has
-// at most one sample for each set of fields, and one rejection for each rule. A question adds one
-// pair, and at most one record and two counts for each combination that it has room for.
+// All that a finder keeps has a limit that doesn't depend on how many records it has been given.
 pub proof fn memory_is_bounded(finder: Finder) {
+  spec held = finder.tracker.held()
+  spec sample_size = finder.options().sample_size
   spec sets = set_count(finder.fields.size, finder.options().max_set_size)
   spec rules = sets * finder.fields.size
-  spec pairs = rules + finder.questions().size
 
-  claim finder.tracker.watch_count() <= sets and finder.tracker.search.rejected.size <= rules
-  claim finder.tracker.records_held() <= (sets + 1) * finder.options().sample_size + 2 * pairs
-  claim finder.tracker.twins_held() <= sets * finder.options().sample_size + 1
+  // It has the first records of the feed, and the last.
+  claim held.opening_records <= sample_size and held.latest_records <= 1
+
+  // Each set of fields has at most one sample, and as many twins as that has room for records.
+  claim held.samples <= sets
+  claim held.sampled_records <= sets * sample_size and held.twins <= sets * sample_size
+
+  // Each rule has at most one rejection, and each rule or question adds at most one pair.
+  claim held.rejections <= rules and held.paired_records <= 2 * (rules + finder.questions().size)
+
+  // A question has at most one record and two counts for each combination that it has room for.
   claim finder.tracker.questions.items.size == finder.questions().size
   claim every each in finder.tracker.questions.items {
     each.entries_held() <= 3 * finder.question_limit()

@@ -208,12 +208,27 @@ spec fn has_compared_all_for(question: Question, feed: [Record]) -> Bool {
   question.pair is not none or question.candidate().holds_between_neighbors(feed)
 }
 
-// How many records are kept, counting one again for each sample or pair that shares it.
-pub spec fn Tracker.records_held(self) -> Int {
-  @opening.records.size + @watches.items.sum(watch => watch.records_held()) + 2 * @search.pairs.size
+// All that a tracker keeps, apart from its questions. A record is counted again for each place that
+// shares it.
+pub spec data Held {
+  opening_records: Int,
+  latest_records: Int,
+  samples: Int,
+  sampled_records: Int,
+  // The records whose repeats the teams are counting.
+  twins: Int,
+  rejections: Int,
+  paired_records: Int,
 }
 
-// How many more are kept to pair later records with: the latest, and those that teams count for.
-pub spec fn Tracker.twins_held(self) -> Int { Int(@latest is not none) + @watches.twins_held() }
-
-pub spec fn Tracker.watch_count(self) -> Int { @watches.items.size }
+pub spec fn Tracker.held(self) -> Held {
+  Held {
+    opening_records: @opening.records.size,
+    latest_records: Int(@latest is not none),
+    samples: @watches.items.size,
+    sampled_records: @watches.items.sum(watch => watch.records_held()),
+    twins: @watches.twins_held(),
+    rejections: @search.rejected.size,
+    paired_records: 2 * @search.pairs.size,
+  }
+}

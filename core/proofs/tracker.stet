@@ -1,4 +1,4 @@
-// Why a tracker can only hold so much: each watch has its own set of fields, and a bounded sample.
+// Why a tracker can only hold so much, and why it only compares each record with the one before.
 
 part of tracker
 
@@ -7,12 +7,13 @@ pub proof fn tracker_is_bounded(tracker: Tracker) {
 
   spec search = tracker.search
   spec sets = set_count(search.field_count, search.max_set_size)
+  spec held = tracker.held()
+  spec sample_size = tracker.options.sample_size
 
-  claim tracker.watch_count() <= sets and search.rejected.size <= sets * search.field_count
-  claim tracker.records_held()
-    <= (sets + 1) * tracker.options.sample_size
-      + 2 * (sets * search.field_count + tracker.questions.items.size)
-  claim tracker.twins_held() <= sets * tracker.options.sample_size + 1
+  claim held.opening_records <= sample_size and held.samples <= sets
+  claim held.sampled_records <= sets * sample_size and held.twins <= sets * sample_size
+  claim held.rejections <= sets * search.field_count
+  claim held.paired_records <= 2 * (held.rejections + tracker.questions.items.size)
 
   search_is_bounded(search)
   watches_are_bounded(tracker.watches, search, tracker.feed)
