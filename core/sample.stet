@@ -6,6 +6,7 @@
 
 part proofs/sample
 
+import ./lemmas { count_at_most }
 import ./records { Field, Group, Record, agree_on, are_groups_of, is_member, same_in }
 
 pub spec data Offer { record: Record, hash: u64 }

@@ -6,6 +6,7 @@ part passing, proofs/watch
 import ./comparison { Comparison }
 import ./evidence { Evidence, Missed, Span, size_of, supports }
 import ./hashing { HashedRecord, same_values_have_one_hash }
+import ./lemmas { count_at_most }
 import ./records {
   Candidate, Field, Group, Pair, Record, Target, agree_on, are_groups_of, same_in, same_target,
 }

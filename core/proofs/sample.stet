@@ -36,21 +36,19 @@ pub proof fn sample_has_all_groups(sample: Sample, groups: [Group], feed: [Recor
   }
 
   prove every hash, group in sample.entries { group.is_of(sample.fields, feed) } by {
-    counts_agree(
+    count_at_most(
       sample.offers,
       offer => offer.repeats(hash, group.first.value, sample.fields),
       feed,
       other => same_in(group.first.value, other, sample.fields),
     )
+    count_at_most(
+      feed,
+      other => same_in(group.first.value, other, sample.fields),
+      sample.offers,
+      offer => offer.repeats(hash, group.first.value, sample.fields),
+    )
   }
-}
-
-proof fn counts_agree<A: Exact, B: Exact>(xs: [A], f: fn(A) -> Bool, ys: [B], g: fn(B) -> Bool) {
-  require xs.size == ys.size, every i in 0..xs.size { f(xs[i]) == g(ys[i]) }
-
-  claim xs.count(f) == ys.count(g)
-
-  if not xs.is_empty() { counts_agree(xs[..xs.size - 1], f, ys[..ys.size - 1], g) }
 }
 
 proof fn count_splits(
