@@ -1,12 +1,9 @@
 import json
-
-fn Finder.add_lines(edit self, lines: [Str]) {
-  for line in lines { @add(line.split(',').map(value => copy value)) }
-}
+import ./tests/helpers { add_lines }
 
 fn finder_after(lines: [Str], options: Options = Options {}) -> Finder {
   var finder = Finder.new(["order", "postal_code", "city"], options)
-  finder.add_lines(lines)
+  add_lines(edit finder, lines)
   finder
 }
 
@@ -142,13 +139,13 @@ test "a rule that can't be a candidate is untested until a pair or a finding set
 
 test "a set that comes up again after its last candidate failed has to catch up again" {
   var finder = Finder.new(["a", "b", "c"], Options { sample_size: 4 })
-  finder.add_lines(["0,0,0", "0,1,0", "1,0,0"])
+  add_lines(edit finder, ["0,0,0", "0,1,0", "1,0,0"])
   expect "{finder.report()}".contains("  confirmed: (a, b) is a key (checked 3 records)\n")
 
   finder.add(["0", "0", "0"])
   expect finder.verdict(Rule.key(["a", "b"])) is :rejected(_)
 
-  finder.add_lines(["0,0,0", "0,2,1", "2,0,1"])
+  add_lines(edit finder, ["0,0,0", "0,2,1", "2,0,1"])
   expect "{finder.report()}".contains(
     "  unconfirmed: (a, b) decides c (checked 5 records, with 1 repeat; "
       + "missed records 5 to 6, before it was a candidate)\n"

@@ -1,18 +1,13 @@
 // Examples of the questions that are asked after records have been added.
 
 import determinants { Finder, Options, Positive, Rule, TooLate }
+import ./helpers { add_lines, answers }
 
 const zip_decides_city = Rule.dependency(["zip"], "city")
 
-fn Finder.add_lines(edit self, lines: [Str]) {
-  for line in lines { @add(line.split(',').map(value => copy value)) }
-}
-
-fn Finder.answers(self) -> List<Text> { @report().answers.map(answer => "{answer}") }
-
 fn orders(questions: [Rule]) -> Finder {
   var finder = Finder.with_questions(["order", "line", "zip", "city"], questions)
-  finder.add_lines(["1,1,10115,Berlin", "1,2,10115,Berlin", "2,1,80331,Munich"])
+  add_lines(edit finder, ["1,1,10115,Berlin", "1,2,10115,Berlin", "2,1,80331,Munich"])
   finder
 }
 
@@ -25,8 +20,8 @@ test "a late question is in the next report, and goes on being checked" {
     "\nQuestions:\n  confirmed: zip decides city (checked 3 records, with 1 repeat)\n\n"
   )
 
-  finder.add_lines(["3,1,80331,Muinch"])
-  expect finder.answers() == [
+  add_lines(edit finder, ["3,1,80331,Muinch"])
+  expect answers(finder) == [
     `rejected: zip decides city (records 3 and 4 both have "80331", but then "Munich" and "Muinch")`
       + "; 1 exception in 4 records",
   ]
@@ -34,13 +29,13 @@ test "a late question is in the next report, and goes on being checked" {
 
 test "a late question counts the exceptions that came before it" {
   var finder = Finder.new(["zip", "city"])
-  finder.add_lines(["1,a", "2,x", "2,y", "1,b", "1,b", "1,c"])
+  add_lines(edit finder, ["1,a", "2,x", "2,y", "1,b", "1,b", "1,c"])
   finder.ask(zip_decides_city)
   rejected = `rejected: zip decides city (records 2 and 3 both have "2", but then "x" and "y")`
-  expect finder.answers() == ["{rejected}; 3 exceptions in 6 records"]
+  expect answers(finder) == ["{rejected}; 3 exceptions in 6 records"]
 
-  finder.add_lines(["1,a", "1,a"])
-  expect finder.answers() == ["{rejected}; 4 exceptions in 8 records"]
+  add_lines(edit finder, ["1,a", "1,a"])
+  expect answers(finder) == ["{rejected}; 4 exceptions in 8 records"]
 }
 
 test "a question that was asked before keeps its place" {
@@ -71,21 +66,21 @@ fn Finder.refusal(edit self, rule: Rule) -> Text? {
 
 test "a question that would make starting fail is refused, and I can go on" {
   var finder = Finder.new(["zip", "city"])
-  finder.add_lines(["1,a"])
+  add_lines(edit finder, ["1,a"])
   expect finder.refusal(Rule.key(["zap"])) == `no field is called "zap"`
   expect finder.refusal(Rule.key([])) == "a question has no fields: () is a key"
   expect finder.refusal(Rule.dependency(["zip", "city"], "city"))
     == "a question has its target among its fields: (zip, city) decides city"
   expect not "{finder.report()}".contains("Questions:")
 
-  finder.add_lines(["2,a"])
+  add_lines(edit finder, ["2,a"])
   finder.ask(Rule.key(["zip"]))
-  expect finder.answers() == ["confirmed: zip is a key (checked 2 records)"]
+  expect answers(finder) == ["confirmed: zip is a key (checked 2 records)"]
 }
 
 test "a late question above the size limit settles verdicts" {
   var finder = Finder.new(["a", "b", "c", "d"], Options { max_set_size: 1 })
-  finder.add_lines(["0,0,0,0", "0,0,1,1", "0,1,0,1", "1,0,0,1"])
+  add_lines(edit finder, ["0,0,0,0", "0,0,1,1", "0,1,0,1", "1,0,0,1"])
   rule = Rule.dependency(["a", "b", "c"], "d")
   expect finder.verdict(rule) == :untested
 
@@ -96,28 +91,28 @@ test "a late question above the size limit settles verdicts" {
 
 test "a late question has the limit that was set at the start" {
   var finder = Finder.with_questions(["id"], [], question_limit: 2)
-  finder.add_lines(["1", "1", "1", "2"])
+  add_lines(edit finder, ["1", "1", "1", "2"])
   finder.ask(Rule.key(["id"]))
   rejected = `rejected: id is a key (records 1 and 2 both have "1")`
-  expect finder.answers() == ["{rejected}; 2 exceptions in 4 records"]
+  expect answers(finder) == ["{rejected}; 2 exceptions in 4 records"]
 
-  finder.add_lines(["3"])
-  expect finder.answers() == ["{rejected}; at least 2 exceptions in 5 records"]
+  add_lines(edit finder, ["3"])
+  expect answers(finder) == ["{rejected}; at least 2 exceptions in 5 records"]
 }
 
 test "a known pair rejects a late question that had no room for it" {
   var finder = Finder.with_questions(["id"], [], question_limit: 2)
-  finder.add_lines(["1", "2", "3", "3"])
+  add_lines(edit finder, ["1", "2", "3", "3"])
   finder.ask(Rule.key(["id"]))
-  expect finder.answers()
+  expect answers(finder)
     == [`rejected: id is a key (records 3 and 4 both have "3"); at least 1 exception in 4 records`]
 }
 
 test "past its limit, a late question's own pair comes before a known one" {
   var finder = Finder.with_questions(["id"], [], question_limit: 2)
-  finder.add_lines(["1", "2", "3", "3", "1"])
+  add_lines(edit finder, ["1", "2", "3", "3", "1"])
   finder.ask(Rule.key(["id"]))
-  expect finder.answers()
+  expect answers(finder)
     == [`rejected: id is a key (records 1 and 5 both have "1"); at least 1 exception in 5 records`]
 }
 
@@ -128,7 +123,7 @@ test "the keys in an early report can be settled for a long feed" {
   for n in 101..=10_000 { finder.add(["{n}", "{if n == 10_000 { 7 } else { n }}"]) }
 
   confirmed = "confirmed: id is a key (checked 10,000 records)"
-  expect finder.answers() == [
+  expect answers(finder) == [
     confirmed,
     `rejected: ref is a key (records 7 and 10000 both have "7"); 1 exception in 10,000 records`,
   ]
@@ -149,7 +144,7 @@ test "a new question is too late once a record that it needs is gone" {
 
   finder.add(["4098", "a"])
   finder.ask(Rule.key(["kind"]))
-  expect finder.answers() == [
+  expect answers(finder) == [
     `rejected: kind is a key (records 1 and 2 both have "a"); 4,097 exceptions in 4,098 records`,
   ]
 }
@@ -167,7 +162,7 @@ fn long_feed_with_key() -> Finder {
 test "a confirmed key has every record, so nothing is too late until that's rejected" {
   var finder = long_feed_with_key()
   finder.ask(Rule.key(["kind"]))
-  expect finder.answers()[1]
+  expect answers(finder)[1]
     == `rejected: kind is a key (records 1 and 8 both have "1")`
       + "; 9,993 exceptions in 10,000 records"
 
@@ -180,7 +175,7 @@ test "a late question's pair rejects a finding, and the search moves on to large
   expect finder.verdict(Rule.key(["ref"])) is :unconfirmed(_)
 
   finder.ask(Rule.key(["ref"]))
-  expect finder.answers()[1]
+  expect answers(finder)[1]
     == `rejected: ref is a key (records 8 and 9000 both have "8"); 1 exception in 10,000 records`
   expect finder.report().keys.map(key => "{key}") == [
     "confirmed: id is a key (checked 10,000 records)",
@@ -197,7 +192,7 @@ test "a late question's pair rejects an earlier question that had no room for it
     question_limit: 2,
   )
 
-  finder.add_lines(["0,0,0,0", "0,0,1,0", "0,1,0,1", "1,0,0,1", "0,1,0,2"])
+  add_lines(edit finder, ["0,0,0,0", "0,0,1,0", "0,1,0,1", "1,0,0,1", "0,1,0,2"])
   expect finder.report().answers[0] is :unconfirmed(_)
 
   finder.ask(Rule.dependency(["a", "b"], "d"))
@@ -220,15 +215,15 @@ test "a confirmed finding can be asked about, however long the feed is" {
   expect finder.ask(Rule.dependency(["id", "zip"], "city")) fails TooLate { .. }
 
   finder.ask(zip_decides_city)
-  expect finder.answers()
+  expect answers(finder)
     == ["confirmed: zip decides city (checked 10,000 records, with 9,950 repeats)"]
 }
 
 test "the records from before it was asked count toward its exceptions" {
   var finder = long_feed_of_places(51)
   finder.ask(zip_decides_city)
-  for _ in 0..300 { finder.add_lines(["x,3,new"]) }
-  expect finder.answers() == [
+  for _ in 0..300 { add_lines(edit finder, ["x,3,new"]) }
+  expect answers(finder) == [
     `rejected: zip decides city (records 4 and 10001 both have "3", but then "c3" and "new")`
       + "; 200 exceptions in 10,300 records",
   ]
@@ -246,12 +241,12 @@ test "so do the repeats that were passed over, and asking a copy leaves the orig
   var asked = copy finder
   asked.ask(rule)
   for _ in 0..15 { asked.add(List.filled(12, "0") + ["x"]) }
-  expect asked.answers() == [
+  expect answers(asked) == [
     `rejected: (f0, f1) decides f12 (records 1 and 261 both have ("0", "0"), but then "0" and "x")`
       + "; 10 exceptions in 275 records",
   ]
 
-  expect finder.answers().is_empty()
+  expect answers(finder).is_empty()
   expect "{finder.verdict(rule)}"
     == "confirmed: (f0, f1) decides f12 (checked 260 records, with 234 repeats)"
 }
@@ -259,8 +254,8 @@ test "so do the repeats that were passed over, and asking a copy leaves the orig
 test "past its limit, it has the combinations that came first" {
   var finder = long_feed_of_places(4)
   finder.ask(zip_decides_city)
-  finder.add_lines(["x,3,new"])
-  expect finder.answers() == [
+  add_lines(edit finder, ["x,3,new"])
+  expect answers(finder) == [
     `rejected: zip decides city (records 4 and 10001 both have "3", but then "c3" and "new")`
       + "; at least 1 exception in 10,001 records",
   ]

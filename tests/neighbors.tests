@@ -2,12 +2,7 @@
 // them.
 
 import determinants { Finder, Options, Rule }
-
-fn Finder.add_lines(edit self, lines: [Str]) {
-  for line in lines { @add(line.split(',').map(value => copy value)) }
-}
-
-fn Finder.answers(self) -> List<Text> { @report().answers.map(answer => "{answer}") }
+import ./helpers { add_lines, answers }
 
 test "a run of blank ids rejects the key, whatever the seed" {
   var finder = Finder.new(["id", "x"], Options { sample_size: 4, seed: u64(each(0..10)) })
@@ -26,7 +21,7 @@ const zip_decides_city = Rule.dependency(["zip"], "city")
 fn three_places(seed: Int) -> Finder {
   options = Options { sample_size: 1, seed: u64(seed) }
   var finder = Finder.with_questions(["zip", "city"], [zip_decides_city], options, 1)
-  finder.add_lines(["1,a", "2,b", "3,c"])
+  add_lines(edit finder, ["1,a", "2,b", "3,c"])
   finder
 }
 
@@ -36,7 +31,7 @@ test "two records in a row reject a question past its limit, even with a refused
   finder.add(["3", "d"])
 
   rejected = `rejected: zip decides city (records 3 and 4 both have "3", but then "c" and "d")`
-  expect finder.answers() == ["{rejected}; at least 1 exception in 4 records"]
+  expect answers(finder) == ["{rejected}; at least 1 exception in 4 records"]
   expect "{finder.verdict(zip_decides_city)}" == rejected
 }
 
@@ -50,10 +45,10 @@ test "they reject a question above the size limit, whenever it's asked" {
   key = Rule.key(["a", "b"])
   var finder = Finder.with_questions(["a", "b", "c"], [], Options { max_set_size: 1 }, 1)
   if each(true, false) { finder.ask(key) }
-  finder.add_lines(["0,0,0", "0,1,0", "1,0,0", "1,1,0", "1,1,0"])
+  add_lines(edit finder, ["0,0,0", "0,1,0", "1,0,0", "1,1,0", "1,1,0"])
   finder.ask(key)
 
-  expect finder.answers() == [
+  expect answers(finder) == [
     `rejected: (a, b) is a key (records 4 and 5 both have ("1", "1"))`
       + "; at least 1 exception in 5 records",
   ]
@@ -64,17 +59,17 @@ test "they reject a question above the size limit, whenever it's asked" {
 test "a question within its limit is still paired with the earliest record" {
   var finder =
     Finder.with_questions(["zip", "city"], [zip_decides_city], Options { sample_size: 1 })
-  finder.add_lines(["1,a", "2,b", "2,b", "2,c"])
+  add_lines(edit finder, ["1,a", "2,b", "2,b", "2,c"])
   expect finder.report().answers[0] is :rejected(found, _)
     and (found.first.number, found.second.number) == (2, 4)
 }
 
 test "past its limit, a question takes a sample's pair before the two records in a row" {
   var finder = Finder.with_questions(["zip", "city"], [zip_decides_city], question_limit: 1)
-  finder.add_lines(["0,z", "1,a", "1,a", "1,b"])
+  add_lines(edit finder, ["0,z", "1,a", "1,a", "1,b"])
 
   rejected = `rejected: zip decides city (records 2 and 4 both have "1", but then "a" and "b")`
-  expect finder.answers() == ["{rejected}; at least 1 exception in 4 records"]
+  expect answers(finder) == ["{rejected}; at least 1 exception in 4 records"]
   expect "{finder.verdict(zip_decides_city)}" == rejected
 }
 
@@ -89,7 +84,7 @@ test "a value that's never in two records in a row can slip by, unless it's aske
 
   expect plain.report().keys.map(each => "{each}")
     == ["unconfirmed: id is a key (checked 4,096 records; missed 96,904 outside its sample)"]
-  expect asked.answers() == [
+  expect answers(asked) == [
     `rejected: id is a key (records 100001 and 100003 both have "")`
       + "; 499 exceptions in 101,000 records",
   ]
@@ -98,7 +93,7 @@ test "a value that's never in two records in a row can slip by, unless it's aske
 // Returns the numbers of the pair that rejects "(a, b) is a key", when that's asked at the end.
 fn late_pair(lines: [Str]) -> (Int, Int)? {
   var finder = Finder.with_questions(["a", "b", "c"], [], Options { max_set_size: 1 }, 1)
-  finder.add_lines(lines)
+  add_lines(edit finder, lines)
   finder.ask(Rule.key(["a", "b"]))
   :rejected(found, _) = finder.report().answers[0] else return none
   (found.first.number, found.second.number)

@@ -2,6 +2,7 @@
 
 import determinants { Finder, Options, Rule }
 import random
+import ./helpers { add_lines }
 
 fn name(field: Int) -> Text { "f{field}" }
 
@@ -22,10 +23,7 @@ fn keys(finder: Finder) -> List<Rule> { finder.report().keys.map(key => key.rule
 
 test "a key in the last two of six fields is found" {
   var finder = Finder.new(["a", "b", "c", "d", "e", "f"])
-  for line in ["x,x,x,x,1,1", "x,x,x,x,1,2", "x,x,x,x,2,1"] {
-    finder.add(line.split(',').map(value => copy value))
-  }
-
+  add_lines(edit finder, ["x,x,x,x,1,1", "x,x,x,x,1,2", "x,x,x,x,2,1"])
   expect keys(finder) == [Rule.key(["e", "f"])]
 }
 
