@@ -1,12 +1,11 @@
 // Runs three jobs that have taken nine minutes or more, at their full size. Each takes seconds, so
 // the limit leaves room for a slow or busy machine.
 
-import determinants { Finder, Rule }
+import determinants { Rule }
 import random
+import /tests/feeds { finder_of, growing_feed, half_empty_feed }
 
 const limit = 3m
-
-fn finder_of(width: Size) -> Finder { Finder.new(List.filled_by(width, at => "c{at}")) }
 
 // A million orders each carry one of 1,000 items and its 48 attributes.
 fn joined_table() -> Bool {
@@ -15,41 +14,24 @@ fn joined_table() -> Bool {
   for order in 0..1_000_000 { finder.add(["{order}"] + items[rng.below(1000)]) }
 
   report = finder.report()
-  report.keys.map(key => key.rule) == [Rule.key(["c0"])]
+  report.keys.map(key => key.rule) == [Rule.key(["f0"])]
     and report.dependencies.size > 50_000
     and report.dependencies.all(it => it.evidence.status == :confirmed)
 }
 
-// Half of the 150 fields start out empty, and one of those comes into use every 1,000 records.
-fn growing_feed() -> Bool {
-  var finder = finder_of(150), rng = random.new(1)
-  for n in 0..100_000 {
-    finder.add(List.filled_by(150, at => if n >= (at - 75) * 1000 {
-      "{rng.below(30)}"
-    } else {
-      ""
-    }))
-  }
-
-  report = finder.report()
+fn gaining_fields() -> Bool {
+  report = growing_feed(150, 100_000).report()
   report.keys.is_empty() and report.dependencies.is_empty() and report.rejections.size == 1_687_575
 }
 
 // After a million records, each of the 1,200 confirmed dependencies is asked about.
 fn questions_after_a_key() -> Bool {
-  var finder = finder_of(50), rng = random.new(1)
-  finder.ask(Rule.key(["c0"]))
-  for n in 0..1_000_000 {
-    finder.add(List.filled_by(50, at => {
-      if at == 0 { "{n}" } else if at < 25 { "{rng.below(30)}" } else { "" }
-    }))
-  }
-
+  var finder = half_empty_feed(1_000_000, [Rule.key(["f0"])])
   for finding in finder.report().dependencies { finder.ask(finding.rule) }
   answers = finder.report().answers.map(answer => "{answer}")
   answers.size == 1201
-    and answers[0] == "confirmed: c0 is a key (checked 1,000,000 records)"
-    and answers[1] == "confirmed: c1 decides c25 (checked 1,000,000 records, with 999,970 repeats)"
+    and answers[0] == "confirmed: f0 is a key (checked 1,000,000 records)"
+    and answers[1] == "confirmed: f1 decides f25 (checked 1,000,000 records, with 999,970 repeats)"
 }
 
 fn passes<E>(name: Str, job: fn() -> Bool fails E) -> Bool fails E {
@@ -64,7 +46,7 @@ fn passes<E>(name: Str, job: fn() -> Bool fails E) -> Bool fails E {
 fn main() -> u8 {
   checks = [
     passes("the joined table", joined_table),
-    passes("the growing feed", growing_feed),
+    passes("the growing feed", gaining_fields),
     passes("questions after a key", questions_after_a_key),
   ]
 

@@ -2,6 +2,7 @@
 
 import determinants { Finder, Options, Positive, Rule, TooLate }
 import ./helpers { add_lines, answers }
+import ./feeds { finder_of }
 
 const zip_decides_city = Rule.dependency(["zip"], "city")
 
@@ -231,7 +232,7 @@ test "the records from before it was asked count toward its exceptions" {
 
 // Any two of the fields decide the rest, so their watches pass over most records as a team.
 test "so do the repeats that were passed over, and asking a copy leaves the original alone" {
-  var finder = Finder.new(List.filled_by(13, field => "f{field}"), Options { sample_size: 100 })
+  var finder = finder_of(13, Options { sample_size: 100 })
   for n in 0..260 {
     item = n % 26
     finder.add(List.filled_by(13, field => "{if item < 13 { item } else { (item + field) % 13 }}"))

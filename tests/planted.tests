@@ -3,6 +3,7 @@
 import determinants { Finder, Options, Rule }
 import random
 import ./helpers { add_lines }
+import ./feeds { finder_of }
 
 fn name(field: Int) -> Text { "f{field}" }
 
@@ -10,7 +11,7 @@ fn name(field: Int) -> Text { "f{field}" }
 // them tells the records apart, and the other fields are no help. The target, if there is one, is
 // 0 in the first record and 1 in the rest.
 fn planted_in(width: Size, planted: [Int], target: Int? = none) -> Finder {
-  var finder = Finder.new(List.filled_by(width, name), Options { max_set_size: planted.size })
+  var finder = finder_of(width, Options { max_set_size: planted.size })
   finder.add(List.filled(width, "0"))
   for changed in planted {
     finder.add(List.filled_by(width, field => "{Int(field == changed or field == target)}"))

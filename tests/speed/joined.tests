@@ -1,8 +1,9 @@
 // Orders that each carry one of a table's items, with all its attributes. Showing each order to
 // every set of attributes would run past a test's limit on steps.
 
-import determinants { Finder, Options, Rule }
+import determinants { Options, Rule }
 import random
+import ../feeds { finder_of }
 
 const attribute_count = 48
 const pair_count = attribute_count * (attribute_count - 1) / 2
@@ -14,10 +15,6 @@ const spread = 53
 // Returns the item's number, and then its attributes.
 fn item_row(item: Size) -> List<Text> {
   ["{item}"] + List.filled_by(attribute_count, at => "{(item + at * (item / spread)) % spread}")
-}
-
-fn finder_of(width: Size, options: Options = Options {}) -> Finder {
-  Finder.new(List.filled_by(width, field => "f{field}"), options)
 }
 
 test "100,000 orders are joined to 1,000 items" {

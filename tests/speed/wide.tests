@@ -2,10 +2,7 @@
 
 import determinants { Answer, Finder, Options, Rule }
 import random
-
-fn finder_of(width: Size, options: Options = Options {}) -> Finder {
-  Finder.new(List.filled_by(width, field => "f{field}"), options)
-}
+import ../feeds { finder_of }
 
 // Adds a record that shares these fields with the first record, and nothing with any other.
 fn add_twin(edit finder: Finder, fields: [Int]) {

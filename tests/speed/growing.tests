@@ -3,12 +3,9 @@
 
 import determinants { Finder, Options }
 import random
+import ../feeds { finder_of, growing_feed }
 
 const width = 100
-
-fn finder_of(options: Options = Options {}) -> Finder {
-  Finder.new(List.filled_by(width, field => "f{field}"), options)
-}
 
 // Whether each key and dependency, of one field or two, has been rejected.
 fn rejects_everything(finder: Finder) -> Bool {
@@ -20,16 +17,7 @@ fn rejects_everything(finder: Finder) -> Bool {
 
 test "a feed gains a field every 1,000 records" {
   set_time_limit(120s)
-  var finder = finder_of(), rng = random.new(1)
-  is_oldest_first = each(false, true)
-  for at in 0..51_000 {
-    age = if is_oldest_first { at } else { 50_999 - at }
-    finder.add(List.filled_by(width, field => {
-      if age >= (field - width / 2) * 1000 { "{rng.below(30)}" } else { "" }
-    }))
-  }
-
-  expect rejects_everything(finder)
+  expect rejects_everything(growing_feed(width, 51_000, is_oldest_first: each(false, true)))
 }
 
 // How a field that has had one value all along comes to have another.
@@ -38,7 +26,7 @@ type Change = comes_into_use | leaves_its_default | is_flagged_once
 test "that's so however its fields change, in any order and at any pace" {
   set_time_limit(120s)
   change = each(Change.all)
-  var finder = finder_of(Options { sample_size: each(4096, 20_000) }), rng = random.new(1)
+  var finder = finder_of(width, Options { sample_size: each(4096, 20_000) }), rng = random.new(1)
 
   // Half of the fields are in use from the start, and the rest change after the first 5,000
   // records.
