@@ -80,7 +80,7 @@ test "a feed with no fields has no rules" {
   expect report.record_count == 1 and report.keys.is_empty() and report.rejections.is_empty()
 }
 
-test "a question about one rule gets the report's answer" {
+test "a verdict on one rule is the report's finding or rejection" {
   finder = orders()
   report = finder.report()
   expect finder.verdict(Rule.key(["order"])) == :confirmed(report.keys[0])
@@ -88,7 +88,7 @@ test "a question about one rule gets the report's answer" {
     == :rejected(report.rejections[5])
 }
 
-test "a rule that follows from a smaller one is answered with that one" {
+test "a verdict on a rule that follows from a smaller one has that one's finding" {
   finder = orders()
   key = finder.report().keys[0]
   expect finder.verdict(Rule.dependency(["order"], "city")) == :confirmed(key)
@@ -152,7 +152,7 @@ test "a set that comes up again after its last candidate failed has to catch up 
   )
 }
 
-test "a question can only name the feed's fields" {
+test "a verdict's rule can only name the feed's fields" {
   expect orders().verdict(Rule.key(["zip"])) fails UnknownField { name: "zip" }
   expect orders().verdict(Rule.dependency(["city"], "zip")) fails UnknownField { name: "zip" }
 }
@@ -311,8 +311,9 @@ test "nothing in a feed can put a control character in a report" {
   expect not lines.any(line => line.char_list().any(char => char.is_unsafe_to_print()))
 }
 
-// The twins are 2,000 records apart, so a sample of 100 that was chosen by position or by chance
-// would seldom hold both. One that's chosen by value misses all 400 with a chance under 1e-9.
+// The duplicates are 2,000 records apart, so a sample of 100 that was chosen by position or by
+// chance would seldom hold both. One that's chosen by value misses all 400 with a chance under
+// 1e-9.
 test "a small sample finds duplicates that are far apart" {
   var finder = Finder.new(["order"], Options { sample_size: 100, seed: each(0, 1, 2, 3, 4) })
   for n in 0..2400 { finder.add(["{n % 2000}"]) }

@@ -5,7 +5,7 @@ import random
 import ../feeds { finder_of }
 
 // Adds a record that shares these fields with the first record, and nothing with any other.
-fn add_twin(edit finder: Finder, fields: [Int]) {
+fn add_record_sharing(edit finder: Finder, fields: [Int]) {
   finder.add(List.filled_by(finder.fields.size, field => if fields.has(field) {
     ""
   } else {
@@ -13,10 +13,10 @@ fn add_twin(edit finder: Finder, fields: [Int]) {
   }))
 }
 
-test "each of 2,415 keys can be asked about" {
+test "each of 2,415 keys gets its verdict" {
   var finder = finder_of(70)
   finder.add(List.filled(70, ""))
-  for field in 0..70 { add_twin(edit finder, [field]) }
+  for field in 0..70 { add_record_sharing(edit finder, [field]) }
 
   keys = finder.report().keys
   expect keys.size == 2415
@@ -26,7 +26,7 @@ test "each of 2,415 keys can be asked about" {
 test "each of 780 keys can be made a question after the records are in" {
   var finder = finder_of(40)
   finder.add(List.filled(40, ""))
-  for field in 0..40 { add_twin(edit finder, [field]) }
+  for field in 0..40 { add_record_sharing(edit finder, [field]) }
 
   keys = finder.report().keys
   for key in keys { finder.ask(key.rule) }
@@ -34,7 +34,7 @@ test "each of 780 keys can be made a question after the records are in" {
 }
 
 // The feed fits in the first sample size and outgrows the second, so all four verdicts come up.
-test "questions of every kind are cheap, however many rules survive" {
+test "verdicts of every kind are cheap, however many rules survive" {
   var finder = finder_of(70, Options { sample_size: each(40, 20) }), rng = random.new(1)
   for _ in 0..40 {
     finder.add(List.filled_by(70, field => "{rng.below(if field % 3 == 0 { 2 } else { 60 })}"))
@@ -60,10 +60,10 @@ fn key_count(common: [Int], rare: [Int]) -> Int {
   var finder = finder_of(common.size + rare.size)
   finder.add(List.filled(finder.fields.size, ""))
   for at, field in common {
-    for other in common[..at] { add_twin(edit finder, [other, field]) }
+    for other in common[..at] { add_record_sharing(edit finder, [other, field]) }
   }
 
-  for field in rare { add_twin(edit finder, [field]) }
+  for field in rare { add_record_sharing(edit finder, [field]) }
   finder.report().keys.size
 }
 
