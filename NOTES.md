@@ -22,7 +22,6 @@ These hold of the answers to my questions as well as of what the search finds.
 - A question that was asked before is never too late, and a bad one is refused as bad even if it's late too.
 - A late question that's already past its limit is rejected by its own pair if it finds one, otherwise by the earliest known pair that breaks it, and failing that by the first two records in a row that do.
 - Two records in a row are compared last. So if a sample or a question finds its own pair at the same record, a rule that both pairs break is rejected by that one.
-- Values are texts, compared byte for byte, and an empty one is a value like any other. So two records with no order number disprove that it's a key.
 - A wide feed is neither refused nor cut down, whatever it costs.
 - The smallest set is one field, so a field that never changes is reported as decided by each other field that isn't a key.
 - With no records, or only one, each field is a confirmed key. `checked` shows how little that rests on.
