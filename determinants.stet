@@ -184,8 +184,6 @@ pub fn Finder.with_questions(
   var finder = Finder { ..Finder.new(fields, options), limit: question_limit }
   for at, rule in questions {
     invariant finder.fields == fields and finder.feed().is_empty()
-    invariant finder.options() == options and finder.question_limit() == question_limit
-    invariant every done in questions[..at] { done.can_be_asked(fields) }
     invariant finder.questions() == without_repeats(questions[..at])
 
     finder.ask(rule) catch TooLate(_) {

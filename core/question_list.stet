@@ -84,7 +84,6 @@ pub fn QuestionList.consider(
 
   for at, edit question in @items {
     invariant search.is_complete() and search.is_from(feed) and search.has_grown_from(old search)
-    invariant are_same_questions(@items, old @items)
     invariant every i, each in @items {
       each.feed() == feed
         and has_pair_of(search, each)
@@ -103,7 +102,6 @@ pub fn QuestionList.follow(edit self, search: Search, feed: ProofOnly<List<Recor
   claim @has_followed(search) and @spare_pairs(search) <= (old self).spare_pairs(search)
 
   for at, edit question in @items {
-    invariant are_same_questions(@items, old @items)
     invariant every i, each in @items {
       each.feed() == feed
         and has_pair_of(search, each)

@@ -20,10 +20,6 @@ pub proof fn sample_has_all_groups(sample: Sample, groups: [Group], feed: [Recor
 
   claim are_groups_of(groups, sample.fields, feed)
 
-  prove every at, record in feed { is_member(record, groups, sample.fields) } by {
-    prove sample.covers(sample.offers[at])
-  }
-
   prove every hash, group in sample.entries {
     any offer in sample.offers { offer.repeats(hash, group.first.value, sample.fields) }
   }
