@@ -11,6 +11,7 @@ fn Tracker.caught_up_question(self, candidate: Candidate, limit: Positive) -> Qu
     question.candidate() == candidate
       and question.limit() == limit
       and question.feed() == @feed
+      and (question.pair is none or @has_every_record())
       and (has_compared_all_for(question, @feed) or @search.is_disproved(candidate))
   }
 
