@@ -38,7 +38,7 @@ To try the package on a CSV file with a header row, build [the demo](#the-demo) 
 - A **rejected** rule is false, and comes with two of your records that show it.
 - An **unconfirmed** rule hasn't been disproved, but was only checked against some of the records. **It may be false.**
 
-A rule that's confirmed or unconfirmed is called a finding. Findings go unconfirmed because the package only remembers a sample of the values in each set of fields, which is 4,096 by default. So on a longer feed even a true key is unconfirmed, and a rare duplicate may well slip by. Here the last of 10,001 records repeats the first:
+A rule that's confirmed or unconfirmed is called a finding. Most that are unconfirmed are so because the package only remembers a sample of the values in each set of fields, and by default that holds 4,096. So on a longer feed even a true key is unconfirmed, and a rare duplicate may well slip by. Here the last of 10,001 records repeats the first:
 
 ```stet
 import local/determinants { Finder }
